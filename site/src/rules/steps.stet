@@ -1,0 +1,71 @@
+// Steps, and the {placeholders} in them that a row of values fills in.
+import json { Json }
+import unicode
+
+pub data Step { instruction: Text, expected: Text = "" }
+pub Step is Json
+
+// The value for each placeholder, by its name.
+pub type Values = Map<Text, Text>
+
+pub type Piece = plain(Text) | placeholder(Text)
+
+pub fn Step.filled(self, values: Values) -> Step {
+  Step { instruction: fill(@instruction, values), expected: fill(@expected, values) }
+}
+
+pub fn Step.trimmed(self) -> Step {
+  Step { instruction: unicode.trim(@instruction), expected: unicode.trim(@expected) }
+}
+
+pub fn Step.is_empty(self) -> Bool { @instruction.is_empty() and @expected.is_empty() }
+
+// A placeholder with no value stays as it's written. A value is never searched for placeholders.
+pub fn fill(text: Str, values: Values) -> Text {
+  pieces(text)
+    .map(piece => match piece {
+      :plain(words) => words
+      :placeholder(name) => values.get(name) else braced(name)
+    })
+    .join("")
+}
+
+pub fn braced(name: Str) -> Text { "\{{name}}" }
+
+// The names that the steps use, each once, in the order that a reader meets them.
+pub fn placeholders(steps: [Step]) -> List<Text> {
+  var names = List<Text>()
+  for step in steps {
+    for piece in pieces(step.instruction) + pieces(step.expected) {
+      if piece is :placeholder(name) and not names.has(name) { names.push(name) }
+    }
+  }
+
+  names
+}
+
+pub fn pieces(text: Str) -> List<Piece> {
+  var found = List<Piece>()
+  for index, part in text.split('{').list() {
+    (name, rest) = part.cut('}')
+    if index == 0 {
+      found.push(:plain(part))
+    } else if rest is some(words) and is_name(name) {
+      found.push(:placeholder(name))
+      found.push(:plain(words))
+    } else {
+      found.push(:plain("\{{part}"))
+    }
+  }
+
+  found
+}
+
+// Names have no punctuation, so the braces in a step that quotes JSON or CSS are left alone.
+fn is_name(text: Str) -> Bool {
+  not text.is_empty() and text.trim() == text and text.bytes.all(is_name_byte)
+}
+
+fn is_name_byte(byte: u8) -> Bool {
+  byte >= 128 or byte is 'a'..='z' | 'A'..='Z' | '0'..='9' | ' ' | '_' | '-'
+}
