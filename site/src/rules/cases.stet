@@ -1,0 +1,82 @@
+// A test case, and how it expands into the wording that a tester follows.
+import json { Json }
+import ./ids { GroupId, RequirementId, RowId }
+import ./steps { Step, Values, placeholders }
+
+// Steps that many cases share, such as signing in.
+pub data Group { name: Text, steps: List<Step> }
+pub Group is Json
+
+pub type Groups = Map<GroupId, Group>
+
+pub type Part = own(Step) | shared(GroupId)
+pub Part is Json
+
+// One row of a case's table of values. The name is optional, and is no part of the wording.
+pub data Row { name: Text = "", values: Values = Map() }
+pub Row is Json
+
+// A case with no placeholders has one empty row, so that every case has a variation to run.
+pub data Case {
+  title: Text,
+  covers: List<RequirementId> = [],
+  parts: List<Part>,
+  rows: Map<RowId, Row>,
+  next_row: Int,
+}
+
+pub Case is Json
+
+pub fn Case.new(
+  title: Str,
+  parts: [Part],
+  rows: [Row] = [Row {}],
+  covers: [RequirementId] = [],
+) -> Case {
+  var case = Case { title, covers, parts, rows: Map(), next_row: 1 }
+  for row in rows { case.add_row(row) }
+  case
+}
+
+pub fn Case.add_row(edit self, take row: Row) {
+  @rows[RowId(@next_row)] = row
+  @next_row += 1
+}
+
+pub fn Part.steps(self, groups: Groups) -> List<Step> {
+  match self {
+    :own(step) => [step]
+    :shared(id) => groups.get(id)?.steps else []
+  }
+}
+
+// The steps with each group written out, and the placeholders still in them.
+pub fn Case.steps(self, groups: Groups) -> List<Step> {
+  @parts.flat_map(part => part.steps(groups))
+}
+
+// The expanded wording of one variation. This is all that a result's staleness depends on.
+pub fn Case.wording(self, row: Row, groups: Groups) -> List<Step> {
+  @steps(groups).map(step => step.filled(row.values))
+}
+
+pub fn Case.uses(self, id: GroupId) -> Bool { @parts.has(:shared(id)) }
+
+// The same case, with its own copy of a group's steps wherever it used that group.
+pub fn Case.with_copy_of(self, id: GroupId, groups: Groups) -> Case {
+  Case { ..self, parts: @parts.flat_map(part => part.with_copy_of(id, groups)) }
+}
+
+fn Part.with_copy_of(self, id: GroupId, groups: Groups) -> List<Part> {
+  if self == :shared(id) { @steps(groups).map(step => Part.own(step)) } else { [self] }
+}
+
+// What a variation is called: its own name, or else the values that its steps use.
+pub fn Row.label(self, steps: [Step]) -> Text {
+  if not @name.is_empty() { return @name }
+  placeholders(steps).filter_map(name => @values.get(name)).join(" · ")
+}
+
+pub fn Row.missing_values(self, steps: [Step]) -> List<Text> {
+  placeholders(steps).filter(name => not @values.has(name))
+}

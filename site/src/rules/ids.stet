@@ -1,0 +1,15 @@
+// An id is never given out twice, so a result can't come to belong to another variation.
+import json { Json }
+
+pub type RequirementId = distinct Int
+pub type GroupId = distinct Int
+pub type CaseId = distinct Int
+pub type RowId = distinct Int
+
+// A variation is a case together with one row of its table.
+pub data VariationId { case: CaseId, row: RowId }
+pub VariationId is Json
+
+pub fn RequirementId.code(self) -> Text { "R-{Int(self)}" }
+pub fn CaseId.code(self) -> Text { "TC-{Int(self)}" }
+pub fn VariationId.code(self) -> Text { "{@case.code()}.{Int(@row)}" }
