@@ -60,11 +60,28 @@ pub fn Case.wording(self, row: Row, groups: Groups) -> List<Step> {
   @steps(groups).map(step => step.filled(row.values))
 }
 
-pub fn Case.uses(self, id: GroupId) -> Bool { @parts.has(:shared(id)) }
+pub fn Case.uses(self, id: GroupId) -> Bool {
+  @parts.any(part => part is :shared(used) and used == id)
+}
+
+pub fn Case.has_its_groups(self, groups: Groups) -> Bool {
+  not @parts.any(part => part is :shared(id) and not groups.has(id))
+}
 
 // The same case, with its own copy of a group's steps wherever it used that group.
 pub fn Case.with_copy_of(self, id: GroupId, groups: Groups) -> Case {
+  claim has_own_copy(result, self, id, groups)
+
+  proof copy_keeps_steps(@parts, id, groups)
   Case { ..self, parts: @parts.flat_map(part => part.with_copy_of(id, groups)) }
+}
+
+// `now` has the same steps as `was`, and is the same in all else, but doesn't use the group.
+pub spec fn has_own_copy(now: Case, was: Case, id: GroupId, groups: Groups) -> Bool {
+  written_out(now.parts, groups) == written_out(was.parts, groups)
+    and identical(now, Case { ..was, parts: now.parts })
+    and not now.uses(id)
+    and (now.has_its_groups(groups) or not was.has_its_groups(groups))
 }
 
 fn Part.with_copy_of(self, id: GroupId, groups: Groups) -> List<Part> {
@@ -79,4 +96,41 @@ pub fn Row.label(self, steps: [Step]) -> Text {
 
 pub fn Row.missing_values(self, steps: [Step]) -> List<Text> {
   placeholders(steps).filter(name => not @values.has(name))
+}
+
+// What `Case.steps` returns, for proofs about a list that the code never builds.
+pub spec fn written_out(parts: [Part], groups: Groups) -> [Step] {
+  parts.flat_map(part => part.steps(groups))
+}
+
+// A case's steps depend only on the groups that it uses.
+pub proof fn ignores_other_groups(case: Case, before: Groups, after: Groups) {
+  require every id: GroupId {
+    if case.uses(id) { before.get(id)?.steps == after.get(id)?.steps }
+  }
+
+  claim written_out(case.parts, before) == written_out(case.parts, after)
+
+  flat_map_same(case.parts, part => part.steps(before), case.parts, part => part.steps(after))
+}
+
+proof fn copy_keeps_steps(parts: [Part], id: GroupId, groups: Groups) {
+  claim parts.flat_map(part => part.with_copy_of(id, groups)).flat_map(part => part.steps(groups))
+    == parts.flat_map(part => part.steps(groups))
+
+  last = parts.last() else return
+  rest = parts[..parts.size - 1]
+  copy_keeps_steps(rest, id, groups)
+  own_steps_stay(last.steps(groups), groups)
+  flat_map_join(
+    rest.flat_map(part => part.with_copy_of(id, groups)),
+    last.with_copy_of(id, groups),
+    part => part.steps(groups),
+  )
+}
+
+proof fn own_steps_stay(steps: [Step], groups: Groups) {
+  claim steps.map(step => Part.own(step)).flat_map(part => part.steps(groups)) == steps
+
+  if steps.size > 0 { own_steps_stay(steps[..steps.size - 1], groups) }
 }

@@ -1,5 +1,7 @@
 // Short ways to build the values that the rules' tests need.
-import ./cases { Group, Part, Row }
+import ./cases { Case, Group, Part, Row }
+import ./ids { CaseId, RowId, VariationId }
+import ./library { Library, Requirement }
 import ./steps { Step }
 
 pub fn step(instruction: Str) -> Step { Step { instruction } }
@@ -11,4 +13,27 @@ pub fn group(name: Str, instructions: [Str]) -> Group {
 
 pub fn row(pairs: [(Str, Str)]) -> Row {
   Row { values: Map.of(pairs, ((name, value)) => ("{name}", "{value}")) }
+}
+
+pub fn variation(case: Int, row: Int) -> VariationId {
+  VariationId { case: CaseId(case), row: RowId(row) }
+}
+
+// TC-1 has two rows and TC-2 has one, and both sign in. TC-3 doesn't. R-1 is covered by TC-1 and
+// TC-3, and R-2 by nothing.
+pub fn shop() -> Library {
+  var library = Library()
+  paying = library.add_requirement(Requirement { title: "People can pay" })
+  _ = library.add_requirement(Requirement { title: "People can return things" })
+  sign_in = Part.shared(library.add_group(group("Sign in", ["Open", `Enter {user}`])))
+  (ann, bo) = (row([("user", "Ann")]), row([("user", "Bo")]))
+  for case in [
+    Case("Pay", [sign_in, own("Pay")], rows: [ann, bo], covers: [paying]),
+    Case("Browse", [sign_in, own("Browse")], rows: [bo]),
+    Case("Pay as a guest", [own("Pay")], covers: [paying]),
+  ] {
+    _ = library.add_case(case) catch _ { panic("its group was just added") }
+  }
+
+  library
 }

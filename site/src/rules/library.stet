@@ -1,0 +1,197 @@
+// The requirements, shared groups and cases, and every way in which they can change.
+import json { Json }
+import ./cases { Case, Group, Groups, has_own_copy, ignores_other_groups, written_out }
+import ./ids { CaseId, GroupId, RequirementId, VariationId }
+import ./steps { Step }
+
+pub data Requirement { title: Text, detail: Text = "" }
+pub Requirement is Json
+
+// These only come about when another tab deletes something while it's being edited.
+pub table Refusal | message: Str {
+  deleted         | "This has been deleted since you opened it."
+  unknown_group   | "One of this case's shared groups has been deleted."
+}
+
+pub type Library {
+  pub readonly requirements: Map<RequirementId, Requirement> = Map(),
+  pub readonly groups: Groups = Map(),
+  pub readonly cases: Map<CaseId, Case> = Map(),
+  next_requirement: Int = 1,
+  next_group: Int = 1,
+  next_case: Int = 1,
+}
+  // No case is ever left pointing at a group that has gone.
+  // allow(slow-guard): it looks at each part of each case just once.
+  claim every _, case in @cases { case.has_its_groups(@groups) }
+  claim every id, _ in @requirements { Int(id) < @next_requirement }
+  claim every id, _ in @groups { Int(id) < @next_group }
+  claim every id, _ in @cases { Int(id) < @next_case }
+
+pub Library is Json
+
+pub fn Library.new() -> Library { Library {} }
+
+// What a tester would follow today. It's none if the case or the row has been deleted.
+pub fn Library.wording(self, id: VariationId) -> List<Step>? {
+  case = try @cases.get(id.case)
+  case.wording(try case.rows.get(id.row), @groups)
+}
+
+pub fn Library.add_requirement(edit self, take requirement: Requirement) -> RequirementId {
+  claim every variation: VariationId { @wording(variation) == old @wording(variation) }
+
+  id = RequirementId(@next_requirement)
+  @requirements[id] = requirement
+  @next_requirement += 1
+  id
+}
+
+pub fn Library.change_requirement(edit self, id: RequirementId, take requirement: Requirement) {
+  claim every variation: VariationId { @wording(variation) == old @wording(variation) }
+
+  if not @requirements.has(id) { fail Refusal.deleted }
+  @requirements[id] = requirement
+}
+
+pub fn Library.delete_requirement(edit self, id: RequirementId) {
+  claim not @requirements.has(id)
+  claim every variation: VariationId { @wording(variation) == old @wording(variation) }
+
+  // The cases can go on naming it, since its id will never mean anything else.
+  @requirements.retain((other, _) => other != id)
+}
+
+pub fn Library.add_group(edit self, take group: Group) -> GroupId {
+  claim every variation: VariationId { @wording(variation) == old @wording(variation) }
+
+  id = GroupId(@next_group)
+  @groups[id] = group
+  @next_group += 1
+  prove every _, case in @cases {
+    written_out(case.parts, @groups) == written_out(case.parts, old @groups)
+  } by {
+    ignores_other_groups(case, old @groups, @groups)
+  }
+
+  id
+}
+
+pub fn Library.change_group(edit self, id: GroupId, group: Group) {
+  spec is_only_renamed = (old @groups).get(id)?.steps == group.steps
+  claim succeeds == (old @groups).has(id)
+  claim if fails { identical(self, old self) } else { @groups.get(id) == group }
+  claim every variation: VariationId {
+    if @cases.get(variation.case) is some(case) and (is_only_renamed or not case.uses(id)) {
+      @wording(variation) == old @wording(variation)
+    }
+  }
+
+  if not @groups.has(id) { fail Refusal.deleted }
+  @groups[id] = group
+  prove every _, case in @cases {
+    if is_only_renamed or not case.uses(id) {
+      written_out(case.parts, @groups) == written_out(case.parts, old @groups)
+    }
+  } by {
+    if is_only_renamed or not case.uses(id) { ignores_other_groups(case, old @groups, @groups) }
+  }
+}
+
+// Copies the group's steps into every case that uses it, and only then removes it.
+pub fn Library.delete_group(edit self, id: GroupId) {
+  claim not @groups.has(id)
+  claim every other, group in old @groups { other == id or @groups.get(other) == group }
+  claim every case_id, case in old @cases {
+    @cases.get(case_id) is some(now) and now.steps(@groups) == case.steps(old @groups)
+  }
+
+  claim every variation: VariationId { @wording(variation) == old @wording(variation) }
+
+  @cases = with_copies(@cases, id, @groups)
+  @remove_unused_group(id)
+}
+
+fn Library.remove_unused_group(edit self, id: GroupId) {
+  proved require every _, case in @cases { not case.uses(id) }
+  claim not @groups.has(id) and identical(@cases, old @cases)
+  claim every other: GroupId {
+    other == id or identical(@groups.get(other), (old @groups).get(other))
+  }
+
+  claim every _, case in @cases {
+    written_out(case.parts, @groups) == written_out(case.parts, old @groups)
+  }
+
+  @groups.retain((other, _) => other != id)
+  prove every other: GroupId {
+    other == id or identical(@groups.get(other), (old @groups).get(other))
+  }
+
+  prove every _, case in @cases {
+    written_out(case.parts, @groups) == written_out(case.parts, old @groups)
+  } by {
+    ignores_other_groups(case, old @groups, @groups)
+  }
+}
+
+fn with_copies(cases: Map<CaseId, Case>, id: GroupId, groups: Groups) -> Map<CaseId, Case> {
+  claim every key, _ in cases { result.has(key) }
+  claim every key, now in result {
+    cases.get(key) is some(was) and has_own_copy(now, was, id, groups)
+  }
+
+  var copied = Map<CaseId, Case>()
+  for case_id, case in cases {
+    invariant every key, _ in cases { _rest.has(key) or copied.has(key) }
+    invariant every key, now in copied {
+      cases.get(key) is some(was) and has_own_copy(now, was, id, groups)
+    }
+
+    copied[case_id] = case.with_copy_of(id, groups)
+  }
+
+  copied
+}
+
+pub fn Library.add_case(edit self, case: Case) -> CaseId {
+  claim if fails { identical(self, old self) } else { @cases.get(result) == case }
+  claim every variation: VariationId {
+    old @wording(variation) is none or @wording(variation) == old @wording(variation)
+  }
+
+  if not case.has_its_groups(@groups) { fail Refusal.unknown_group }
+  id = CaseId(@next_case)
+  @cases[id] = case
+  @next_case += 1
+  id
+}
+
+pub fn Library.change_case(edit self, id: CaseId, case: Case) {
+  claim if fails { identical(self, old self) } else { @cases.get(id) == case }
+  claim every variation: VariationId {
+    variation.case == id or @wording(variation) == old @wording(variation)
+  }
+
+  // A variation isn't reworded by a new title, new requirements, or anything done to another row.
+  claim every variation: VariationId {
+    if (old @cases).get(id) is some(was)
+        and was.parts == case.parts
+        and identical(was.rows.get(variation.row)?.values, case.rows.get(variation.row)?.values) {
+      @wording(variation) == old @wording(variation)
+    }
+  }
+
+  if not @cases.has(id) { fail Refusal.deleted }
+  if not case.has_its_groups(@groups) { fail Refusal.unknown_group }
+  @cases[id] = case
+}
+
+pub fn Library.delete_case(edit self, id: CaseId) {
+  claim not @cases.has(id)
+  claim every variation: VariationId {
+    variation.case == id or @wording(variation) == old @wording(variation)
+  }
+
+  @cases.retain((other, _) => other != id)
+}
