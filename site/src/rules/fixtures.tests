@@ -2,6 +2,7 @@
 import ./cases { Case, Group, Part, Row }
 import ./ids { CaseId, RowId, VariationId }
 import ./library { Library, Requirement }
+import ./runs { Outcome, Run }
 import ./steps { Step }
 
 pub fn step(instruction: Str) -> Step { Step { instruction } }
@@ -36,4 +37,28 @@ pub fn shop() -> Library {
   }
 
   library
+}
+
+// A run of a variation's present wording.
+pub fn run_of(
+  library: Library,
+  id: VariationId,
+  outcome: Outcome = :passed,
+  number: Int = 1,
+) -> Run {
+  steps = library.wording(id) else panic("there's no such variation")
+  Run {
+    id: "{number}",
+    number,
+    variation: id,
+    title: "",
+    label: "",
+    steps,
+    outcome,
+    at: Moment.epoch(),
+  }
+}
+
+pub fn all_passing() -> List<Run> {
+  [variation(1, 1), variation(1, 2), variation(2, 1), variation(3, 1)].map(id => run_of(shop(), id))
 }

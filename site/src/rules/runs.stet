@@ -1,0 +1,65 @@
+// The recorded results of running variations.
+import json { Json }
+import ./ids { VariationId }
+import ./library { Library }
+import ./steps { Step }
+
+// Steps count from 1.
+pub type Outcome = passed | failed(step: Int)
+pub Outcome is Json
+
+// A run has its own copy of all that it shows, so nothing that happens to the library can alter it.
+pub data Run {
+  key id: Text,
+  // Runs are ordered by this, and not by the clock, which may have been wrong.
+  number: Int,
+  variation: VariationId,
+  title: Text,
+  label: Text,
+  steps: List<Step>,
+  outcome: Outcome,
+  note: Text = "",
+  tester: Text = "",
+  at: Moment,
+}
+
+pub Run is Json
+
+// Staleness is never stored. So a run counts again if its wording is put back.
+pub fn Run.is_stale(self, library: Library) -> Bool {
+  library.wording(@variation) is some(wording) and wording != @steps
+}
+
+// Two tabs may give out the same number. A failure then goes last, so that it's the one that
+// counts.
+pub fn oldest_first(runs: [Run]) -> List<Run> {
+  claim is_permutation(result, runs)
+  claim every i in 1..result.size { result[i - 1].number <= result[i].number }
+
+  runs.sorted_by(run => (run.number, run.outcome is not :passed))
+}
+
+pub fn next_number(runs: [Run]) -> Int {
+  claim every run in runs { run.number < result }
+
+  (runs.max_by(run => run.number)?.number else 0) + 1
+}
+
+// The last of each variation's runs.
+pub fn latest_runs(runs: [Run]) -> Map<VariationId, Run> {
+  claim every id: VariationId { result.get(id) == latest_of(id, runs) }
+
+  var latest = Map<VariationId, Run>()
+  for at, run in runs {
+    invariant every id: VariationId { latest.get(id) == latest_of(id, runs[..at]) }
+
+    latest[run.variation] = run
+  }
+
+  latest
+}
+
+pub spec fn latest_of(id: VariationId, runs: [Run]) -> Run? {
+  last = try runs.last()
+  if last.variation == id { last } else { latest_of(id, runs[..runs.size - 1]) }
+}

@@ -1,0 +1,153 @@
+// Where each variation stands today, and what that means for the requirements.
+import ./cases { Case, Groups }
+import ./ids { CaseId, RequirementId, VariationId }
+import ./library { Library }
+import ./runs { Run, latest_of, latest_runs }
+import ./steps { Step }
+
+// The most urgent comes first.
+pub table Status | label: Str {
+  failed         | "Failed"
+  stale          | "Stale"
+  not_run        | "Not run"
+  passed         | "Passed"
+}
+
+pub table Proof | label: Str {
+  failing       | "Failing"
+  stale         | "Stale"
+  untested      | "Not proven yet"
+  uncovered     | "No cases"
+  proven        | "Proven"
+}
+
+pub data Variation {
+  key id: VariationId,
+  title: Text,
+  label: Text,
+  covers: List<RequirementId>,
+  steps: List<Step>,
+  missing_values: List<Text>,
+  latest: Run?,
+}
+
+pub fn Variation.status(self) -> Status {
+  claim (result == :stale) == (@latest is some(run) and run.steps != @steps)
+  claim (result == :passed) == @has_current_pass()
+
+  run = @latest else return :not_run
+  if run.steps != @steps { return :stale }
+  match run.outcome {
+    :passed => :passed
+    :failed(_) => :failed
+  }
+}
+
+spec fn Variation.has_current_pass(self) -> Bool {
+  @latest is some(run) and run.outcome == :passed and run.steps == @steps
+}
+
+// Every variation in the library, with today's wording and its latest run.
+pub fn survey(library: Library, runs: [Run]) -> List<Variation> {
+  claim every found in result {
+    library.cases.get(found.id.case) is some(case)
+      and found.is_of(case, library.groups)
+      and found.latest == latest_of(found.id, runs)
+  }
+
+  claim every id, case in library.cases { has_rows(result, id, case) }
+
+  latest = latest_runs(runs)
+  var all = List<Variation>()
+  for case_id, each_case in library.cases {
+    invariant every found in all {
+      library.cases.get(found.id.case) is some(case)
+        and found.is_of(case, library.groups)
+        and found.latest == latest.get(found.id)
+    }
+
+    invariant every id, case in library.cases { _rest.has(id) or has_rows(all, id, case) }
+
+    all.append(expand(case_id, each_case, library.groups, latest))
+  }
+
+  all
+}
+
+fn expand(
+  case_id: CaseId,
+  case: Case,
+  groups: Groups,
+  latest: Map<VariationId, Run>,
+) -> List<Variation> {
+  claim every found in result {
+    found.id.case == case_id and found.is_of(case, groups) and found.latest == latest.get(found.id)
+  }
+
+  claim has_rows(result, case_id, case)
+
+  steps = case.steps(groups)
+  var all = List<Variation>()
+  for row_id, row in case.rows {
+    invariant every found in all {
+      found.id.case == case_id
+        and found.is_of(case, groups)
+        and found.latest == latest.get(found.id)
+    }
+
+    invariant every done, _ in case.rows {
+      _rest.has(done) or all.any(found => found.id.row == done)
+    }
+
+    id = VariationId { case: case_id, row: row_id }
+    all.push(Variation {
+      id,
+      title: case.title,
+      label: row.label(steps),
+      covers: case.covers,
+      steps: case.wording(row, groups),
+      missing_values: row.missing_values(steps),
+      latest: latest.get(id),
+    })
+  }
+
+  all
+}
+
+spec fn Variation.is_of(self, case: Case, groups: Groups) -> Bool {
+  case.rows.get(@id.row) is some(row)
+    and @steps == case.wording(row, groups)
+    and @covers == case.covers
+}
+
+spec fn has_rows(variations: [Variation], id: CaseId, case: Case) -> Bool {
+  every row, _ in case.rows {
+    variations.any(found => found.id.case == id and found.id.row == row)
+  }
+}
+
+pub fn covering(id: RequirementId, variations: [Variation]) -> List<Variation> {
+  variations.filter(variation => variation.covers.has(id))
+}
+
+pub fn proof_of(id: RequirementId, variations: [Variation]) -> Proof {
+  claim (result == :proven)
+    == ((any variation in variations { variation.covers.has(id) })
+      and every variation in variations {
+        if variation.covers.has(id) { variation.has_current_pass() }
+      })
+
+  statuses = covering(id, variations).map(variation => variation.status())
+  if statuses.is_empty() { return :uncovered }
+  if statuses.has(:failed) { return :failing }
+  if statuses.has(:stale) { return :stale }
+  if statuses.has(:not_run) { :untested } else { :proven }
+}
+
+// Those that are stale, that failed, or that have never been run.
+pub fn needing_a_run(variations: [Variation]) -> List<Variation> {
+  claim every due in result { variations.has(due) and not due.has_current_pass() }
+  claim every variation in variations { variation.has_current_pass() or result.has(variation) }
+
+  variations.filter(variation => variation.status() != :passed)
+}
