@@ -1,0 +1,50 @@
+// What an edit does to the variations, which can be worked out before it's saved.
+import ./ids { VariationId }
+import ./library { Library }
+import ./steps { Step }
+import ./variations { Status, Variation }
+
+// `wording` is the variation's new one, or none if the edit removes it.
+pub data Rewording { key id: VariationId, before: Variation, wording: List<Step>? }
+
+// Exactly the variations whose wording is different in `edited`.
+pub fn rewordings(variations: [Variation], edited: Library) -> List<Rewording> {
+  claim every found in result {
+    variations.has(found.before)
+      and found.wording == edited.wording(found.before.id)
+      and found.wording != found.before.steps
+  }
+
+  claim every variation in variations {
+    edited.wording(variation.id) == variation.steps or result.any(found => found.id == variation.id)
+  }
+
+  var changed = List<Rewording>()
+  for at, before in variations {
+    invariant every found in changed {
+      variations.has(found.before)
+        and found.wording == edited.wording(found.before.id)
+        and found.wording != found.before.steps
+    }
+
+    invariant every variation in variations[..at] {
+      edited.wording(variation.id) == variation.steps
+        or changed.any(found => found.id == variation.id)
+    }
+
+    wording = edited.wording(before.id)
+    if wording != before.steps { changed.push(Rewording { id: before.id, before, wording }) }
+  }
+
+  changed
+}
+
+pub fn Rewording.status_after(self) -> Status? {
+  Variation { ..@before, steps: try @wording }.status()
+}
+
+pub fn Rewording.loses_pass(self) -> Bool {
+  @before.status() == :passed and @status_after() == :stale
+}
+
+pub fn Rewording.regains_pass(self) -> Bool { @status_after() == :passed }
