@@ -1,0 +1,35 @@
+// The navigation round every screen.
+import icons { Icon }
+import router
+import ../store
+
+pub view Frame(children: view()) {
+  live section = router.segments().first() else ""
+
+  <div class="shell side">
+    <header>
+      <a class="brand" href="/"><Icon name={icons.badge_check}/>"Stillgreen"</a>
+      <nav>
+        <a href="/" aria-current={if @section == "" { "page" }}>
+          <Icon name={icons.shield_check}/>"Requirements"
+        </a>
+      </nav>
+    </header>
+    <main class="flow">
+      if store.is_loading {
+        <p class="muted" role="status">"Opening the library…"</p>
+      } else {
+        children()
+      }
+    </main>
+  </div>
+}
+
+pub view Missing(what: Str) {
+  <title>"Not found"</title>
+  <div class="empty">
+    <h1>"There's no such {what}"</h1>
+    <p>"It may have been deleted."</p>
+    <a class="button" href="/">"Go to the requirements"</a>
+  </div>
+}

@@ -1,0 +1,59 @@
+// The ways of showing a state. Each has an icon or a word, so that none relies on color.
+import icons { Icon }
+import ../rules/variations { Proof, Status, Variation }
+
+pub view StatusIcon(status: Status) {
+  match status {
+    :passed => <Icon name={icons.check}/>
+    :stale => <Icon name={icons.history}/>
+    :failed => <Icon name={icons.x}/>
+    :not_run => <Icon name={icons.circle_dashed}/>
+  }
+}
+
+pub view ProofBadge(proof: Proof) {
+  <span class="pill proof is-{proof.name}">
+    match proof {
+      :proven => <Icon name={icons.shield_check}/>
+      :stale => <Icon name={icons.history}/>
+      :failing => <Icon name={icons.shield_x}/>
+      :untested | :uncovered => <Icon name={icons.circle_dashed}/>
+    }
+    {proof.label}
+  </span>
+}
+
+pub view VariationChips(variations: [Variation]) {
+  <span class="variation-chips">
+    for variation in variations {
+      status = variation.status()
+      <a
+        class="pill is-{status.name}"
+        href="/cases/{Int(variation.id.case)}?row={Int(variation.id.row)}"
+        aria-label="{variation.id.code()} {variation.label}: {status.label}"
+      >
+        <StatusIcon status={status}/>
+        <span>
+          if variation.label.is_empty() { {status.label} } else { {variation.label} }
+        </span>
+      </a>
+    }
+  </span>
+}
+
+pub view StatusBar(variations: [Variation]) {
+  live counts = [Status.passed, :stale, :failed, :not_run].map(status => {
+    (status, variations.count(variation => variation.status() == status))
+  })
+
+  <div class="status-bar" aria-hidden="true">
+    for (status, count) in @counts if count > 0 key status {
+      <span class="is-{status.name}" style.flex-grow="{count}"></span>
+    }
+  </div>
+  <ul class="legend bare">
+    for (status, count) in @counts key status {
+      <li class="is-{status.name}"><b>"{count}"</b>" {status.label.lower_ascii()}"</li>
+    }
+  </ul>
+}

@@ -1,0 +1,30 @@
+.summary { --gap: 0.6rem }
+
+.requirements {
+  display: grid;
+  grid-template-columns: repeat(auto-fill, minmax(min(24rem, 100%), 1fr));
+  gap: 1rem;
+}
+
+.requirement {
+  display: flex;
+  flex-direction: column;
+  gap: 0.6rem;
+  padding: 0.9rem 1.1rem 0.4rem;
+  border: 1px solid color-mix(in srgb, var(--state-fill) 35%, var(--border));
+  border-radius: 0.8rem;
+  background: linear-gradient(color-mix(in srgb, var(--state-fill) 9%, var(--card)), var(--card) 6rem);
+}
+
+.requirement h2 { font-size: 1.2rem }
+
+.requirement li {
+  display: flex;
+  flex-wrap: wrap;
+  align-items: center;
+  justify-content: space-between;
+  gap: 0.3rem 1rem;
+  margin: 0;
+  padding-block: 0.55rem;
+  border-top: 1px solid var(--border);
+}

@@ -1,0 +1,62 @@
+// The first screen, which says whether each requirement is proven today.
+import ../parts/frame { Frame }
+import ../parts/status { ProofBadge, StatusBar, VariationChips }
+import ../rules/ids { RequirementId }
+import ../rules/library { Requirement }
+import ../rules/variations { covering, proof_of }
+import ../store
+
+view Requirements() at "/" in Frame {
+  live ids = store.library.requirements.keys()
+  live proven = @ids.count(id => proof_of(id, store.variations) == :proven)
+
+  <title>"Requirements · Stillgreen"</title>
+  <header>
+    <hgroup>
+      <h1>
+        if @ids.is_empty() {
+          "Requirements"
+        } else {
+          "{@proven} of {@ids.size.with_noun("requirement", "requirements")} proven"
+        }
+      </h1>
+      <p>"A pass counts for as long as its steps read the way they did when it was run."</p>
+    </hgroup>
+  </header>
+  if not store.variations.is_empty() {
+    <div class="stack summary"><StatusBar variations={store.variations}/></div>
+  }
+  if @ids.is_empty() {
+    <p class="empty">"Begin with a requirement: one thing that your product has to do."</p>
+  }
+  <div class="requirements">
+    for id, requirement in store.library.requirements {
+      <RequirementCard id={id} requirement={requirement}/>
+    }
+  </div>
+}
+
+view RequirementCard(id: RequirementId, requirement: Requirement) {
+  live state = proof_of(id, store.variations)
+  live evidence = covering(id, store.variations)
+
+  <article class="requirement is-{@state.name}" aria-label={id.code()}>
+    <div class="row">
+      <ProofBadge proof={@state}/>
+      <span class="code">{id.code()}</span>
+    </div>
+    <hgroup>
+      <h2>{requirement.title}</h2>
+      if not requirement.detail.is_empty() { <p>{requirement.detail}</p> }
+    </hgroup>
+    <ul class="bare">
+      for case_id, case in store.library.cases if case.covers.has(id) {
+        <li>
+          <a class="quiet-link" href="/cases/{Int(case_id)}">{case.title}</a>
+          <VariationChips variations={@evidence.filter(variation => variation.id.case == case_id)}/>
+        </li>
+      }
+      if @evidence.is_empty() { <li class="muted">"No case tests this yet."</li> }
+    </ul>
+  </article>
+}
