@@ -5,7 +5,6 @@
 
 :root {
   --font-size: 15px;
-  --font-heading: "Iowan Old Style", Charter, "Bitstream Charter", Georgia, serif;
   --passed: light-dark(#11704f, #5fd3a2);
   --stale: light-dark(#8f5600, #f0b95a);
   --failed: light-dark(#b92a24, #ff9188);
@@ -19,9 +18,9 @@
 .is-failed, .is-failing { --state: var(--failed); --state-fill: #e0574e }
 .is-not_run, .is-untested, .is-uncovered { --state: var(--muted-foreground); --state-fill: #a9a49b }
 
-h1 { font-size: 1.9rem }
+h1 { font-size: 1.7rem }
 h1, h2, h3, p, li { overflow-wrap: anywhere }
-.brand svg { color: var(--passed) }
+.brand svg { background: #14795a; color: white }
 
 .code {
   color: var(--muted-foreground);

@@ -1,5 +1,6 @@
 // What the page keeps in the browser. Every change goes through this file.
 import storage
+import widgets/toasts
 import ./rules/backup { Backup }
 import ./rules/library { Library }
 import ./rules/runs { Run, oldest_first }
@@ -21,6 +22,35 @@ task offer_sample_at_first_visit {
 
   is_first_visit = @saved_library.found is none and not @saved_library.is_unreadable
   if is_first_visit and @runs.is_empty() { replace_everything(sample.bookshop(Clock.now())) }
+}
+
+// Makes an edit to the newest saved library.
+pub fn change<R: Owned, E>(edit_library: pure fn(edit Library) -> R fails E) -> R fails E {
+  offer_undo.stop()
+  @saved_library.change(edit_library)
+}
+
+// The same, with a notice that can take it back. That isn't for an addition, whose id would then
+// be given out again.
+pub fn change_with_undo<E>(notice: Str, edit_library: pure fn(edit Library) fails E) fails E {
+  before = change((edit it) => {
+    was = copy it
+    edit_library(edit it)
+    was
+  })
+
+  offer_undo(notice, before, @library)
+}
+
+action offer_undo(notice: Text, before: Library, after: Library) {
+  restart if running
+
+  if not await toasts.show_with_button(notice, "Undo") { return }
+  if @library == after {
+    @saved_library.set(before)
+  } else {
+    toasts.show("That can't be undone, since the library has changed again.", kind: :warning)
+  }
 }
 
 fn replace_everything(contents: Backup) {

@@ -1,6 +1,8 @@
 // The navigation round every screen.
 import icons { Icon }
 import router
+import widgets/toasts
+import widgets/tooltips
 import ../store
 
 pub view Frame(children: view()) {
@@ -22,6 +24,8 @@ pub view Frame(children: view()) {
         children()
       }
     </main>
+    <toasts.ToastList/>
+    <tooltips.Tooltips/>
   </div>
 }
 

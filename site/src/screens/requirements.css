@@ -16,6 +16,7 @@
   background: linear-gradient(color-mix(in srgb, var(--state-fill) 9%, var(--card)), var(--card) 6rem);
 }
 
+.requirement > * { margin: 0 }
 .requirement h2 { font-size: 1.2rem }
 
 .requirement li {

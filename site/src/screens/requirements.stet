@@ -1,4 +1,7 @@
 // The first screen, which says whether each requirement is proven today.
+import icons { Icon }
+import widgets/menus
+import ../parts/requirement_dialog { RequirementDialog }
 import ../parts/frame { Frame }
 import ../parts/status { ProofBadge, StatusBar, VariationChips }
 import ../rules/ids { RequirementId }
@@ -7,6 +10,7 @@ import ../rules/variations { covering, proof_of }
 import ../store
 
 view Requirements() at "/" in Frame {
+  var is_adding = false
   live ids = store.library.requirements.keys()
   live proven = @ids.count(id => proof_of(id, store.variations) == :proven)
 
@@ -22,7 +26,11 @@ view Requirements() at "/" in Frame {
       </h1>
       <p>"A pass counts for as long as its steps read the way they did when it was run."</p>
     </hgroup>
+    <div class="row">
+      <button on.click={@is_adding = true}><Icon name={icons.plus}/>"New requirement"</button>
+    </div>
   </header>
+  if @is_adding { <RequirementDialog on.close={@is_adding = false}/> }
   if not store.variations.is_empty() {
     <div class="stack summary"><StatusBar variations={store.variations}/></div>
   }
@@ -37,6 +45,7 @@ view Requirements() at "/" in Frame {
 }
 
 view RequirementCard(id: RequirementId, requirement: Requirement) {
+  var is_editing = false
   live state = proof_of(id, store.variations)
   live evidence = covering(id, store.variations)
 
@@ -44,6 +53,11 @@ view RequirementCard(id: RequirementId, requirement: Requirement) {
     <div class="row">
       <ProofBadge proof={@state}/>
       <span class="code">{id.code()}</span>
+      <menus.Menu class="ghost icon small end" aria-label="More for {id.code()}">
+        view label() { <Icon name={icons.ellipsis}/> }
+        <menus.MenuItem on.click={@is_editing = true}>"Edit"</menus.MenuItem>
+        <menus.MenuItem on.click={delete(id)}>"Delete"</menus.MenuItem>
+      </menus.Menu>
     </div>
     <hgroup>
       <h2>{requirement.title}</h2>
@@ -59,4 +73,14 @@ view RequirementCard(id: RequirementId, requirement: Requirement) {
       if @evidence.is_empty() { <li class="muted">"No case tests this yet."</li> }
     </ul>
   </article>
+  if @is_editing {
+    <RequirementDialog id={id} saved={requirement} on.close={@is_editing = false}/>
+  }
+}
+
+fn delete(id: RequirementId) {
+  store.change_with_undo(
+    "Deleted {id.code()}. Its cases are kept.",
+    it => it.delete_requirement(id),
+  )
 }

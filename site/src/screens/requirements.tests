@@ -1,4 +1,4 @@
-import test_tabs { css, open_tab }
+import test_tabs { css, open_tab, wait }
 
 with test_tabs
 
@@ -16,4 +16,48 @@ test "a first visit shows where each of the sample's requirements stands" {
     "The basket outlasts signing out",
     "Customer",
   ]
+}
+
+test "a new requirement needs a title, and isn't proven" {
+  tab = open_tab("/")
+  tab.click("New requirement")
+  tab.type("Title", "  ")
+  expect tab.is_disabled("Save")
+  tab.type("Title", " Gifts can be wrapped ")
+  tab.click("Save")
+  tab.reload()
+  expect tab.texts(css("[aria-label=R-7] h2")) == ["Gifts can be wrapped"]
+  expect tab.texts(css("h1")) == ["2 of 7 requirements proven"]
+}
+
+test "a reworded requirement stays proven" {
+  tab = open_tab("/")
+  tab.click("More for R-2")
+  tab.click("Edit")
+  tab.type("Title", "Search works")
+  tab.click("Save")
+  expect tab.texts(css("[aria-label=R-2] hgroup > *"))
+    == ["Search works", "By its title, its author or its ISBN."]
+  expect tab.texts(css("[aria-label=R-2] .proof")) == ["Proven"]
+}
+
+test "deleting a requirement can be undone" {
+  tab = open_tab("/")
+  tab.click("More for R-1")
+  tab.click("Delete")
+  expect tab.texts(css("h1")) == ["1 of 5 requirements proven"]
+  tab.click("Undo")
+  expect tab.texts(css("h1")) == ["2 of 6 requirements proven"]
+}
+
+test "Undo doesn't erase what another tab has done since" {
+  (tab, other) = (open_tab("/"), open_tab("/"))
+  tab.click("More for R-1")
+  tab.click("Delete")
+  other.click("More for R-6")
+  other.click("Delete")
+  wait(1s)
+  tab.click("Undo")
+  expect tab.is_visible("That can't be undone, since the library has changed again.")
+  expect tab.texts(css("h1")) == ["1 of 4 requirements proven"]
 }
