@@ -32,3 +32,69 @@ h1, h2, h3, p, li { overflow-wrap: anywhere }
 .quiet-link { color: inherit; text-decoration: none }
 .quiet-link:hover { text-decoration: underline }
 .bare { margin: 0; padding: 0; list-style: none }
+
+/* Steps are numbered straight through their shared groups. */
+.steps { display: grid; gap: 0.35rem; counter-reset: step }
+.step { position: relative; padding: 0.45rem 0.75rem 0.45rem 2.8rem; counter-increment: step }
+.step p { margin: 0; white-space: pre-wrap }
+
+.step::before {
+  content: counter(step);
+  position: absolute;
+  left: 0.7rem;
+  width: 1.4rem;
+  border-radius: 1rem;
+  background: color-mix(in srgb, currentColor 9%, transparent);
+  font: 600 0.75rem/1.4rem var(--font-sans);
+  text-align: center;
+}
+
+.expected { color: var(--muted-foreground) }
+.expected::before { content: "→ " / "Expect: " }
+
+.shared-block {
+  padding-block: 0.4rem 0.2rem;
+  border-radius: 0.5rem;
+  background: color-mix(in srgb, var(--shared) 6%, transparent);
+}
+
+.group-name {
+  display: inline-flex;
+  align-items: center;
+  gap: 0.35rem;
+  margin-inline: 0.9rem;
+  color: var(--shared);
+  font-size: 0.85rem;
+  font-weight: 600;
+}
+
+mark {
+  padding-inline: 0.25em;
+  border-radius: 0.3em;
+  background: color-mix(in srgb, currentColor 12%, transparent);
+  color: var(--value);
+}
+
+mark.lacks-value { color: var(--failed); outline: 1px dashed }
+
+.panel {
+  display: grid;
+  grid-template-columns: minmax(0, 1fr);
+  align-content: start;
+  gap: 0.7rem;
+  padding: 1rem 1.1rem;
+  border: 1px solid var(--border);
+  border-radius: 0.8rem;
+  background: var(--card);
+}
+
+.panel > * { margin: 0 }
+.panel h2 { font-size: 1.05rem }
+.panel.is-stale { border-color: var(--state-fill) }
+.panel.is-stale > h2 { color: var(--state) }
+
+.with-aside { display: grid; grid-template-columns: minmax(0, 1fr); align-items: start; gap: 1.25rem }
+
+@media (width > 68rem) {
+  .with-aside { grid-template-columns: minmax(0, 1fr) 23rem }
+}

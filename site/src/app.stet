@@ -1,5 +1,7 @@
 import calls { CallError }
 import ./parts/frame { Frame, Missing }
+import ./screens/case_detail
+import ./screens/cases
 import ./screens/requirements
 
 view NotFound(error: CallError) at else in Frame { <Missing what="page"/> }

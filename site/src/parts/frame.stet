@@ -6,15 +6,12 @@ import widgets/tooltips
 import ../store
 
 pub view Frame(children: view()) {
-  live section = router.segments().first() else ""
-
   <div class="shell side">
     <header>
       <a class="brand" href="/"><Icon name={icons.badge_check}/>"Stillgreen"</a>
       <nav>
-        <a href="/" aria-current={if @section == "" { "page" }}>
-          <Icon name={icons.shield_check}/>"Requirements"
-        </a>
+        <NavLink section=""><Icon name={icons.shield_check}/>"Requirements"</NavLink>
+        <NavLink section="cases"><Icon name={icons.list_checks}/>"Cases"</NavLink>
       </nav>
     </header>
     <main class="flow">
@@ -27,6 +24,14 @@ pub view Frame(children: view()) {
     <toasts.ToastList/>
     <tooltips.Tooltips/>
   </div>
+}
+
+view NavLink(section: Str, children: view()) {
+  live is_current = (router.segments().first() else "") == section
+
+  <a href="/{section}" aria-current={if @is_current { "page" }}>
+    children()
+  </a>
 }
 
 pub view Missing(what: Str) {

@@ -1,5 +1,6 @@
 // The ways of showing a state. Each has an icon or a word, so that none relies on color.
 import icons { Icon }
+import ../rules/runs { Outcome }
 import ../rules/variations { Proof, Status, Variation }
 
 pub view StatusIcon(status: Status) {
@@ -8,6 +9,23 @@ pub view StatusIcon(status: Status) {
     :stale => <Icon name={icons.history}/>
     :failed => <Icon name={icons.x}/>
     :not_run => <Icon name={icons.circle_dashed}/>
+  }
+}
+
+pub view StatusBadge(status: Status, words: Str? = none) {
+  <span class="pill is-{status.name}"><StatusIcon status={status}/>{words else status.label}</span>
+}
+
+pub view OutcomeBadge(outcome: Outcome, is_stale: Bool) {
+  (status, words) = match outcome {
+    :passed => (Status.passed, Text("Passed"))
+    :failed(step) => (Status.failed, "Failed at step {step}")
+  }
+
+  if is_stale {
+    <StatusBadge status={:stale} words="{words}, now stale"/>
+  } else {
+    <StatusBadge status={status} words={words}/>
   }
 }
 

@@ -126,6 +126,10 @@ spec fn has_rows(variations: [Variation], id: CaseId, case: Case) -> Bool {
   }
 }
 
+pub fn of_case(id: CaseId, variations: [Variation]) -> List<Variation> {
+  variations.filter(variation => variation.id.case == id)
+}
+
 pub fn covering(id: RequirementId, variations: [Variation]) -> List<Variation> {
   variations.filter(variation => variation.covers.has(id))
 }

@@ -1,0 +1,1 @@
+.tab-icon { display: inline-flex; color: var(--state) }

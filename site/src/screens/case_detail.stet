@@ -1,0 +1,96 @@
+// One case, a variation at a time: its steps, why it's stale, and its results.
+import widgets/relative_time { RelativeTime }
+import widgets/tabs
+import ../parts/frame { Frame, Missing }
+import ../parts/status { OutcomeBadge, StatusBadge, StatusIcon }
+import ../parts/wording { CaseSteps, StepsDiff }
+import ../rules/cases { Case }
+import ../rules/ids { CaseId }
+import ../rules/steps { braced }
+import ../rules/variations { Variation, of_case }
+import ../store
+
+view CaseDetail(id: Int, edit row: Int = 0) at "/cases/{id}" in Frame {
+  live variations = of_case(CaseId(id), store.variations)
+  live shown = @variations.first_where(it => Int(it.id.row) == @row) else @variations.first()
+
+  if store.library.cases.get(CaseId(id)) is some(case) and @shown is some(shown) {
+    <title>"{case.title} · Stillgreen"</title>
+    <Heading id={CaseId(id)} case={case}/>
+    <tabs.Tabs
+      id="variations"
+      aria-label="Variations"
+      items={@variations}
+      selected={shown}
+      on.select={@row = Int(value.id.row)}
+    >
+      view label(variation) {
+        <span class="tab-icon is-{variation.status().name}">
+          <StatusIcon status={variation.status()}/>
+        </span>
+        if variation.label.is_empty() { {variation.id.code()} } else { {variation.label} }
+      }
+    </tabs.Tabs>
+    <tabs.Panel id="variations" class="with-aside">
+      <Wording case={case} variation={shown}/>
+      <History variation={shown}/>
+    </tabs.Panel>
+  } else {
+    <Missing what="case"/>
+  }
+}
+
+view Heading(id: CaseId, case: Case) {
+  <header>
+    <hgroup>
+      <h1>{case.title}</h1>
+      for covered in case.covers {
+        requirement = store.library.requirements.get(covered) else continue
+        <p>"Covers {covered.code()}: {requirement.title}"</p>
+      }
+    </hgroup>
+  </header>
+}
+
+view Wording(case: Case, variation: Variation) {
+  <div class="panel">
+    <div class="row">
+      <h2>"Steps"</h2>
+      <span class="code">{variation.id.code()}</span>
+      <span class="end standing"><StatusBadge status={variation.status()}/></span>
+    </div>
+    if not variation.missing_values.is_empty() {
+      <p class="alert warning">
+        "This variation has no value for {variation.missing_values.map(name => braced(name)).join(", ")}."
+      </p>
+    }
+    row = case.rows.get(variation.id.row) else return
+    <CaseSteps case={case} values={row.values} groups={store.library.groups}/>
+  </div>
+}
+
+view History(variation: Variation) {
+  live runs = store.runs.filter(run => run.variation == variation.id).reversed()
+
+  <div class="stack">
+    if variation.status() == :stale and variation.latest is some(latest) {
+      <div class="panel is-stale">
+        <h2>"Reworded since its last run"</h2>
+        <StepsDiff before={latest.steps} after={variation.steps}/>
+      </div>
+    }
+    <div class="panel">
+      <h2>"Results"</h2>
+      if @runs.is_empty() { <p class="muted">"This variation has never been run."</p> }
+      for run in @runs {
+        <a class="row quiet-link past-run" href="/results/{run.id}">
+          <OutcomeBadge outcome={run.outcome} is_stale={run.is_stale(store.library)}/>
+          <small class="muted end">
+            if not run.tester.is_empty() { "{run.tester}, " }
+            <RelativeTime at={run.at} is_past={true}/>
+          </small>
+        </a>
+      }
+    </div>
+  </div>
+}
