@@ -36,7 +36,7 @@ h1, h2, h3, p, li { overflow-wrap: anywhere }
 /* Steps are numbered straight through their shared groups. */
 .steps { display: grid; gap: 0.35rem; counter-reset: step }
 .step { position: relative; padding: 0.45rem 0.75rem 0.45rem 2.8rem; counter-increment: step }
-.step p { margin: 0; white-space: pre-wrap }
+.instruction, .expected { display: block; margin: 0; white-space: pre-wrap; overflow-wrap: anywhere }
 
 .step::before {
   content: counter(step);

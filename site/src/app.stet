@@ -3,5 +3,6 @@ import ./parts/frame { Frame, Missing }
 import ./screens/case_detail
 import ./screens/cases
 import ./screens/requirements
+import ./screens/results
 
 view NotFound(error: CallError) at else in Frame { <Missing what="page"/> }

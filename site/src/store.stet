@@ -17,6 +17,8 @@ pub live library = @saved_library.value
 pub live runs = oldest_first(@saved_runs.all.values())
 pub live variations = survey(@library, @runs)
 
+pub fn find_run(id: Str) -> Run? { @saved_runs.all.get(id) }
+
 task offer_sample_at_first_visit {
   run while not @is_loading
 

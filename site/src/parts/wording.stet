@@ -44,6 +44,12 @@ view Marked(text: Str, values: Values?) {
   }
 }
 
+// A step that has already been expanded, exactly as it reads.
+pub view StepText(step: Step) {
+  <span class="instruction">{step.instruction}</span>
+  if not step.expected.is_empty() { <span class="expected">{step.expected}</span> }
+}
+
 pub view StepsDiff(before: [Step], after: [Step]) {
   <diff_view.Prose class="steps-diff" before={before.map(paragraph)} after={after.map(paragraph)}/>
 }

@@ -30,6 +30,19 @@ pub fn Run.is_stale(self, library: Library) -> Bool {
   library.wording(@variation) is some(wording) and wording != @steps
 }
 
+pub table Standing | label: Str   | reason: Str {
+  counts           | "Counts"     | "This is its variation's latest result, and the wording is the same today."
+  stale            | "Stale"      | "The wording has changed since, so this result no longer counts."
+  superseded       | "Superseded" | "The wording is the same today, but there's a later result."
+  retired          | "Retired"    | "Its variation has been deleted. The result is kept for the record."
+}
+
+pub fn Run.standing(self, library: Library, latest: Map<VariationId, Run>) -> Standing {
+  if library.wording(@variation) is none { return :retired }
+  if @is_stale(library) { return :stale }
+  if latest.get(@variation)?.id == @id { :counts } else { :superseded }
+}
+
 // Two tabs may give out the same number. A failure then goes last, so that it's the one that
 // counts.
 pub fn oldest_first(runs: [Run]) -> List<Run> {
