@@ -1,0 +1,30 @@
+import ./fixtures { all_passing, group, run_of, shop, variation }
+import ./ids { CaseId, GroupId }
+import ./variations { survey }
+
+fn whole_round() -> Round { Round.of(survey(shop(), all_passing()), all_passing()) }
+
+test "only a run since the gathering is done, and only while its wording lasts" {
+  var library = shop()
+  runs = all_passing() + [run_of(library, variation(1, 2), number: 2)]
+  expect survey(library, runs).map(it => whole_round().is_done(it)) == [false, true, false, false]
+  library.change_group(GroupId(1), group("Sign in", ["Knock"]))
+  expect not survey(library, runs).any(it => whole_round().is_done(it))
+}
+
+test "the next turn skips what's done or deleted, and goes round" {
+  var library = shop()
+  library.delete_case(CaseId(2))
+  round = whole_round()
+  members = round.members(survey(library, [run_of(library, variation(1, 1), number: 2)]))
+  expect round.next_after(variation(1, 2), members) == variation(3, 1)
+  expect round.next_after(variation(3, 1), members) == variation(1, 2)
+  expect round.next_after(variation(1, 2), members[..2]) is none
+}
+
+test "an attempt that was overtaken by an edit is stale as soon as it's recorded" {
+  var library = shop()
+  attempt = Attempt(survey(library, [])[0])
+  library.change_group(GroupId(1), group("Sign in", ["Knock"]))
+  expect attempt.finish(:passed, "a", "Ann", Moment.epoch(), []).is_stale(library)
+}
