@@ -4,5 +4,6 @@ import ./screens/case_detail
 import ./screens/cases
 import ./screens/requirements
 import ./screens/results
+import ./screens/run
 
-view NotFound(error: CallError) at else in Frame { <Missing what="page"/> }
+view NotFound(_error: CallError) at else in Frame { <Missing what="page"/> }

@@ -1,9 +1,11 @@
 // What the page keeps in the browser. Every change goes through this file.
+import page
 import storage
 import widgets/toasts
 import ./rules/backup { Backup }
 import ./rules/library { Library }
-import ./rules/runs { Run, oldest_first }
+import ./rules/rounds { Attempt }
+import ./rules/runs { Outcome, Run, oldest_first }
 import ./rules/sample
 import ./rules/variations { survey }
 
@@ -24,6 +26,13 @@ task offer_sample_at_first_visit {
 
   is_first_visit = @saved_library.found is none and not @saved_library.is_unreadable
   if is_first_visit and @runs.is_empty() { replace_everything(sample.bookshop(Clock.now())) }
+}
+
+pub fn record(attempt: Attempt, outcome: Outcome, tester: Str) {
+  // An Undo from before the run could take away the very row that was run.
+  offer_undo.stop()
+  run = attempt.finish(outcome, page.uuid(), tester, Clock.now(), @runs)
+  @saved_runs.set(run.id, run)
 }
 
 // Makes an edit to the newest saved library.

@@ -12,6 +12,8 @@ pub view Frame(children: view()) {
       <nav>
         <NavLink section=""><Icon name={icons.shield_check}/>"Requirements"</NavLink>
         <NavLink section="cases"><Icon name={icons.list_checks}/>"Cases"</NavLink>
+        <NavLink section="run"><Icon name={icons.play}/>"Run"</NavLink>
+        <NavLink section="results"><Icon name={icons.scroll_text}/>"Results"</NavLink>
       </nav>
     </header>
     <main class="flow">
@@ -29,7 +31,10 @@ pub view Frame(children: view()) {
 view NavLink(section: Str, children: view()) {
   live is_current = (router.segments().first() else "") == section
 
-  <a href="/{section}" aria-current={if @is_current { "page" }}>
+  <a
+    href={if section.is_empty() { "/" } else { "/{section}" }}
+    aria-current={if @is_current { "page" }}
+  >
     children()
   </a>
 }

@@ -22,7 +22,7 @@ pub view CaseSteps(case: Case, values: Values, groups: Groups) {
 }
 
 // Without `values`, the placeholders themselves are shown.
-pub view MarkedStep(step: Step, values: Values? = none) {
+pub view MarkedStep(step: Step, values: read Values? = none) {
   <div class="step">
     <p class="instruction"><Marked text={step.instruction} values={values}/></p>
     if not step.expected.is_empty() {
@@ -31,7 +31,7 @@ pub view MarkedStep(step: Step, values: Values? = none) {
   </div>
 }
 
-view Marked(text: Str, values: Values?) {
+view Marked(text: Str, values: read Values?) {
   for index, piece in pieces(text) key index {
     match piece {
       :plain(words) => "{words}"
@@ -48,6 +48,14 @@ view Marked(text: Str, values: Values?) {
 pub view StepText(step: Step) {
   <span class="instruction">{step.instruction}</span>
   if not step.expected.is_empty() { <span class="expected">{step.expected}</span> }
+}
+
+pub view MissingValues(names: [Text]) {
+  if not names.is_empty() {
+    <p class="alert warning">
+      "This variation has no value for {names.map(name => braced(name)).join(", ")}."
+    </p>
+  }
 }
 
 pub view StepsDiff(before: [Step], after: [Step]) {

@@ -1,13 +1,14 @@
 // One case, a variation at a time: its steps, why it's stale, and its results.
+import icons { Icon }
 import widgets/relative_time { RelativeTime }
 import widgets/tabs
 import ../parts/frame { Frame, Missing }
 import ../parts/status { OutcomeBadge, StatusBadge, StatusIcon }
-import ../parts/wording { CaseSteps, StepsDiff }
+import ../parts/wording { CaseSteps, MissingValues, StepsDiff }
 import ../rules/cases { Case }
 import ../rules/ids { CaseId }
-import ../rules/steps { braced }
 import ../rules/variations { Variation, of_case }
+import ../running
 import ../store
 
 view CaseDetail(id: Int, edit row: Int = 0) at "/cases/{id}" in Frame {
@@ -41,6 +42,8 @@ view CaseDetail(id: Int, edit row: Int = 0) at "/cases/{id}" in Frame {
 }
 
 view Heading(id: CaseId, case: Case) {
+  live variations = of_case(id, store.variations)
+
   <header>
     <hgroup>
       <h1>{case.title}</h1>
@@ -49,6 +52,12 @@ view Heading(id: CaseId, case: Case) {
         <p>"Covers {covered.code()}: {requirement.title}"</p>
       }
     </hgroup>
+    <div class="row">
+      <button class="primary" on.click={running.gather(@variations)}>
+        <Icon name={icons.play}/>
+        if @variations.size == 1 { "Run this case" } else { "Run {@variations.size} variations" }
+      </button>
+    </div>
   </header>
 }
 
@@ -59,11 +68,7 @@ view Wording(case: Case, variation: Variation) {
       <span class="code">{variation.id.code()}</span>
       <span class="end standing"><StatusBadge status={variation.status()}/></span>
     </div>
-    if not variation.missing_values.is_empty() {
-      <p class="alert warning">
-        "This variation has no value for {variation.missing_values.map(name => braced(name)).join(", ")}."
-      </p>
-    }
+    <MissingValues names={variation.missing_values}/>
     row = case.rows.get(variation.id.row) else return
     <CaseSteps case={case} values={row.values} groups={store.library.groups}/>
   </div>

@@ -3,6 +3,7 @@ import icons { Icon }
 import widgets/menus
 import ../parts/requirement_dialog { RequirementDialog }
 import ../parts/frame { Frame }
+import ../parts/gather_button { GatherButton }
 import ../parts/status { ProofBadge, StatusBar, VariationChips }
 import ../rules/ids { RequirementId }
 import ../rules/library { Requirement }
@@ -28,6 +29,7 @@ view Requirements() at "/" in Frame {
     </hgroup>
     <div class="row">
       <button on.click={@is_adding = true}><Icon name={icons.plus}/>"New requirement"</button>
+      <GatherButton class="primary" among={store.variations}/>
     </div>
   </header>
   if @is_adding { <RequirementDialog on.close={@is_adding = false}/> }
@@ -53,7 +55,9 @@ view RequirementCard(id: RequirementId, requirement: Requirement) {
     <div class="row">
       <ProofBadge proof={@state}/>
       <span class="code">{id.code()}</span>
-      <menus.Menu class="ghost icon small end" aria-label="More for {id.code()}">
+      <span class="end"></span>
+      <GatherButton class="ghost small" among={@evidence} purpose="for {id.code()}"/>
+      <menus.Menu class="ghost icon small" aria-label="More for {id.code()}">
         view label() { <Icon name={icons.ellipsis}/> }
         <menus.MenuItem on.click={@is_editing = true}>"Edit"</menus.MenuItem>
         <menus.MenuItem on.click={delete(id)}>"Delete"</menus.MenuItem>

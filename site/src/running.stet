@@ -1,0 +1,71 @@
+// The round that's being run. Every tab shares the list, and each has its own place in it.
+import json { Json }
+import router
+import storage
+import ./rules/ids { VariationId }
+import ./rules/rounds { Attempt, Round }
+import ./rules/runs { Outcome }
+import ./rules/variations { Variation }
+import ./store
+
+data Desk { open: Attempt? = none, set_aside: Map<VariationId, Attempt> = Map() }
+Desk is Json
+
+live saved_round = storage.slot("round", Round {})
+live saved_tester = storage.slot<Text>("tester", "")
+live desk = storage.slot("desk", Desk {}, area: :session)
+
+pub live round = @saved_round.value
+pub live tester = @saved_tester.value
+pub live attempt = @desk.value.open
+pub live members = @round.members(store.variations)
+pub live waiting = @members.filter(member => not @round.is_done(member))
+
+pub fn set_tester(name: Str) { @saved_tester.set(name) }
+
+pub fn gather(variations: [Variation]) {
+  @saved_round.set(Round.of(variations, store.runs))
+  turn_to(variations.first()?.id)
+  router.push("/run")
+}
+
+// Sets the open attempt aside, with its ticks, and opens another.
+pub fn turn_to(id: VariationId?) {
+  fresh = @members.first_where(member => member.id == id).map(member => Attempt(member))
+  @desk.change((edit it) => {
+    if it.open.take() is some(left) and left.is_begun() { it.set_aside[left.variation] = left }
+    if fresh is some(next) { it.open = it.set_aside.swap_remove(next.variation) else next }
+  })
+}
+
+// For coming back to the screen. An attempt that wasn't begun picks up the newest wording.
+pub fn resume() {
+  if @attempt is some(open) and open.is_begun() { return }
+  same = @members.first_where(member => member.id == @attempt?.variation)?.id
+  turn_to(same else @waiting.first()?.id)
+}
+
+pub fn skip() { move_on_from(@attempt?.variation else return) }
+
+fn move_on_from(id: VariationId) {
+  turn_to(@round.next_after(id, @members) else @waiting.first()?.id)
+}
+
+pub fn start_over(variation: Variation) {
+  fresh = Attempt(variation)
+  @desk.change(it => it.open = fresh)
+}
+
+pub fn tick_first(count: Int) {
+  @desk.change((edit it) => if edit it.open is some(open) { open.tick_first(count) })
+}
+
+pub fn set_note(note: Str) {
+  @desk.change((edit it) => if edit it.open is some(open) { open.note = note })
+}
+
+pub fn finish(outcome: Outcome) {
+  finished = @desk.change(it => it.open.take()) else return
+  store.record(finished, outcome, @tester)
+  move_on_from(finished.variation)
+}
