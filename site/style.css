@@ -93,6 +93,12 @@ mark.lacks-value { color: var(--failed); outline: 1px dashed }
 .panel.is-stale { border-color: var(--state-fill) }
 .panel.is-stale > h2 { color: var(--state) }
 
+.cards {
+  display: grid;
+  grid-template-columns: repeat(auto-fill, minmax(min(24rem, 100%), 1fr));
+  gap: 1rem;
+}
+
 .with-aside { display: grid; grid-template-columns: minmax(0, 1fr); align-items: start; gap: 1.25rem }
 
 @media (width > 68rem) {

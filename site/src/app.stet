@@ -2,6 +2,8 @@ import calls { CallError }
 import ./parts/frame { Frame, Missing }
 import ./screens/case_detail
 import ./screens/cases
+import ./screens/group_editor
+import ./screens/groups
 import ./screens/requirements
 import ./screens/results
 import ./screens/run

@@ -3,7 +3,7 @@ import page
 import storage
 import widgets/toasts
 import ./rules/backup { Backup }
-import ./rules/library { Library }
+import ./rules/library { Library, Refusal }
 import ./rules/rounds { Attempt }
 import ./rules/runs { Outcome, Run, oldest_first }
 import ./rules/sample
@@ -14,18 +14,19 @@ live saved_library = storage.slot("library", Library(), area: :unsent)
 // Runs pile up without limit, and two tabs may record at once, so each is a record of its own.
 live saved_runs = storage.records<Run>("runs")
 
-pub live is_loading = @saved_runs.is_loading
+pub var is_loading = true
 pub live library = @saved_library.value
 pub live runs = oldest_first(@saved_runs.all.values())
 pub live variations = survey(@library, @runs)
 
 pub fn find_run(id: Str) -> Run? { @saved_runs.all.get(id) }
 
-task offer_sample_at_first_visit {
-  run while not @is_loading
+task open {
+  run while not @saved_runs.is_loading
 
   is_first_visit = @saved_library.found is none and not @saved_library.is_unreadable
   if is_first_visit and @runs.is_empty() { replace_everything(sample.bookshop(Clock.now())) }
+  @is_loading = false
 }
 
 pub fn record(attempt: Attempt, outcome: Outcome, tester: Str) {
@@ -52,6 +53,8 @@ pub fn change_with_undo<E>(notice: Str, edit_library: pure fn(edit Library) fail
 
   offer_undo(notice, before, @library)
 }
+
+pub fn report(refusal: Refusal) { toasts.show(refusal.message, kind: :error) }
 
 action offer_undo(notice: Text, before: Library, after: Library) {
   restart if running

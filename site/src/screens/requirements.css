@@ -1,11 +1,5 @@
 .summary { --gap: 0.6rem }
 
-.requirements {
-  display: grid;
-  grid-template-columns: repeat(auto-fill, minmax(min(24rem, 100%), 1fr));
-  gap: 1rem;
-}
-
 .requirement {
   display: flex;
   flex-direction: column;

@@ -39,7 +39,7 @@ view Requirements() at "/" in Frame {
   if @ids.is_empty() {
     <p class="empty">"Begin with a requirement: one thing that your product has to do."</p>
   }
-  <div class="requirements">
+  <div class="cards">
     for id, requirement in store.library.requirements {
       <RequirementCard id={id} requirement={requirement}/>
     }

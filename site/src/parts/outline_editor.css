@@ -1,0 +1,6 @@
+.line { display: flex; flex: 1; align-items: start; gap: 0.3rem; min-width: 0 }
+.line > div { flex: 1; min-width: 0 }
+.fields { display: grid; grid-template-columns: 1.2rem minmax(0, 1fr); gap: 0.3rem }
+.fields .code { padding-top: 0.55rem }
+.fields textarea { min-height: 0; resize: none }
+.fields textarea:last-child:not(:focus) { border-color: var(--border); color: var(--muted-foreground) }
