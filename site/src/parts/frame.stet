@@ -12,6 +12,7 @@ pub view Frame(children: view()) {
       <nav>
         <NavLink section=""><Icon name={icons.shield_check}/>"Requirements"</NavLink>
         <NavLink section="cases"><Icon name={icons.list_checks}/>"Cases"</NavLink>
+        <NavLink section="groups"><Icon name={icons.blocks}/>"Shared steps"</NavLink>
         <NavLink section="run"><Icon name={icons.play}/>"Run"</NavLink>
         <NavLink section="results"><Icon name={icons.scroll_text}/>"Results"</NavLink>
       </nav>

@@ -48,7 +48,7 @@ pub view VariationChips(variations: [Variation]) {
       <a
         class="pill is-{status.name}"
         href="/cases/{Int(variation.id.case)}?row={Int(variation.id.row)}"
-        aria-label="{variation.id.code()} {variation.label}: {status.label}"
+        aria-label="{variation.caption()}: {status.label}"
       >
         <StatusIcon status={status}/>
         <span>

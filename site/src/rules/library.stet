@@ -38,6 +38,8 @@ pub fn Library.wording(self, id: VariationId) -> List<Step>? {
   case.wording(try case.rows.get(id.row), @groups)
 }
 
+pub fn Library.count_users(self, id: GroupId) -> Int { @cases.count((_, case) => case.uses(id)) }
+
 pub fn Library.add_requirement(edit self, take requirement: Requirement) -> RequirementId {
   claim every variation: VariationId { @wording(variation) == old @wording(variation) }
 

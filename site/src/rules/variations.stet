@@ -31,6 +31,8 @@ pub data Variation {
   latest: Run?,
 }
 
+pub fn Variation.caption(self) -> Text { "{@id.code()} {@label}".trim() }
+
 pub fn Variation.status(self) -> Status {
   claim (result == :stale) == (@latest is some(run) and run.steps != @steps)
   claim (result == :passed) == @has_current_pass()

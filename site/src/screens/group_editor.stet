@@ -2,11 +2,17 @@
 import router
 import ../parts/editing { ChangedElsewhere, LeavingGuard }
 import ../parts/frame { Frame, Missing }
+import ../parts/group_users { GroupUsers, JustReworded }
+import ../parts/impact_panel { ImpactPanel }
 import ../parts/outline_editor { OutlineEditor }
 import ../rules/cases { Group }
-import ../rules/ids { GroupId }
+import ../rules/ids { GroupId, VariationId }
+import ../rules/impact { rewordings }
+import ../rules/library { Library }
 import ../rules/outline { GroupDraft }
 import ../store
+
+data LastSave { group: Group, reworded: List<VariationId> }
 
 view NewGroup() at "/groups/new" in Frame { <GroupEditor id={none} saved={none}/> }
 
@@ -18,6 +24,7 @@ view GroupEditor(id: GroupId?, saved: Group?) {
   var opened = saved
   var draft = GroupDraft(saved)
   var has_tried_saving = false
+  var last_save: LastSave? = none
   live group = @draft.group()
   live is_changed = @group != GroupDraft(@opened).group()
 
@@ -38,12 +45,16 @@ view GroupEditor(id: GroupId?, saved: Group?) {
     if @draft.problem() is not none { return }
     edited = copy @group
     if id is some(known) and saved is not none {
+      before = copy store.variations
       store.change_with_undo(
         "Saved “{edited.name}”.",
         it => it.change_group(known, edited),
       ) catch refusal {
-        store.report(refusal)
+        return store.report(refusal)
       }
+
+      reworded = rewordings(before, store.library).map(change => change.id)
+      @last_save = LastSave { group: edited, reworded }
     } else {
       _ = store.change(it => it.add_group(edited))
       router.replace("/groups")
@@ -87,6 +98,23 @@ view GroupEditor(id: GroupId?, saved: Group?) {
         <button class="primary" disabled={not @is_changed}>"Save"</button>
       </footer>
     </form>
+    if id is some(known) and saved is some(current) {
+      if @is_changed {
+        <ImpactPanel edited={with_group(store.library, known, @group)}/>
+      } else if @last_save is some(last)
+          and last.group == current
+          and not last.reworded.is_empty() {
+        <JustReworded ids={last.reworded}/>
+      } else {
+        <GroupUsers id={known}/>
+      }
+    }
   </div>
   <LeavingGuard is_changed={@is_changed}/>
+}
+
+// A save that would be refused changes nothing.
+fn with_group(take library: Library, id: GroupId, group: Group) -> Library {
+  library.change_group(id, group) catch _ {}
+  library
 }

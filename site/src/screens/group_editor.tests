@@ -1,5 +1,5 @@
 import test_tabs { css, open_tab, wait }
-import ../gestures { tally }
+import ../gestures { pass_open_attempt, tally }
 
 with test_tabs
 
@@ -59,4 +59,62 @@ test "another tab's save is pointed out, and doesn't erase what's being typed" {
   expect tab.value("Step 1") == "Mine"
   tab.click("Open the newer version")
   expect tab.value("Step 1") == "Theirs"
+}
+
+test "the affected variations are listed before a save, and marked stale after it" {
+  tab = open_tab("/groups/1")
+  affected: List<Text> = [
+    "TC-1.1 Customer",
+    "TC-1.2 Book club member",
+    "TC-5.1 Customer",
+    "TC-6.1 Visa",
+    "TC-6.2 Mastercard",
+    "TC-7.1 No funds",
+  ]
+  tab.type("Step 1", "Open the shop and choose Log in")
+  expect tab.texts(css(".impact h2")) == ["3 passes will go stale"]
+  expect tab.texts(css(".impact b")) == ["R-1 will no longer be proven:"]
+  expect tab.texts(css(".impact small")) == affected
+  expect tab.texts(css(".impact .pill"))[2..4] == ["Pass goes stale", "Stays stale"]
+  tab.click("Save")
+  expect tab.texts(css(".reworded small")) == affected
+  expect tab.texts(css(".reworded .pill")) == ["Stale"; 6]
+  tab.click("Gather 6 to run")
+  expect tab.texts(css(".queue small")) == affected
+}
+
+test "a variation whose wording comes out the same isn't affected" {
+  tab = open_tab("/groups/1")
+  tab.type("Step 2", "Enter ada@example.com and its password, and press Continue")
+  expect tab.texts(css(".impact small")) == ["TC-1.2 Book club member"]
+  tab.click("Save")
+  expect tab.is_visible("That reworded 1 variation")
+  tab.click("Undo")
+  expect not tab.is_visible("That reworded 1 variation")
+}
+
+test "putting the old wording back makes its passes count again" {
+  tab = open_tab("/groups/3")
+  expect tab.texts(css(".users .quiet-link")) == ["Buy a book", "A declined card keeps the basket"]
+  tab.type("Step 3", "Press Pay now")
+  expect tab.is_visible("3 passes will count again.")
+  tab.click("Save")
+  expect tally(tab) == ["12", "0", "1", "1"]
+}
+
+test "an edit during a run doesn't get into its result" {
+  tab = open_tab("/cases/7")
+  tab.click("Run this case")
+  other = open_tab("/groups/3")
+  other.type("Step 3", "Press Buy")
+  other.click("Save")
+  wait(1s)
+  expect tab.is_visible("Start over with the new steps")
+  expect tab.texts(css(".instruction"))[6] == "Press Place order"
+  pass_open_attempt(tab)
+  expect tab.is_visible("0 of 1 done") and tab.texts(css(".instruction"))[6] == "Press Buy"
+  tab.click("Results")
+  tab.click(css("tbody tr:first-child a"))
+  expect tab.texts(css(".instruction"))[6] == "Press Place order"
+  expect tab.texts(css(".today h2")) == ["Stale"]
 }

@@ -26,9 +26,7 @@ view Groups() at "/groups" in Frame {
         <div class="row">
           <hgroup>
             <h2>{group.name}</h2>
-            <p>
-              "Used by {store.library.cases.count((_, case) => case.uses(id)).with_noun("case", "cases")}"
-            </p>
+            <p>"Used by {store.library.count_users(id).with_noun("case", "cases")}"</p>
           </hgroup>
           <a class="button small end" href="/groups/{Int(id)}" aria-label="Edit {group.name}">
             <Icon name={icons.pencil}/>"Edit"

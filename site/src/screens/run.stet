@@ -119,7 +119,7 @@ view Queue(heading: Str, members: [Variation]) {
         aria-current={if running.attempt?.variation == member.id { "true" }}
         on.click={running.turn_to(member.id)}
       >
-        <span>{member.title}<small class="muted">"{member.id.code()} {member.label}"</small></span>
+        <span>{member.title}<small class="muted">{member.caption()}</small></span>
         <StatusBadge status={member.status()}/>
       </button>
     }
