@@ -1,6 +1,7 @@
 // The navigation round every screen.
 import icons { Icon }
 import router
+import widgets/dialog
 import widgets/toasts
 import widgets/tooltips
 import ../store
@@ -24,6 +25,7 @@ pub view Frame(children: view()) {
         children()
       }
     </main>
+    <dialog.ConfirmDialog/>
     <toasts.ToastList/>
     <tooltips.Tooltips/>
   </div>

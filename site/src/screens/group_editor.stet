@@ -1,5 +1,7 @@
 // Writes a shared group.
+import icons { Icon }
 import router
+import widgets/dialog
 import ../parts/editing { ChangedElsewhere, LeavingGuard }
 import ../parts/frame { Frame, Missing }
 import ../parts/group_users { GroupUsers, JustReworded }
@@ -74,6 +76,11 @@ view GroupEditor(id: GroupId?, saved: Group?) {
       <h1>{heading}</h1>
       <p>"What you save here reaches every case that uses these steps."</p>
     </hgroup>
+    if id is some(known) and saved is some(current) {
+      <button class="ghost" on.click={delete(known, current.name)}>
+        <Icon name={icons.trash_2}/>"Delete group"
+      </button>
+    }
   </header>
   if saved != @opened {
     <ChangedElsewhere is_deleted={saved is none} on.reopen={reopen()}/>
@@ -117,4 +124,25 @@ view GroupEditor(id: GroupId?, saved: Group?) {
 fn with_group(take library: Library, id: GroupId, group: Group) -> Library {
   library.change_group(id, group) catch _ {}
   library
+}
+
+action delete(id: GroupId, name: Text) {
+  skip if running
+
+  users = store.library.count_users(id)
+  detail = if users == 0 {
+    "No case uses it."
+  } else {
+    "Its steps will first be copied into {users.with_noun("case", "cases")}, so no result will go stale."
+  }
+
+  if await dialog.confirm(
+    "Delete “{name}”?",
+    detail: detail,
+    accept: "Delete",
+    is_destructive: true,
+  ) {
+    store.change_with_undo("Deleted “{name}”.", it => it.delete_group(id))
+    router.replace("/groups")
+  }
 }

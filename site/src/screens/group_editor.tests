@@ -118,3 +118,19 @@ test "an edit during a run doesn't get into its result" {
   expect tab.texts(css(".instruction"))[6] == "Press Place order"
   expect tab.texts(css(".today h2")) == ["Stale"]
 }
+
+test "deleting a group leaves its steps in its cases, and every result as it was" {
+  tab = open_tab("/cases/5")
+  steps = tab.texts(css(".step"))
+  expect steps.size == 8
+  tab.visit("/groups/1")
+  tab.type("Step 1", "This was never saved")
+  tab.click("Delete group")
+  expect tab.is_visible("Its steps will first be copied into 4 cases, so no result will go stale.")
+  tab.click("Delete")
+  expect tab.texts(css("article h2")) == ["Put a book in the basket", "Check out"]
+  tab.visit("/cases/5")
+  expect tab.texts(css(".step")) == steps
+  expect tab.texts(css(".group-name")) == ["Put a book in the basket"]
+  expect tally(tab) == ["9", "3", "1", "1"]
+}
