@@ -1,6 +1,7 @@
 import calls { CallError }
 import ./parts/frame { Frame, Missing }
 import ./screens/case_detail
+import ./screens/case_editor
 import ./screens/cases
 import ./screens/group_editor
 import ./screens/groups

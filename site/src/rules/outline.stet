@@ -1,6 +1,7 @@
 // A list of steps while it's being edited, when some may still be blank.
 import unicode
-import ./cases { Group, Part }
+import ./cases { Group, Groups, Part }
+import ./ids { GroupId }
 import ./steps { Step }
 
 // The key lets a line keep its fields and the focus while others come and go.
@@ -21,6 +22,30 @@ pub fn Outline.remove(edit self, id: Int) { @lines.retain(line => line.id != id)
 
 pub fn Outline.reword(edit self, id: Int, take step: Step) {
   if edit @lines.first_where(line => line.id == id) is some(line) { line.part = :own(step) }
+}
+
+// A group takes the place of a blank step at the end, such as the one that a new case has.
+pub fn Outline.add_group(edit self, id: GroupId) {
+  if @lines.last()?.part is some(:own(step)) and step.is_empty() { _ = @lines.pop() }
+  @add(:shared(id))
+}
+
+// Replaces a shared group's line with a copy of its steps.
+pub fn Outline.copy_in(edit self, id: Int, groups: Groups) {
+  at = @lines.find_where(line => line.id == id) else return
+  for offset, step in @lines.remove(at).part.steps(groups) { _ = @insert(at + offset, :own(step)) }
+}
+
+pub fn Outline.copy_in_deleted(edit self, before: Groups, now: Groups) {
+  for line in copy @lines {
+    if line.part is :shared(id) and not now.has(id) { @copy_in(line.id, before) }
+  }
+}
+
+// The number of a line's first step.
+pub fn Outline.number_of(self, id: Int, groups: Groups) -> Int? {
+  at = try @lines.find_where(line => line.id == id)
+  @lines[..at].sum(line => line.part.steps(groups).size) + 1
 }
 
 fn Outline.insert(edit self, at: Size, take part: Part) -> Int {

@@ -1,5 +1,7 @@
 // One case, a variation at a time: its steps, why it's stale, and its results.
 import icons { Icon }
+import router
+import widgets/menus
 import widgets/relative_time { RelativeTime }
 import widgets/tabs
 import ../parts/frame { Frame, Missing }
@@ -53,12 +55,23 @@ view Heading(id: CaseId, case: Case) {
       }
     </hgroup>
     <div class="row">
+      <menus.Menu class="ghost icon" aria-label="More">
+        view label() { <Icon name={icons.ellipsis}/> }
+        <menus.MenuLink href="/cases/new?like={Int(id)}">"Duplicate"</menus.MenuLink>
+        <menus.MenuItem on.click={delete(id)}>"Delete"</menus.MenuItem>
+      </menus.Menu>
+      <a class="button" href="/cases/{Int(id)}/edit"><Icon name={icons.pencil}/>"Edit"</a>
       <button class="primary" on.click={running.gather(@variations)}>
         <Icon name={icons.play}/>
         if @variations.size == 1 { "Run this case" } else { "Run {@variations.size} variations" }
       </button>
     </div>
   </header>
+}
+
+fn delete(id: CaseId) {
+  store.change_with_undo("Deleted {id.code()}. Its results are kept.", it => it.delete_case(id))
+  router.replace("/cases")
 }
 
 view Wording(case: Case, variation: Variation) {

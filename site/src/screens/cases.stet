@@ -1,5 +1,6 @@
 // The table of all the cases.
 import fields
+import icons { Icon }
 import extra/data_table { DataTable, FilterOption, column }
 import ../parts/frame { Frame }
 import ../parts/status { VariationChips }
@@ -46,6 +47,7 @@ view Cases() at "/cases" in Frame {
       <h1>"Cases"</h1>
       <p>"Each row in a case's table of values is a variation, with a result of its own."</p>
     </hgroup>
+    <a class="button primary" href="/cases/new"><Icon name={icons.plus}/>"New case"</a>
   </header>
   <DataTable table={@table} label="Cases" empty="There are no cases yet.">
     view cell(line, field) {

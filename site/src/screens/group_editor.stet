@@ -90,10 +90,6 @@ view GroupEditor(id: GroupId?, saved: Group?) {
       <label>
         "Name" <input value={edit @draft.name} placeholder="Sign in" autofocus={id is none}/>
       </label>
-      <h2>"Steps"</h2>
-      <p class="muted">
-        "Write a placeholder such as " <mark>"\{email}"</mark> " for each case to fill in."
-      </p>
       <OutlineEditor outline={edit @draft.outline}/>
       if @has_tried_saving and @draft.problem() is some(problem) {
         <p class="alert danger" role="alert">{problem}</p>

@@ -60,6 +60,7 @@ view RequirementCard(id: RequirementId, requirement: Requirement) {
       <menus.Menu class="ghost icon small" aria-label="More for {id.code()}">
         view label() { <Icon name={icons.ellipsis}/> }
         <menus.MenuItem on.click={@is_editing = true}>"Edit"</menus.MenuItem>
+        <menus.MenuLink href="/cases/new?covers={Int(id)}">"Write a case"</menus.MenuLink>
         <menus.MenuItem on.click={delete(id)}>"Delete"</menus.MenuItem>
       </menus.Menu>
     </div>
@@ -74,7 +75,12 @@ view RequirementCard(id: RequirementId, requirement: Requirement) {
           <VariationChips variations={@evidence.filter(variation => variation.id.case == case_id)}/>
         </li>
       }
-      if @evidence.is_empty() { <li class="muted">"No case tests this yet."</li> }
+      if @evidence.is_empty() {
+        <li>
+          <span class="muted">"Nothing tests this yet."</span>
+          <a href="/cases/new?covers={Int(id)}">"Write a case for {id.code()}"</a>
+        </li>
+      }
     </ul>
   </article>
   if @is_editing {

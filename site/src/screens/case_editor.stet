@@ -1,0 +1,138 @@
+// Writes a case.
+import router
+import text_search
+import widgets/combobox { MultiSelect, Option }
+import ../parts/editing { ChangedElsewhere, LeavingGuard }
+import ../parts/frame { Frame, Missing }
+import ../parts/impact_panel { ImpactPanel }
+import ../parts/outline_editor { OutlineEditor }
+import ../rules/case_draft { CaseDraft }
+import ../rules/cases { Case }
+import ../rules/ids { CaseId, RequirementId }
+import ../rules/library { Library }
+import ../store
+
+// A new case may be for a requirement, or may begin as a copy of another.
+view NewCase(covers: Int? = none, like: Int? = none) at "/cases/new" in Frame {
+  start = if like is some(id) and store.library.cases.get(CaseId(id)) is some(original) {
+    Case(
+      "Copy of {original.title}",
+      original.parts,
+      rows: original.rows.values(),
+      covers: original.covers,
+    )
+  } else {
+    Case("", [], covers: store.library.requirements.keys().filter(id => Int(id) == covers))
+  }
+
+  <CaseEditor id={none} saved={none} start={start}/>
+}
+
+view EditCase(id: Int) at "/cases/{id}/edit" in Frame {
+  // The editor stays open if the case is deleted elsewhere, so that what's typed isn't lost.
+  var opened: Case? = store.library.cases.get(CaseId(id))
+
+  if @opened is some(start) {
+    <CaseEditor id={CaseId(id)} saved={store.library.cases.get(CaseId(id))} start={start}/>
+  } else {
+    <Missing what="case"/>
+  }
+}
+
+view CaseEditor(id: CaseId?, saved: Case?, start: Case) {
+  var opened = start
+  var draft = CaseDraft(start)
+  var has_tried_saving = false
+  live is_changed = @draft.case() != CaseDraft(@opened).case()
+  live heading = if id is some(known) { "Edit {known.code()}" } else { "New case" }
+
+  fn reopen() {
+    @opened = saved else return
+    @draft = CaseDraft(@opened)
+  }
+
+  fn submit() {
+    @has_tried_saving = true
+    if @draft.problem() is none {
+      save(if saved is none { none } else { id }, @draft.case(saved: saved)) catch refusal {
+        store.report(refusal)
+      }
+    }
+  }
+
+  <title>"{@heading} · Stillgreen"</title>
+  <header><h1>{@heading}</h1></header>
+  if id is not none and saved != @opened {
+    <ChangedElsewhere is_deleted={saved is none} on.reopen={reopen()}/>
+  }
+  <form class="stack" on.submit={submit()}>
+    <div class="with-aside">
+      <div class="panel">
+        <label>
+          "Title"
+          <input
+            value={edit @draft.title}
+            placeholder="What does it check?"
+            autofocus={id is none}
+          />
+        </label>
+        <CoversField covers={edit @draft.covers}/>
+        <OutlineEditor outline={edit @draft.outline} groups={store.library.groups}/>
+      </div>
+      if id is some(known) and saved is not none {
+        <ImpactPanel edited={with_case(store.library, known, @draft.case(saved: saved))}/>
+      }
+    </div>
+    if @has_tried_saving and @draft.problem() is some(problem) {
+      <p class="alert danger" role="alert">{problem}</p>
+    }
+    <div class="row">
+      <button class="primary" disabled={saved == @opened and not @is_changed}>"Save"</button>
+      <a
+        class="button ghost"
+        href={if id is some(known) { "/cases/{Int(known)}" } else { "/cases" }}
+      >
+        "Cancel"
+      </a>
+    </div>
+  </form>
+  <LeavingGuard is_changed={@is_changed}/>
+}
+
+view CoversField(edit covers: List<RequirementId>) {
+  var search = ""
+  live all = store.library.requirements.map((id, requirement) => {
+    Option { value: id.code(), label: "{id.code()} {requirement.title}" }
+  })
+
+  fn choose(chosen: [Option]) {
+    @covers =
+      store.library.requirements.keys().filter(id => chosen.any(it => it.value == id.code()))
+  }
+
+  <label for="covers">"Requirements that it covers"</label>
+  <MultiSelect
+    id="covers"
+    chosen={@all.filter(option => @covers.any(id => id.code() == option.value))}
+    options={@all.filter(option => text_search.contains(option.label, @search))}
+    no_options="No requirement matches."
+    on.search={@search = value}
+    on.change={choose(value)}
+  />
+}
+
+fn save(id: CaseId?, case: Case) {
+  if id is some(known) {
+    store.change_with_undo("Saved {known.code()}.", it => it.change_case(known, case))
+    router.replace("/cases/{Int(known)}")
+  } else {
+    added = store.change(it => it.add_case(case))
+    router.replace("/cases/{Int(added)}")
+  }
+}
+
+// A save that would be refused changes nothing.
+fn with_case(take library: Library, id: CaseId, case: Case) -> Library {
+  library.change_case(id, case) catch _ {}
+  library
+}
