@@ -1,8 +1,9 @@
 // A case while it's being edited.
 import unicode
-import ./cases { Case, Row }
+import ./cases { Case, Groups, Row }
 import ./ids { RequirementId, RowId }
 import ./outline { Outline }
+import ./steps { placeholders }
 
 // `saved_id` is none for a new row, which only gets its id as it's saved.
 pub data DraftRow { key id: Int, saved_id: RowId?, row: Row }
@@ -51,4 +52,52 @@ fn tidied(row: Row) -> Row {
 
 pub fn CaseDraft.problem(self) -> Text? {
   if unicode.trim(@title).is_empty() { "Give the case a title." } else { @outline.problem() }
+}
+
+// A new row starts with the last one's values, since most variations differ in only a few.
+pub fn CaseDraft.add_row(edit self) -> Int {
+  id = (@rows.map(draft => draft.id).max() else 0) + 1
+  values = @rows.last()?.row.values else Map()
+  @rows.push(DraftRow { id, saved_id: none, row: Row { values } })
+  id
+}
+
+// The last row stays, or the case would have nothing to run.
+pub fn CaseDraft.remove_row(edit self, id: Int) {
+  if @rows.size > 1 { @rows.retain(draft => draft.id != id) }
+}
+
+pub fn CaseDraft.change_row(edit self, id: Int, change: fn(edit Row)) {
+  if edit @rows.first_where(draft => draft.id == id) is some(draft) { change(edit draft.row) }
+}
+
+// The table has a column for each placeholder, including those in shared groups.
+pub fn CaseDraft.columns(self, groups: Groups) -> List<Text> { placeholders(@case().steps(groups)) }
+
+fn CaseDraft.names_with_values(self) -> Set<Text> {
+  Set.of(@rows.flat_map(draft => tidied(draft.row).values.keys()))
+}
+
+// Values are kept when their placeholder goes, since it may only have been renamed.
+pub fn CaseDraft.unused_names(self, groups: Groups) -> List<Text> {
+  columns = @columns(groups)
+  var unused = List<Text>()
+  for name in @names_with_values() {
+    if not columns.has(name) { unused.push(name) }
+  }
+
+  unused
+}
+
+pub fn CaseDraft.empty_columns(self, groups: Groups) -> List<Text> {
+  filled = @names_with_values()
+  @columns(groups).filter(name => not filled.has(name))
+}
+
+// Gives a name's values to another, or forgets them if there's none.
+pub fn CaseDraft.move_values(edit self, from: Str, to: Str?) {
+  for edit draft in @rows {
+    moved = draft.row.values.swap_remove(from) else continue
+    if to is some(name) { draft.row.values[name] = moved }
+  }
 }

@@ -6,6 +6,7 @@ import ../parts/editing { ChangedElsewhere, LeavingGuard }
 import ../parts/frame { Frame, Missing }
 import ../parts/impact_panel { ImpactPanel }
 import ../parts/outline_editor { OutlineEditor }
+import ../parts/values_editor { ValuesEditor }
 import ../rules/case_draft { CaseDraft }
 import ../rules/cases { Case }
 import ../rules/ids { CaseId, RequirementId }
@@ -83,6 +84,7 @@ view CaseEditor(id: CaseId?, saved: Case?, start: Case) {
         <ImpactPanel edited={with_case(store.library, known, @draft.case(saved: saved))}/>
       }
     </div>
+    <ValuesEditor draft={edit @draft} groups={store.library.groups}/>
     if @has_tried_saving and @draft.problem() is some(problem) {
       <p class="alert danger" role="alert">{problem}</p>
     }

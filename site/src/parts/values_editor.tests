@@ -1,0 +1,49 @@
+import test_tabs { css, open_tab }
+import ../gestures { tally }
+
+with test_tabs
+
+test "a placeholder gets a column, and each row becomes a variation" {
+  tab = open_tab("/cases/new")
+  tab.type("Title", "Change language")
+  tab.click("Use shared steps")
+  tab.click("Sign in")
+  tab.click("Add a step")
+  tab.type("Step 3", `Choose {name}`)
+  expect tab.texts(css("thead th"))[..3] == ["Name", `{email}`, `{name}`]
+  tab.type("email in row 1", "a@b.c")
+  tab.type("name in row 1", "Welsh")
+  tab.click("Add a variation")
+  tab.type("name in row 2", " Thai ")
+  tab.click("Save")
+  expect tab.texts(css("[role=tab]")) == ["a@b.c · Welsh", "a@b.c · Thai"]
+}
+
+test "changing or removing a row leaves the other rows' passes alone" {
+  tab = open_tab("/cases/3/edit")
+  tab.click("Remove row 1")
+  tab.type("query in row 1", "butler")
+  tab.type("Row 2's name", "By number")
+  expect tab.texts(css(".impact small")) == ["TC-3.1 By title", "TC-3.2 By author"]
+  expect tab.texts(css(".impact .pill")) == ["Removed", "Pass goes stale"]
+  tab.click("Save")
+  expect tally(tab) == ["7", "4", "1", "1"]
+}
+
+test "a renamed placeholder can take over its values, and its passes" {
+  tab = open_tab("/cases/3/edit")
+  tab.type("Step 1", `Type {words} in the search box`)
+  expect tab.texts(css(".impact h2")) == ["3 passes will go stale"]
+  tab.click(`Use them for {words}`)
+  expect tab.value("words in row 2") == "octavia butler"
+  tab.click("Save")
+  expect tally(tab) == ["9", "3", "1", "1"]
+}
+
+test "a new row has to be run before its requirement is proven again" {
+  tab = open_tab("/cases/3/edit")
+  tab.click("Add a variation")
+  expect tab.texts(css(".impact b")) == ["R-2 will no longer be proven:"]
+  tab.click("Save")
+  expect tally(tab) == ["9", "3", "1", "2"]
+}
