@@ -100,7 +100,10 @@ mark.lacks-value { color: var(--failed); outline: 1px dashed }
 }
 
 .with-aside { display: grid; grid-template-columns: minmax(0, 1fr); align-items: start; gap: 1.25rem }
+.with-aside > form { max-width: none; grid-template-columns: minmax(0, 1fr) }
+.with-aside > :only-child { grid-column: 1 / -1 }
 
-@media (width > 68rem) {
-  .with-aside { grid-template-columns: minmax(0, 1fr) 23rem }
+@media (width > 72rem) {
+  .with-aside { grid-template-columns: minmax(0, 1fr) 22rem }
+  .impact { position: sticky; top: 1rem; max-height: calc(100dvh - 2rem); overflow: auto }
 }

@@ -1,1 +1,2 @@
-input { width: 100%; min-width: 9rem }
+input { width: 100%; min-width: 0; font-size: 0.9rem }
+.panel :global(:is(th, td)) { padding-inline: 3px }

@@ -6,13 +6,17 @@ import ../rules/case_draft { CaseDraft }
 import ../rules/cases { Groups }
 import ../rules/steps { braced }
 
+const column_width = 140
+
 data TableLine { id: Int, number: Int, name: Text }
 pub TableLine is fields.Fields
 
 // The braces keep a placeholder such as {name} apart from the table's own columns.
 fn columns_for(names: [Text]) -> List<Column> {
-  var columns: List<Column> = [column("name", "Name", sortable: false)]
-  columns.append(names.map(name => column(braced(name), braced(name), has_data: false)))
+  var columns: List<Column> = [column("name", "Name", sortable: false, width: column_width)]
+  columns.append(
+    names.map(name => column(braced(name), braced(name), width: column_width, has_data: false))
+  )
   columns.push(actions_column("Remove"))
   columns
 }

@@ -66,8 +66,8 @@ view CaseEditor(id: CaseId?, saved: Case?, start: Case) {
   if id is not none and saved != @opened {
     <ChangedElsewhere is_deleted={saved is none} on.reopen={reopen()}/>
   }
-  <form class="stack" on.submit={submit()}>
-    <div class="with-aside">
+  <div class="with-aside">
+    <form class="stack" on.submit={submit()}>
       <div class="panel">
         <label>
           "Title"
@@ -80,24 +80,24 @@ view CaseEditor(id: CaseId?, saved: Case?, start: Case) {
         <CoversField covers={edit @draft.covers}/>
         <OutlineEditor outline={edit @draft.outline} groups={store.library.groups}/>
       </div>
-      if id is some(known) and saved is not none {
-        <ImpactPanel edited={with_case(store.library, known, @draft.case(saved: saved))}/>
+      <ValuesEditor draft={edit @draft} groups={store.library.groups}/>
+      if @has_tried_saving and @draft.problem() is some(problem) {
+        <p class="alert danger" role="alert">{problem}</p>
       }
-    </div>
-    <ValuesEditor draft={edit @draft} groups={store.library.groups}/>
-    if @has_tried_saving and @draft.problem() is some(problem) {
-      <p class="alert danger" role="alert">{problem}</p>
+      <div class="row">
+        <button class="primary" disabled={saved == @opened and not @is_changed}>"Save"</button>
+        <a
+          class="button ghost"
+          href={if id is some(known) { "/cases/{Int(known)}" } else { "/cases" }}
+        >
+          "Cancel"
+        </a>
+      </div>
+    </form>
+    if id is some(known) and saved is not none {
+      <ImpactPanel edited={with_case(store.library, known, @draft.case(saved: saved))}/>
     }
-    <div class="row">
-      <button class="primary" disabled={saved == @opened and not @is_changed}>"Save"</button>
-      <a
-        class="button ghost"
-        href={if id is some(known) { "/cases/{Int(known)}" } else { "/cases" }}
-      >
-        "Cancel"
-      </a>
-    </div>
-  </form>
+  </div>
   <LeavingGuard is_changed={@is_changed}/>
 }
 
