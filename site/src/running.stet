@@ -29,6 +29,11 @@ pub fn gather(variations: [Variation]) {
   router.push("/run")
 }
 
+pub fn forget_round() {
+  @saved_round.set(Round {})
+  @desk.set(Desk {})
+}
+
 // Sets the open attempt aside, with its ticks, and opens another.
 pub fn turn_to(id: VariationId?) {
   fresh = @members.first_where(member => member.id == id).map(member => Attempt(member))

@@ -15,6 +15,11 @@ live saved_library = storage.slot("library", Library(), area: :unsent)
 live saved_runs = storage.records<Run>("runs")
 
 pub var is_loading = true
+
+pub live is_damaged = @saved_library.is_unreadable
+  or @saved_runs.is_unavailable
+  or not @saved_runs.unreadable.is_empty()
+
 pub live library = @saved_library.value
 pub live runs = oldest_first(@saved_runs.all.values())
 pub live variations = survey(@library, @runs)
@@ -67,7 +72,8 @@ action offer_undo(notice: Text, before: Library, after: Library) {
   }
 }
 
-fn replace_everything(contents: Backup) {
+pub fn replace_everything(contents: Backup) {
+  offer_undo.stop()
   @saved_library.set(contents.library)
   for id in @saved_runs.all.keys() { @saved_runs.remove(id) }
   for run in contents.runs { @saved_runs.set(run.id, run) }

@@ -4,9 +4,13 @@ import router
 import widgets/dialog
 import widgets/toasts
 import widgets/tooltips
+import ../running
 import ../store
+import ./data_dialog { DataDialog }
 
 pub view Frame(children: view()) {
+  var shows_data = false
+
   <div class="shell side">
     <header>
       <a class="brand" href="/"><Icon name={icons.badge_check}/>"Stillgreen"</a>
@@ -14,17 +18,33 @@ pub view Frame(children: view()) {
         <NavLink section=""><Icon name={icons.shield_check}/>"Requirements"</NavLink>
         <NavLink section="cases"><Icon name={icons.list_checks}/>"Cases"</NavLink>
         <NavLink section="groups"><Icon name={icons.blocks}/>"Shared steps"</NavLink>
-        <NavLink section="run"><Icon name={icons.play}/>"Run"</NavLink>
+        <NavLink section="run">
+          <Icon name={icons.play}/>"Run"
+          if not running.waiting.is_empty() {
+            <span class="badge wide-only">"{running.waiting.size} left"</span>
+          }
+        </NavLink>
         <NavLink section="results"><Icon name={icons.scroll_text}/>"Results"</NavLink>
       </nav>
+      <div>
+        <button class="ghost" on.click={@shows_data = true}>
+          <Icon name={icons.hard_drive}/>"Your data"
+        </button>
+      </div>
     </header>
     <main class="flow">
+      if store.is_damaged {
+        <p class="alert danger" role="alert">
+          "Some of what's saved in this browser can't be read, so what's shown is incomplete. You can open a backup from Your data."
+        </p>
+      }
       if store.is_loading {
         <p class="muted" role="status">"Opening the library…"</p>
       } else {
         children()
       }
     </main>
+    if @shows_data { <DataDialog on.close={@shows_data = false}/> }
     <dialog.ConfirmDialog/>
     <toasts.ToastList/>
     <tooltips.Tooltips/>

@@ -1,7 +1,27 @@
 // A whole library with its results, as it's kept in a file.
 import json { Json }
+import ./cases { Case }
 import ./library { Library }
 import ./runs { Run }
 
 pub data Backup { library: Library, runs: List<Run> }
 pub Backup is Json { is_saved = true }
+
+// The file may have been written by hand, so this refuses what the page would never have saved.
+pub fn Backup.read(text: Str) -> Backup? {
+  backup = try json.try_decode<Backup>(text)
+  ids = backup.runs.map(run => run.id)
+  are_runs_distinct = Set.of(ids).size == ids.size and ids.all(id => fits_in_address(id))
+  are_cases_whole = backup.library.cases.all((_, case) => is_whole(case, backup.library))
+  if are_runs_distinct and are_cases_whole { backup } else { none }
+}
+
+fn fits_in_address(id: Str) -> Bool {
+  not id.is_empty() and id.bytes.all(byte => byte is 'a'..='z' | '0'..='9' | '-')
+}
+
+fn is_whole(case: Case, library: Library) -> Bool {
+  not case.steps(library.groups).is_empty()
+    and not case.rows.is_empty()
+    and case.rows.all((id, _) => Int(id) < case.next_row)
+}

@@ -1,5 +1,14 @@
 .summary { --gap: 0.6rem }
 
+.welcome {
+  max-width: none;
+  padding: 0.6rem 1.1rem;
+  border-radius: 0.8rem;
+  background: color-mix(in srgb, var(--shared) 9%, transparent);
+}
+
+.welcome a { color: var(--shared); font-weight: 600 }
+
 .requirement {
   display: flex;
   flex-direction: column;

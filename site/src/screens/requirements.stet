@@ -7,8 +7,11 @@ import ../parts/gather_button { GatherButton }
 import ../parts/status { ProofBadge, StatusBar, VariationChips }
 import ../rules/ids { RequirementId }
 import ../rules/library { Requirement }
+import ../rules/sample
 import ../rules/variations { covering, proof_of }
 import ../store
+
+const sample_library = sample.bookshop(Moment.epoch()).library
 
 view Requirements() at "/" in Frame {
   var is_adding = false
@@ -35,6 +38,12 @@ view Requirements() at "/" in Frame {
   if @is_adding { <RequirementDialog on.close={@is_adding = false}/> }
   if not store.variations.is_empty() {
     <div class="stack summary"><StatusBar variations={store.variations}/></div>
+  }
+  if store.library == sample_library {
+    <p class="welcome">
+      "This is a sample, for a bookshop. " <a href="/groups/1">"Reword its “Sign in” steps"</a>
+      " to see which passes stop counting, or start your own from Your data."
+    </p>
   }
   if @ids.is_empty() {
     <p class="empty">"Begin with a requirement: one thing that your product has to do."</p>

@@ -1,0 +1,58 @@
+import test_tabs { BrowserTab, css, open_tab }
+import ../gestures { pass_open_attempt, tally }
+
+with test_tabs
+
+fn open_file(tab: BrowserTab, contents: [u8]) {
+  tab.click("Your data")
+  tab.add_file("library.json", "application/json", contents)
+  tab.type(css("input[type=file]"), "library.json")
+}
+
+test "a download brings the library and its results to another browser" {
+  tab = open_tab("/")
+  tab.click("Gather 5 to run")
+  pass_open_attempt(tab)
+  tab.click("Your data")
+  tab.click("Download")
+  colleague = open_tab("/", browser: "colleague")
+  open_file(colleague, tab.downloads()[0].body)
+  colleague.click("Replace")
+  expect tally(colleague) == ["10", "3", "0", "1"]
+}
+
+test "a wrong file or a change of mind leaves everything alone" {
+  tab = open_tab("/")
+  open_file(tab, `{"cases": []}`)
+  expect tab.is_visible("That isn't a Stillgreen library, so nothing was changed.")
+  tab.click("Start empty")
+  tab.click("Cancel")
+  tab.click("Close")
+  expect tally(tab) == ["9", "3", "1", "1"]
+}
+
+test "an emptied library stays empty, and each screen says so" {
+  tab = open_tab("/")
+  tab.click("Gather 5 to run")
+  tab.click("Your data")
+  tab.click("Start empty")
+  tab.click("Replace")
+  for (address, words) in [
+    ("/", "Begin with a requirement"),
+    ("/cases", "There are no cases yet."),
+    ("/groups", "put those steps in a group"),
+    ("/run", "Nothing has been gathered"),
+    ("/results", "Nothing has been run yet."),
+  ] {
+    tab.visit(address)
+    expect tab.has_text(css("main"), words)
+  }
+}
+
+test "a saved library that can't be read is reported, and isn't replaced by the sample" {
+  tab = open_tab("/")
+  tab.store(:unsent, "library", "damaged")
+  tab.reload()
+  expect tab.has_text(css("main > [role=alert]"), "can't be read")
+  expect tab.stored(:unsent, "library") == "damaged"
+}

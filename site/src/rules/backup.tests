@@ -1,0 +1,21 @@
+import ./fixtures { own, run_of, shop, variation }
+
+test "a backup is refused if its runs can't be told apart" {
+  run = run_of(shop(), variation(1, 1))
+  expect Backup.read(json.encode(Backup { library: shop(), runs: [run] })) is not none
+  expect Backup.read(json.encode(Backup { library: shop(), runs: [run, run] })) is none
+  expect Backup.read(json.encode(Backup { library: shop(), runs: [Run { ..run, id: "" }] })) is none
+}
+
+test "a backup is refused if a case has no steps, no rows or a row id that's still free" {
+  whole = Case("Look", [own("Look")])
+  for case in [
+    Case { ..whole, parts: [] },
+    Case { ..whole, rows: Map() },
+    Case { ..whole, next_row: 1 },
+  ] {
+    var library = shop()
+    _ = library.add_case(case)
+    expect Backup.read(json.encode(Backup { library, runs: [] })) is none
+  }
+}
