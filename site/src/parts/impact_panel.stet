@@ -1,12 +1,17 @@
 // Says what an edit will cost, while it's still being typed.
-import ../rules/impact { Rewording, proofs_lost, rewordings }
+import ../rules/impact { Rewording, loses_proof, rewordings }
 import ../rules/library { Library }
-import ../rules/variations { Variation }
+import ../rules/variations { Variation, survey }
 import ../store
 import ./status { StatusBadge }
 
 // `edited` is the library as it would be after saving.
 pub view ImpactPanel(edited: Library) {
+  live afterward = survey(edited, store.runs)
+  live lacking = @afterward.count(
+    variation => not variation.missing_values.is_empty()
+      and @changes.any(change => change.id == variation.id)
+  )
   live changes = rewordings(store.variations, edited)
   live lost = @changes.count(change => change.loses_pass())
   live regained = @changes.count(change => change.regains_pass())
@@ -25,8 +30,12 @@ pub view ImpactPanel(edited: Library) {
     if @regained > 0 {
       <p>"{@regained.with_noun("pass", "passes")} will count again."</p>
     }
-    for id in proofs_lost(store.variations, edited, store.runs) {
-      requirement = edited.requirements.get(id) else continue
+    if @lacking > 0 {
+      <p>
+        "{@lacking.with_noun("variation", "variations")} will have a placeholder with no value."
+      </p>
+    }
+    for id, requirement in edited.requirements if loses_proof(id, store.variations, @afterward) {
       <p><b>"{id.code()} will no longer be proven: "</b>{requirement.title}</p>
     }
     for change in @changes {

@@ -56,20 +56,22 @@ view Cell(edit draft: CaseDraft, line: TableLine, field: Str, names: [Text]) {
   row = @draft.rows.first_where(it => it.id == line.id)?.row else return
 
   if names.first_where(name => braced(name) == field) is some(name) {
-    <input
+    <textarea
+      rows="1"
       aria-label="{name} in row {line.number}"
       placeholder="No value"
       value={row.values.get(name) else ""}
       on.input={@draft.change_row(line.id, (edit it) => it.values[name] = value)}
-    />
+    ></textarea>
   } else if field == "name" {
-    <input
+    <textarea
+      rows="1"
       id="row-{line.id}"
       aria-label="Row {line.number}'s name"
       placeholder="Optional"
       value={row.name}
       on.input={@draft.change_row(line.id, (edit it) => it.name = value)}
-    />
+    ></textarea>
   } else {
     <button
       type="button"

@@ -1,9 +1,8 @@
 // What an edit does to the variations, which can be worked out before it's saved.
 import ./ids { RequirementId, VariationId }
 import ./library { Library }
-import ./runs { Run }
 import ./steps { Step }
-import ./variations { Status, Variation, proof_of, survey }
+import ./variations { Status, Variation, proof_of }
 
 // `wording` is the variation's new one, or none if the edit removes it.
 pub data Rewording { key id: VariationId, before: Variation, wording: List<Step>? }
@@ -50,10 +49,6 @@ pub fn Rewording.loses_pass(self) -> Bool {
 
 pub fn Rewording.regains_pass(self) -> Bool { @status_after() == :passed }
 
-// The requirements that are proven now, and wouldn't be in `edited`.
-pub fn proofs_lost(variations: [Variation], edited: Library, runs: [Run]) -> List<RequirementId> {
-  afterward = survey(edited, runs)
-  edited.requirements.keys().filter(id => {
-    proof_of(id, variations) == :proven and proof_of(id, afterward) != :proven
-  })
+pub fn loses_proof(id: RequirementId, before: [Variation], after: [Variation]) -> Bool {
+  proof_of(id, before) == :proven and proof_of(id, after) != :proven
 }

@@ -134,3 +134,9 @@ test "deleting a group leaves its steps in its cases, and every result as it was
   expect tab.texts(css(".group-name")) == ["Put a book in the basket"]
   expect tally(tab) == ["9", "3", "1", "1"]
 }
+
+test "a new placeholder is pointed out, since the cases have no value for it" {
+  tab = open_tab("/groups/3")
+  tab.type("Step 3", `Press {button}`)
+  expect tab.is_visible("3 variations will have a placeholder with no value.")
+}
