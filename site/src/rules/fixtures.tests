@@ -1,4 +1,5 @@
 // Short ways to build the values that the rules' tests need.
+import ./backup { Backup }
 import ./cases { Case, Group, Part, Row }
 import ./ids { CaseId, RowId, VariationId }
 import ./library { Library, Requirement }
@@ -61,4 +62,22 @@ pub fn run_of(
 
 pub fn all_passing() -> List<Run> {
   [variation(1, 1), variation(1, 2), variation(2, 1), variation(3, 1)].map(id => run_of(shop(), id))
+}
+
+// Each of 50 requirements has 6 cases, and each case has 3 variations that have passed twice.
+pub fn large_backup() -> Backup {
+  var library = Library()
+  sign_in = Part.shared(library.add_group(group("Sign in", ["Open the shop", `Sign in as {user}`])))
+  parts = [sign_in] + List.filled_by(6, number => own("Do thing {number} for \{user}"))
+  rows = ["Ann", "Bo", "Cy"].map(user => row([("user", user)]))
+  for number in 0..50 {
+    covered = library.add_requirement(Requirement { title: "Requirement {number}" })
+    for _ in 0..6 {
+      _ = library.add_case(Case("A case", parts, rows: rows, covers: [covered]))
+    }
+  }
+
+  runs =
+    List.filled_by(1800, at => run_of(library, variation(at / 6 + 1, at % 3 + 1), number: at + 1))
+  Backup { library, runs }
 }
