@@ -157,3 +157,22 @@ pub fn needing_a_run(variations: [Variation]) -> List<Variation> {
 
   variations.filter(variation => variation.status() != :passed)
 }
+
+// The harm to rule out is a release that relies on steps which nobody has seen pass. This says so
+// from the library's side, so it would also catch a variation that the survey left out.
+pub proof fn nothing_is_proven_on_old_evidence(
+  library: Library,
+  runs: [Run],
+  id: RequirementId,
+  variation: VariationId,
+) {
+  claim if survey(library, runs) returns all
+      and proof_of(id, all) == :proven
+      and library.cases.get(variation.case) is some(case)
+      and case.covers.has(id)
+      and case.rows.has(variation.row) {
+    latest_of(variation, runs) is some(run)
+      and run.outcome == :passed
+      and library.wording(variation) == run.steps
+  }
+}

@@ -1,6 +1,6 @@
 import ./fixtures { all_passing, group, row, run_of, shop, variation }
 import ./ids { GroupId, RowId }
-import ./runs { oldest_first }
+import ./runs { Outcome, oldest_first }
 
 const sign_in = GroupId(1)
 const paying = RequirementId(1)
@@ -50,4 +50,55 @@ test "a requirement is proven only while all of its variations pass" {
   expect proof_of(paying, survey(library, all_passing()[1..])) == :stale
   failure = run_of(library, variation(3, 1), outcome: :failed(1))
   expect proof_of(paying, survey(library, all_passing() + [failure])) == :failing
+}
+
+table Phrase | text: Str {
+  general    | `Enter {user}`
+  for_ann    | "Enter Ann"
+  other      | "Knock"
+}
+
+table User | text: Str {
+  ann      | "Ann"
+  bo       | "Bo"
+}
+
+type Slot = Int where 0 <= it <= 1
+type Event = reword(Phrase) | set_user(Slot, User) | delete_group | run(Slot, has_passed: Bool)
+
+// The model follows TC-1's two rows, and knows only the one line of theirs that can change.
+test "statuses agree with a plain model, through any edits and runs" (events: List<Event>) {
+  var library = shop(), recorded = List<Run>()
+  var phrase = Phrase.general, users = [User.ann, User.bo]
+  var last: List<(Text, Bool)?> = [none, none]
+  for event in events {
+    match event {
+      :reword(next) => if library.groups.has(sign_in) {
+        library.change_group(sign_in, group("Sign in", ["Open", next.text]))
+        phrase = next
+      }
+      :set_user(slot, user) => {
+        var case = copy library.cases[CaseId(1)]
+        case.rows[RowId(slot + 1)] = row([("user", user.text)])
+        library.change_case(CaseId(1), case)
+        users[slot] = user
+      }
+      :delete_group => library.delete_group(sign_in)
+      :run(slot, has_passed) => {
+        outcome = if has_passed { Outcome.passed } else { :failed(1) }
+        recorded.push(run_of(library, variation(1, slot + 1), outcome: outcome))
+        last[slot] = (phrase.text.replace(`{user}`, users[slot].text), has_passed)
+      }
+    }
+
+    for index in 0..2 {
+      expected: Status = match last[index] {
+        none => :not_run
+        some((line, _)) if line != phrase.text.replace(`{user}`, users[index].text) => :stale
+        some((_, was_pass)) => if was_pass { :passed } else { :failed }
+      }
+
+      expect statuses(library, recorded)[index] == expected
+    }
+  }
 }
