@@ -20,6 +20,7 @@ pub live is_damaged = @saved_library.is_unreadable
   or @saved_runs.is_unavailable
   or not @saved_runs.unreadable.is_empty()
 
+pub live is_unsaved = @saved_library.has_failed or @saved_runs.has_failed
 pub live library = @saved_library.value
 pub live runs = oldest_first(@saved_runs.all.values())
 pub live variations = survey(@library, @runs)
@@ -30,7 +31,7 @@ task open {
   run while not @saved_runs.is_loading
 
   is_first_visit = @saved_library.found is none and not @saved_library.is_unreadable
-  if is_first_visit and @runs.is_empty() { replace_everything(sample.bookshop(Clock.now())) }
+  if is_first_visit and @runs.is_empty() { add_contents(sample.bookshop(Clock.now())) }
   @is_loading = false
 }
 
@@ -56,7 +57,7 @@ pub fn change_with_undo<E>(notice: Str, edit_library: pure fn(edit Library) fail
     was
   })
 
-  offer_undo(notice, before, @library)
+  if not @saved_library.has_failed { offer_undo(notice, before, @library) }
 }
 
 pub fn report(refusal: Refusal) { toasts.show(refusal.message, kind: :error) }
@@ -74,7 +75,11 @@ action offer_undo(notice: Text, before: Library, after: Library) {
 
 pub fn replace_everything(contents: Backup) {
   offer_undo.stop()
+  for id in @saved_runs.all.keys() + @saved_runs.unreadable { @saved_runs.remove(id) }
+  add_contents(contents)
+}
+
+fn add_contents(contents: Backup) {
   @saved_library.set(contents.library)
-  for id in @saved_runs.all.keys() { @saved_runs.remove(id) }
   for run in contents.runs { @saved_runs.set(run.id, run) }
 }

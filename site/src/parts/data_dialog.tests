@@ -56,3 +56,14 @@ test "a saved library that can't be read is reported, and isn't replaced by the 
   expect tab.has_text(css("main > [role=alert]"), "can't be read")
   expect tab.stored(:unsent, "library") == "damaged"
 }
+
+test "a save that the browser refuses isn't called saved" {
+  tab = open_tab("/groups/3")
+  for is_full in [true, false] {
+    tab.set_storage_full(is_full)
+    tab.type("Step 3", "Press {is_full}")
+    tab.click("Save")
+    expect tab.has_text(css("main"), "wouldn't save your latest changes") == is_full
+    expect tab.is_visible("Saved “Check out”.") != is_full
+  }
+}
