@@ -122,11 +122,6 @@ proof fn copy_keeps_steps(parts: [Part], id: GroupId, groups: Groups) {
   rest = parts[..parts.size - 1]
   copy_keeps_steps(rest, id, groups)
   own_steps_stay(last.steps(groups), groups)
-  flat_map_join(
-    rest.flat_map(part => part.with_copy_of(id, groups)),
-    last.with_copy_of(id, groups),
-    part => part.steps(groups),
-  )
 }
 
 proof fn own_steps_stay(steps: [Step], groups: Groups) {

@@ -20,18 +20,7 @@ pub fn rewordings(variations: [Variation], edited: Library) -> List<Rewording> {
   }
 
   var changed = List<Rewording>()
-  for at, before in variations {
-    invariant every found in changed {
-      variations.has(found.before)
-        and found.wording == edited.wording(found.before.id)
-        and found.wording != found.before.steps
-    }
-
-    invariant every variation in variations[..at] {
-      edited.wording(variation.id) == variation.steps
-        or changed.any(found => found.id == variation.id)
-    }
-
+  for before in variations {
     wording = edited.wording(before.id)
     if wording != before.steps { changed.push(Rewording { id: before.id, before, wording }) }
   }

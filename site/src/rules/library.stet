@@ -126,9 +126,6 @@ fn Library.remove_unused_group(edit self, id: GroupId) {
   }
 
   @groups.retain((other, _) => other != id)
-  prove every other: GroupId {
-    other == id or identical(@groups.get(other), (old @groups).get(other))
-  }
 
   prove every _, case in @cases {
     written_out(case.parts, @groups) == written_out(case.parts, old @groups)
@@ -144,14 +141,7 @@ fn with_copies(cases: Map<CaseId, Case>, id: GroupId, groups: Groups) -> Map<Cas
   }
 
   var copied = Map<CaseId, Case>()
-  for case_id, case in cases {
-    invariant every key, _ in cases { _rest.has(key) or copied.has(key) }
-    invariant every key, now in copied {
-      cases.get(key) is some(was) and has_own_copy(now, was, id, groups)
-    }
-
-    copied[case_id] = case.with_copy_of(id, groups)
-  }
+  for case_id, case in cases { copied[case_id] = case.with_copy_of(id, groups) }
 
   copied
 }

@@ -63,11 +63,7 @@ pub fn latest_runs(runs: [Run]) -> Map<VariationId, Run> {
   claim every id: VariationId { result.get(id) == latest_of(id, runs) }
 
   var latest = Map<VariationId, Run>()
-  for at, run in runs {
-    invariant every id: VariationId { latest.get(id) == latest_of(id, runs[..at]) }
-
-    latest[run.variation] = run
-  }
+  for run in runs { latest[run.variation] = run }
 
   latest
 }

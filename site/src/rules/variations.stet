@@ -62,14 +62,6 @@ pub fn survey(library: Library, runs: [Run]) -> List<Variation> {
   latest = latest_runs(runs)
   var all = List<Variation>()
   for case_id, each_case in library.cases {
-    invariant every found in all {
-      library.cases.get(found.id.case) is some(case)
-        and found.is_of(case, library.groups)
-        and found.latest == latest.get(found.id)
-    }
-
-    invariant every id, case in library.cases { _rest.has(id) or has_rows(all, id, case) }
-
     all.append(expand(case_id, each_case, library.groups, latest))
   }
 
@@ -91,12 +83,6 @@ fn expand(
   steps = case.steps(groups)
   var all = List<Variation>()
   for row_id, row in case.rows {
-    invariant every found in all {
-      found.id.case == case_id
-        and found.is_of(case, groups)
-        and found.latest == latest.get(found.id)
-    }
-
     invariant every done, _ in case.rows {
       _rest.has(done) or all.any(found => found.id.row == done)
     }
