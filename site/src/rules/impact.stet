@@ -16,7 +16,8 @@ pub fn rewordings(variations: [Variation], edited: Library) -> List<Rewording> {
   }
 
   claim every variation in variations {
-    edited.wording(variation.id) == variation.steps or result.any(found => found.id == variation.id)
+    edited.wording(variation.id) == variation.steps
+      or result.any(found => found.before == variation)
   }
 
   var changed = List<Rewording>()
