@@ -70,3 +70,14 @@ test "a deleted case's results keep their steps" {
   expect tab.texts(css(".instruction")) == ["Type middlemarch in the search box", "Press Enter"]
   expect tab.texts(css(".today h2")) == ["Retired"]
 }
+
+test "a case that's deleted elsewhere while it's being edited is saved as a new one" {
+  (tab, other) = (open_tab("/cases/2/edit"), open_tab("/cases/2"))
+  tab.type("Title", "Still wanted")
+  other.click("More")
+  other.click("Delete")
+  wait(1s)
+  expect tab.has_text(css("main"), "Saving will add it as a new one.")
+  tab.click("Save")
+  expect tab.address() == "/cases/9" and tab.texts(css("h1")) == ["Still wanted"]
+}

@@ -16,3 +16,9 @@ test "the search reads the expanded wording" {
   wait(1s)
   expect tab.texts(css("tbody .code")) == ["TC-3", "TC-5"]
 }
+
+test "a case sorts by its most urgent variation" {
+  tab = open_tab("/cases")
+  tab.click(css("thead th:nth-child(3) button"))
+  expect tab.texts(css("tbody .code"))[..4] == ["TC-4", "TC-6", "TC-7", "TC-8"]
+}

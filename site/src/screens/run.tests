@@ -1,4 +1,4 @@
-import test_tabs { css, open_tab, wait }
+import test_tabs { BrowserTab, css, open_tab, wait }
 import ../gestures { pass_open_attempt, tally, tick }
 
 with test_tabs
@@ -84,4 +84,32 @@ test "two tabs can share a round" {
     expect each_tab.texts(css("[aria-label=Done] small"))
       == ["TC-4.2 Zero copies", "TC-8.2 Expired code"]
   }
+}
+
+test "a finished round counts only its own results, which go first in their case's history" {
+  tab = open_tab("/")
+  tab.click("Gather 1 to run for R-3")
+  expect tab.texts(css("nav .badge")) == ["1 left"]
+  pass_open_attempt(tab)
+  expect tab.texts(css(".legend b")) == ["1", "0", "0", "0"]
+  tab.visit("/cases/4?row=2")
+  expect tab.texts(css(".past-run .pill")) == ["Passed", "Failed at step 3"]
+}
+
+fn reword_and_return(tab: BrowserTab, instruction: Str) {
+  tab.visit("/cases/2/edit")
+  tab.type("Step 1", instruction)
+  tab.click("Save")
+  tab.visit("/run")
+}
+
+test "new wording is picked up before the first tick, and after it only by starting over" {
+  tab = open_tab("/cases/2")
+  tab.click("Run this case")
+  reword_and_return(tab, "Knock")
+  tick(tab, 1)
+  reword_and_return(tab, "Ring")
+  expect tab.texts(css(".instruction"))[0] == "Knock"
+  tab.click("Start over with the new steps")
+  expect tab.texts(css(".instruction"))[0] == "Ring" and tab.count(css(".step :checked")) == 0
 }
