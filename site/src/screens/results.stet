@@ -41,7 +41,7 @@ view Results() at "/results" in Frame {
   live columns = [
     column("title", "Variation", cell_class: "wrap", also_shows: ["label", "note"]),
     column("outcome", "Result", filter: true),
-    column("standing", "Today", filter: true),
+    column("standing", "Standing", filter: true),
     column("tester", "Tester"),
     column("number", "When", searchable: false),
   ]
