@@ -13,3 +13,11 @@ pub fn tally(tab: BrowserTab) -> List<Text> {
   tab.click("Requirements")
   tab.texts(css(".legend b"))
 }
+
+// Every instruction and expected result that's on the screen, in order.
+pub fn shown_wording(tab: BrowserTab) -> List<Text> { tab.texts(css(".instruction, .expected")) }
+
+pub fn open_newest_result(tab: BrowserTab) {
+  tab.click("Results")
+  tab.click(css("tbody tr:first-child a"))
+}

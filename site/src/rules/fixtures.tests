@@ -1,7 +1,7 @@
 // Short ways to build the values that the rules' tests need.
 import ./backup { Backup }
 import ./cases { Case, Group, Part, Row }
-import ./ids { CaseId, RowId, VariationId }
+import ./ids { CaseId, GroupId, RowId, VariationId }
 import ./library { Library, Requirement }
 import ./runs { Outcome, Run }
 import ./steps { Step }
@@ -37,6 +37,14 @@ pub fn shop() -> Library {
     _ = library.add_case(case) catch _ { panic("its group was just added") }
   }
 
+  library
+}
+
+// The shop, once signing in has gained an expected result. No instruction is different.
+pub fn shop_expecting(expected: Str) -> Library {
+  var library = shop()
+  steps = [Step { instruction: "Open", expected }, step(`Enter {user}`)]
+  library.change_group(GroupId(1), Group { name: "Sign in", steps })
   library
 }
 

@@ -2,7 +2,7 @@
 import json { Json }
 import ./ids { VariationId }
 import ./runs { Outcome, Run, next_number }
-import ./steps { Step }
+import ./steps { Step, reads_the_same }
 import ./variations { Variation }
 
 pub data Round {
@@ -15,17 +15,33 @@ pub data Round {
 pub Round is Json
 
 pub fn Round.of(variations: [Variation], runs: [Run]) -> Round {
+  claim result.gathered == variations.map(variation => variation.id)
+  claim every run in runs { run.number < result.first_number }
+
   Round { gathered: variations.map(variation => variation.id), first_number: next_number(runs) }
 }
 
 // The gathered variations as they are now, without any that have been deleted.
 pub fn Round.members(self, variations: [Variation]) -> List<Variation> {
+  claim every member in result { variations.has(member) and @gathered.has(member.id) }
+  claim every variation in variations {
+    if @gathered.has(variation.id) { result.has(variation) }
+  }
+
   ids = Set.of(@gathered)
   variations.filter(variation => ids.has(variation.id))
 }
 
 // A variation that's reworded after its turn has to be run again.
 pub fn Round.is_done(self, variation: Variation) -> Bool {
+  claim result
+    == (variation.latest is some(latest)
+      and latest.number >= @first_number
+      and reads_the_same(latest.steps, variation.steps))
+
+  // A tester is never told that something is done while it's stale, or has never been run.
+  claim if result { variation.status() is :passed | :failed }
+
   variation.latest is some(run) and run.number >= @first_number and run.steps == variation.steps
 }
 

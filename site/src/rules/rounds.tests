@@ -1,4 +1,4 @@
-import ./fixtures { all_passing, group, run_of, shop, variation }
+import ./fixtures { all_passing, group, run_of, shop, shop_expecting, variation }
 import ./ids { CaseId, GroupId }
 import ./variations { survey }
 
@@ -10,6 +10,12 @@ test "only a run since the gathering is done, and only while its wording lasts" 
   expect survey(library, runs).map(it => whole_round().is_done(it)) == [false, true, false, false]
   library.change_group(GroupId(1), group("Sign in", ["Knock"]))
   expect not survey(library, runs).any(it => whole_round().is_done(it))
+}
+
+test "a variation has to be run again if only an expected result changes after its turn" {
+  runs = [run_of(shop_expecting("It opens"), variation(1, 1), number: 2)]
+  expect whole_round().is_done(survey(shop_expecting("It opens"), runs)[0])
+  expect not whole_round().is_done(survey(shop_expecting(each("", "It shuts")), runs)[0])
 }
 
 test "the next turn skips what's done or deleted, and goes round" {

@@ -2,7 +2,7 @@
 import json { Json }
 import ./ids { VariationId }
 import ./library { Library }
-import ./steps { Step }
+import ./steps { Step, reads_the_same }
 
 // Steps count from 1.
 pub type Outcome = passed | failed(step: Int)
@@ -27,6 +27,8 @@ pub Run is Json
 
 // Staleness is never stored. So a run counts again if its wording is put back.
 pub fn Run.is_stale(self, library: Library) -> Bool {
+  claim result == (library.wording(@variation) is some(today) and not reads_the_same(today, @steps))
+
   library.wording(@variation) is some(wording) and wording != @steps
 }
 
@@ -38,6 +40,11 @@ pub table Standing | label: Str   | reason: Str {
 }
 
 pub fn Run.standing(self, library: Library, latest: Map<VariationId, Run>) -> Standing {
+  spec is_current = library.wording(@variation) is some(today) and reads_the_same(today, @steps)
+  claim (result == :retired) == (library.wording(@variation) is none)
+  claim (result == :counts) == (is_current and latest.get(@variation)?.id == @id)
+  claim (result == :superseded) == (is_current and latest.get(@variation)?.id != @id)
+
   if library.wording(@variation) is none { return :retired }
   if @is_stale(library) { return :stale }
   if latest.get(@variation)?.id == @id { :counts } else { :superseded }

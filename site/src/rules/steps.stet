@@ -5,6 +5,15 @@ import unicode
 pub data Step { instruction: Text, expected: Text = "" }
 pub Step is Json
 
+// What the claims mean by the same wording. An expected result counts as much as an instruction.
+pub spec fn reads_the_same(these: [Step], those: [Step]) -> Bool {
+  claim result == (these == those)
+
+  these.size == those.size and every at, step in these {
+    step.instruction == those[at].instruction and step.expected == those[at].expected
+  }
+}
+
 // The value for each placeholder, by its name.
 pub type Values = Map<Text, Text>
 

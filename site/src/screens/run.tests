@@ -1,5 +1,5 @@
 import test_tabs { BrowserTab, css, open_tab, wait }
-import ../gestures { pass_open_attempt, tally, tick }
+import ../gestures { open_newest_result, pass_open_attempt, shown_wording, tally, tick }
 
 with test_tabs
 
@@ -112,4 +112,62 @@ test "new wording is picked up before the first tick, and after it only by start
   expect tab.texts(css(".instruction"))[0] == "Knock"
   tab.click("Start over with the new steps")
   expect tab.texts(css(".instruction"))[0] == "Ring" and tab.count(css(".step :checked")) == 0
+}
+
+const three_copies: List<Text> = [
+  "Search for Emma and open the first match",
+  "Press Add to basket",
+  "The basket's count goes up by one",
+  "Set its quantity to 3",
+  "The total is $27.00",
+]
+
+fn change_expected_count(tab: BrowserTab) {
+  tab.visit("/groups/2")
+  tab.type("Expected after step 2", "The basket's count goes up by two")
+  tab.click("Save")
+}
+
+test "a case, its sheet and its result show the same instructions and expected results" {
+  tab = open_tab("/cases/4")
+  expect shown_wording(tab) == three_copies
+  tab.click("Run 2 variations")
+  expect shown_wording(tab) == three_copies
+  if each(true, false) {
+    pass_open_attempt(tab)
+  } else {
+    tab.click("Fail…")
+    tab.click("Record the failure")
+  }
+
+  open_newest_result(tab)
+  expect shown_wording(tab) == three_copies
+}
+
+test "a new expected result reopens a done variation, and its result keeps the old one" {
+  tab = open_tab("/cases/4")
+  tab.click("Run 2 variations")
+  pass_open_attempt(tab)
+  expect tab.is_visible("1 of 2 done")
+  change_expected_count(tab)
+  tab.visit("/run")
+  expect tab.is_visible("0 of 2 done")
+  tab.click("Results")
+  expect tab.texts(css("tbody tr:first-child .pill")) == ["Passed, now stale"]
+  open_newest_result(tab)
+  expect shown_wording(tab) == three_copies and tab.texts(css(".today h2")) == ["Stale"]
+  expect tab.texts(css("del")) == ["one"] and tab.texts(css("ins")) == ["two"]
+  tab.click("Open the case")
+  expect tab.texts(css(".past-run .pill")) == ["Passed, now stale"; 2]
+}
+
+test "a sheet keeps its expected results, and warns, if one is changed in the middle of a run" {
+  tab = open_tab("/cases/4")
+  tab.click("Run 2 variations")
+  tick(tab, 1)
+  change_expected_count(open_tab("/"))
+  wait(1s)
+  expect shown_wording(tab) == three_copies and tab.texts(css("ins")) == ["two"]
+  tab.click("Start over with the new steps")
+  expect shown_wording(tab)[2] == "The basket's count goes up by two"
 }
