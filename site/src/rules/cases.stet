@@ -2,6 +2,7 @@
 import json { Json }
 import ./ids { GroupId, RequirementId, RowId }
 import ./steps { Step, Values, placeholders }
+import ./wording_spec { is_wording_of, steps_of, written_out }
 
 // Steps that many cases share, such as signing in.
 pub data Group { name: Text, steps: List<Step> }
@@ -44,6 +45,8 @@ pub fn Case.add_row(edit self, take row: Row) {
 }
 
 pub fn Part.steps(self, groups: Groups) -> List<Step> {
+  claim result == steps_of(self, groups)
+
   match self {
     :own(step) => [step]
     :shared(id) => groups.get(id)?.steps else []
@@ -52,11 +55,15 @@ pub fn Part.steps(self, groups: Groups) -> List<Step> {
 
 // The steps with each group written out, and the placeholders still in them.
 pub fn Case.steps(self, groups: Groups) -> List<Step> {
+  claim result == written_out(@parts, groups)
+
   @parts.flat_map(part => part.steps(groups))
 }
 
 // The expanded wording of one variation. This is all that a result's staleness depends on.
 pub fn Case.wording(self, row: Row, groups: Groups) -> List<Step> {
+  claim is_wording_of(result, written_out(@parts, groups), row.values)
+
   @steps(groups).map(step => step.filled(row.values))
 }
 
@@ -98,11 +105,6 @@ pub fn Row.missing_values(self, steps: [Step]) -> List<Text> {
   placeholders(steps).filter(name => not @values.has(name))
 }
 
-// What `Case.steps` returns, for proofs about a list that the code never builds.
-pub spec fn written_out(parts: [Part], groups: Groups) -> [Step] {
-  parts.flat_map(part => part.steps(groups))
-}
-
 // A case's steps depend only on the groups that it uses.
 pub proof fn ignores_other_groups(case: Case, before: Groups, after: Groups) {
   require every id: GroupId {
@@ -111,12 +113,17 @@ pub proof fn ignores_other_groups(case: Case, before: Groups, after: Groups) {
 
   claim written_out(case.parts, before) == written_out(case.parts, after)
 
-  flat_map_same(case.parts, part => part.steps(before), case.parts, part => part.steps(after))
+  flat_map_same(
+    case.parts,
+    part => steps_of(part, before),
+    case.parts,
+    part => steps_of(part, after),
+  )
 }
 
 proof fn copy_keeps_steps(parts: [Part], id: GroupId, groups: Groups) {
-  claim parts.flat_map(part => part.with_copy_of(id, groups)).flat_map(part => part.steps(groups))
-    == parts.flat_map(part => part.steps(groups))
+  claim written_out(parts.flat_map(part => part.with_copy_of(id, groups)), groups)
+    == written_out(parts, groups)
 
   last = parts.last() else return
   rest = parts[..parts.size - 1]
@@ -125,7 +132,7 @@ proof fn copy_keeps_steps(parts: [Part], id: GroupId, groups: Groups) {
 }
 
 proof fn own_steps_stay(steps: [Step], groups: Groups) {
-  claim steps.map(step => Part.own(step)).flat_map(part => part.steps(groups)) == steps
+  claim written_out(steps.map(step => Part.own(step)), groups) == steps
 
   if steps.size > 0 { own_steps_stay(steps[..steps.size - 1], groups) }
 }

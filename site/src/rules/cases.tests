@@ -19,6 +19,14 @@ test "a row fills a case's own steps and its groups' steps" {
     == ["Open", "Enter Ann", "Pay 5", "Leave", "Open", "Enter Ann"].map(step)
 }
 
+test "a row fills expected results too, in a case's own steps and its groups'" {
+  asking = Step { instruction: `Ask {user}`, expected: `{user} owes {sum}` }
+  var all = groups()
+  all[sign_in] = Group { name: "Ask", steps: [asking] }
+  expect Case("Pay", [:shared(sign_in), :own(asking)]).wording(row([("user", "Ann")]), all)
+    == [Step { instruction: "Ask Ann", expected: `Ann owes {sum}` }; 2]
+}
+
 test "a copy of a group goes wherever it was used, with its placeholders" {
   (open, enter) = (own("Open"), own(`Enter {user}`))
   expect paying().with_copy_of(sign_in, groups()).parts

@@ -1,8 +1,9 @@
 // The requirements, shared groups and cases, and every way in which they can change.
 import json { Json }
-import ./cases { Case, Group, Groups, has_own_copy, ignores_other_groups, written_out }
+import ./cases { Case, Group, Groups, has_own_copy, ignores_other_groups }
 import ./ids { CaseId, GroupId, RequirementId, VariationId }
 import ./steps { Step }
+import ./wording_spec { is_wording_of, written_out }
 
 pub data Requirement { title: Text, detail: Text = "" }
 pub Requirement is Json
@@ -34,6 +35,13 @@ pub fn Library.new() -> Library { Library {} }
 
 // What a tester would follow today. It's none if the case or the row has been deleted.
 pub fn Library.wording(self, id: VariationId) -> List<Step>? {
+  claim if @cases.get(id.case) is some(its_case) and its_case.rows.get(id.row) is some(row) {
+    result is some(wording)
+      and is_wording_of(wording, written_out(its_case.parts, @groups), row.values)
+  } else {
+    result is none
+  }
+
   case = try @cases.get(id.case)
   case.wording(try case.rows.get(id.row), @groups)
 }

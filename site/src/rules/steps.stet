@@ -1,6 +1,9 @@
 // Steps, and the {placeholders} in them that a row of values fills in.
 import json { Json }
 import unicode
+import ./wording_spec { filled_in, is_spelled_as_name, value_for }
+
+part lemmas/steps
 
 pub data Step { instruction: Text, expected: Text = "" }
 pub Step is Json
@@ -31,12 +34,16 @@ pub fn Step.is_empty(self) -> Bool { @instruction.is_empty() and @expected.is_em
 
 // A placeholder with no value stays as it's written. A value is never searched for placeholders.
 pub fn fill(text: Str, values: Values) -> Text {
-  pieces(text)
-    .map(piece => match piece {
-      :plain(words) => words
-      :placeholder(name) => values.get(name) else braced(name)
-    })
-    .join("")
+  claim result == filled_in(text, values)
+
+  all = pieces(text)
+  texts = all.map(piece => match piece {
+    :plain(words) => words
+    :placeholder(name) => values.get(name) else braced(name)
+  })
+
+  proof joins_pieces(all, texts, values)
+  texts.join("")
 }
 
 pub fn braced(name: Str) -> Text { "\{{name}}" }
@@ -54,8 +61,15 @@ pub fn placeholders(steps: [Step]) -> List<Text> {
 }
 
 pub fn pieces(text: Str) -> List<Piece> {
+  claim every values: Values { read_out(result, values) == filled_in(text, values) }
+
+  spec parts = text.bytes.parts('{')
   var found = List<Piece>()
   for index, part in text.split('{').list() {
+    invariant every values: Values {
+      read_out(found, values) == filled_in(parts[..index].join("\{"), values)
+    }
+
     (name, rest) = part.cut('}')
     if index == 0 {
       found.push(:plain(part))
@@ -65,13 +79,39 @@ pub fn pieces(text: Str) -> List<Piece> {
     } else {
       found.push(:plain("\{{part}"))
     }
+
+    prove every values: Values {
+      read_out(found, values) == filled_in(parts[..index + 1].join("\{"), values)
+    } by {
+      plain_text_stays(part, values)
+      fills_one_placeholder(part, values)
+      splits_at_brace(parts[..index].join("\{"), part, values)
+    }
   }
 
+  proof parts_rejoin(text, parts, "\{")
   found
+}
+
+spec fn read_out(all: [Piece], values: Values) -> [u8] {
+  all.flat_map(piece => piece.reading(values))
+}
+
+spec fn Piece.reading(self, values: Values) -> [u8] {
+  match self {
+    :plain(words) => words.bytes
+    :placeholder(name) => if values.get(name) is some(value) {
+      value.bytes
+    } else {
+      "\{" + name.bytes + "}"
+    }
+  }
 }
 
 // Names have no punctuation, so the braces in a step that quotes JSON or CSS are left alone.
 fn is_name(text: Str) -> Bool {
+  claim result == is_spelled_as_name(text)
+
   not text.is_empty() and text.trim() == text and text.bytes.all(is_name_byte)
 }
 
