@@ -1,5 +1,7 @@
 // What a person does again and again in the page tests.
+import json
 import test_tabs { BrowserTab, css }
+import ./rules/sample
 
 pub fn tick(tab: BrowserTab, number: Int) { tab.click(css("label.step:nth-child({number}) input")) }
 
@@ -20,4 +22,18 @@ pub fn shown_wording(tab: BrowserTab) -> List<Text> { tab.texts(css(".instructio
 pub fn open_newest_result(tab: BrowserTab) {
   tab.click("Results")
   tab.click(css("tbody tr:first-child a"))
+}
+
+pub fn open_file(tab: BrowserTab, contents: [u8]) {
+  tab.click("Your data")
+  tab.add_file("library.json", "application/json", contents)
+  tab.type(css("input[type=file]"), "library.json")
+}
+
+// Opens the sample from a file in which someone has replaced some text by hand.
+pub fn open_edited_sample(tab: BrowserTab, from: Str, to: Str) {
+  text = json.encode(sample.bookshop(Moment.epoch()))
+  expect text.contains(from)
+  open_file(tab, text.replace(from, to))
+  tab.click("Replace")
 }

@@ -1,13 +1,7 @@
-import test_tabs { BrowserTab, css, open_tab }
-import ../gestures { pass_open_attempt, tally }
+import test_tabs { css, open_tab }
+import ../gestures { open_file, pass_open_attempt, tally }
 
 with test_tabs
-
-fn open_file(tab: BrowserTab, contents: [u8]) {
-  tab.click("Your data")
-  tab.add_file("library.json", "application/json", contents)
-  tab.type(css("input[type=file]"), "library.json")
-}
 
 test "a download brings the library and its results to another browser" {
   tab = open_tab("/")

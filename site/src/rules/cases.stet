@@ -131,7 +131,7 @@ proof fn copy_keeps_steps(parts: [Part], id: GroupId, groups: Groups) {
   own_steps_stay(last.steps(groups), groups)
 }
 
-proof fn own_steps_stay(steps: [Step], groups: Groups) {
+pub proof fn own_steps_stay(steps: [Step], groups: Groups) {
   claim written_out(steps.map(step => Part.own(step)), groups) == steps
 
   if steps.size > 0 { own_steps_stay(steps[..steps.size - 1], groups) }

@@ -1,5 +1,5 @@
 import test_tabs { css, open_tab, wait }
-import ../gestures { pass_open_attempt, tally }
+import ../gestures { open_edited_sample, pass_open_attempt, tally }
 
 with test_tabs
 
@@ -19,6 +19,15 @@ test "a new name, stray spaces and a blank step make nothing stale" {
   tab.type("Step 2", " Press Add to basket\n")
   tab.click("Add a step")
   expect tab.is_focused("Step 3")
+  tab.click("Save")
+  expect tally(tab) == ["9", "3", "1", "1"]
+}
+
+test "a new name makes nothing stale, even if the steps came from a file with stray spaces" {
+  tab = open_tab("/")
+  open_edited_sample(tab, "The home page opens", "The home page opens ")
+  tab.visit("/groups/1")
+  tab.type("Name", "Log in")
   tab.click("Save")
   expect tally(tab) == ["9", "3", "1", "1"]
 }
