@@ -21,7 +21,5 @@ fn fits_in_address(id: Str) -> Bool {
 }
 
 fn is_whole(case: Case, library: Library) -> Bool {
-  not case.steps(library.groups).is_empty()
-    and not case.rows.is_empty()
-    and case.rows.all((id, _) => Int(id) < case.next_row)
+  not case.steps(library.groups).is_empty() and not case.rows.is_empty()
 }

@@ -8,14 +8,13 @@ test "a backup is refused if its runs can't be told apart" {
 }
 
 test "a backup is refused if a case has no steps, no rows or a row id that's still free" {
-  whole = Case("Look", [own("Look")])
-  for case in [
-    Case { ..whole, parts: [] },
-    Case { ..whole, rows: Map() },
-    Case { ..whole, next_row: 1 },
-  ] {
+  for case in [Case("Look", []), Case("Look", [own("Look")], rows: [])] {
     var library = shop()
     _ = library.add_case(case)
     expect Backup.read(json.encode(Backup { library, runs: [] })) is none
   }
+
+  whole = json.encode(Backup { library: shop(), runs: [] })
+  expect Backup.read(whole) is not none
+  expect Backup.read(whole.replace(`"next_row":3`, `"next_row":2`)) is none
 }

@@ -1,7 +1,8 @@
 // A case while it's being edited.
 import unicode
 import ./cases { Case, Groups, Row }
-import ./ids { RequirementId, RowId }
+import ./ids { CaseId, RequirementId, RowId }
+import ./library { Library }
 import ./outline { Outline }
 import ./steps { placeholders }
 
@@ -15,6 +16,9 @@ pub type CaseDraft {
   pub readonly rows: List<DraftRow>,
   next_row: Int,
 }
+  claim every draft in @rows {
+    if draft.saved_id is some(id) { Int(id) < @next_row }
+  }
 
 pub fn CaseDraft.new(case: Case) -> CaseDraft {
   CaseDraft {
@@ -26,18 +30,32 @@ pub fn CaseDraft.new(case: Case) -> CaseDraft {
   }
 }
 
-// The case to save in place of `saved`, to which another tab may have added rows meanwhile.
+// The case to save in place of `saved`, whose rows another tab may have changed meanwhile. A row
+// that it removed is saved as a new one.
 pub fn CaseDraft.case(self, saved: read Case? = none) -> Case {
+  claim if saved is some(was) { result.reuses_no_id(was) }
+
+  // An old id only goes to the row that was opened with it.
+  claim every id, _ in result.rows {
+    @rows.any(draft => draft.saved_id == id) or Int(id) >= (saved?.next_row else 1)
+  }
+
   var case = Case(unicode.trim(@title), @outline.parts(), rows: [], covers: @covers)
-  case.next_row = max(@next_row, saved?.next_row else 1)
+  case.reserve_rows_below(max(@next_row, saved?.next_row else 1))
   for draft in @rows {
-    match draft.saved_id {
-      some(id) => case.rows[id] = tidied(draft.row)
-      none => case.add_row(tidied(draft.row))
+    if draft.saved_id is some(id) and (saved?.rows.has(id) else true) {
+      case.put_row(id, tidied(draft.row))
+    } else {
+      case.add_row(tidied(draft.row))
     }
   }
 
   case
+}
+
+// New rows get their ids here, from the very case that's being replaced.
+pub fn CaseDraft.save_over(self, id: CaseId, edit library: Library) {
+  library.change_case(id, @case(saved: library.cases.get(id)))
 }
 
 // A blank value counts as missing, so that its placeholder shows where a gap wouldn't.

@@ -1,4 +1,4 @@
-import ./fixtures { own, row }
+import ./fixtures { own, row, shop }
 
 fn two_rows() -> Case {
   Case("Greet", [own(`Greet {user}`)], rows: [row([("user", "Ann")]), row([("user", "Bo")])])
@@ -12,6 +12,21 @@ test "a new row never gets the id of one that was removed, or that another tab a
   _ = theirs.add_row()
   saved = theirs.case()
   expect mine.case(saved: saved).rows.keys() == [RowId(1), RowId(4)]
+}
+
+test "two drafts that each add a row are saved with different ids for them" {
+  var library = shop(), draft = CaseDraft(shop().cases[CaseId(1)])
+  _ = draft.add_row()
+  for added in [3, 4] {
+    draft.save_over(CaseId(1), edit library)
+    expect library.cases[CaseId(1)].rows.keys() == [RowId(1), RowId(2), RowId(added)]
+  }
+}
+
+test "a row that another tab removed is saved as a new one" {
+  var theirs = CaseDraft(two_rows())
+  theirs.remove_row(1)
+  expect CaseDraft(two_rows()).case(saved: theirs.case()).rows.keys() == [RowId(3), RowId(2)]
 }
 
 test "the last row can't be removed" {

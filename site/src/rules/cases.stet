@@ -18,13 +18,14 @@ pub data Row { name: Text = "", values: Values = Map() }
 pub Row is Json
 
 // A case with no placeholders has one empty row, so that every case has a variation to run.
-pub data Case {
-  title: Text,
-  covers: List<RequirementId> = [],
-  parts: List<Part>,
-  rows: Map<RowId, Row>,
-  next_row: Int,
+pub type Case {
+  pub title: Text,
+  pub covers: List<RequirementId> = [],
+  pub parts: List<Part>,
+  pub readonly rows: Map<RowId, Row>,
+  pub readonly next_row: Int,
 }
+  claim every id, _ in @rows { Int(id) < @next_row }
 
 pub Case is Json
 
@@ -42,6 +43,21 @@ pub fn Case.new(
 pub fn Case.add_row(edit self, take row: Row) {
   @rows[RowId(@next_row)] = row
   @next_row += 1
+}
+
+// For a row that has its id already.
+pub fn Case.put_row(edit self, id: RowId, take row: Row) {
+  proved require Int(id) < @next_row
+
+  @rows[id] = row
+}
+
+pub fn Case.reserve_rows_below(edit self, next_row: Int) { @next_row = max(@next_row, next_row) }
+
+// Each row is one that `saved` has, or has an id that `saved` never gave out.
+pub spec fn Case.reuses_no_id(self, saved: Case) -> Bool {
+  @next_row >= saved.next_row
+    and every id, _ in @rows { saved.rows.has(id) or Int(id) >= saved.next_row }
 }
 
 pub fn Part.steps(self, groups: Groups) -> List<Step> {

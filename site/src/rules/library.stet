@@ -28,10 +28,31 @@ pub type Library {
   claim every id, _ in @requirements { Int(id) < @next_requirement }
   claim every id, _ in @groups { Int(id) < @next_group }
   claim every id, _ in @cases { Int(id) < @next_case }
+  // No edit frees a variation's id, or gives a new variation one that was given out before.
+  claim every method {
+    every id: VariationId {
+      if old @has_given_out(id) { @has_given_out(id) and (old @has(id) or not @has(id)) }
+    }
+  }
 
 pub Library is Json
 
 pub fn Library.new() -> Library { Library {} }
+
+pub fn Library.has(self, id: VariationId) -> Bool {
+  @cases.get(id.case) is some(case) and case.rows.has(id.row)
+}
+
+// A deleted case takes all of its rows' ids with it, since it can never get another row.
+pub fn Library.has_given_out(self, id: VariationId) -> Bool {
+  claim if @has(id) { result }
+
+  if @cases.get(id.case) is some(case) {
+    Int(id.row) < case.next_row
+  } else {
+    Int(id.case) < @next_case
+  }
+}
 
 // What a tester would follow today. It's none if the case or the row has been deleted.
 pub fn Library.wording(self, id: VariationId) -> List<Step>? {
@@ -155,6 +176,7 @@ fn with_copies(cases: Map<CaseId, Case>, id: GroupId, groups: Groups) -> Map<Cas
 }
 
 pub fn Library.add_case(edit self, case: Case) -> CaseId {
+  claim succeeds == case.has_its_groups(@groups)
   claim if fails { identical(self, old self) } else { @cases.get(result) == case }
   claim every variation: VariationId {
     old @wording(variation) is none or @wording(variation) == old @wording(variation)
@@ -168,6 +190,8 @@ pub fn Library.add_case(edit self, case: Case) -> CaseId {
 }
 
 pub fn Library.change_case(edit self, id: CaseId, case: Case) {
+  proved require if @cases.get(id) is some(saved) { case.reuses_no_id(saved) }
+  claim succeeds == ((old @cases).has(id) and case.has_its_groups(@groups))
   claim if fails { identical(self, old self) } else { @cases.get(id) == case }
   claim every variation: VariationId {
     variation.case == id or @wording(variation) == old @wording(variation)

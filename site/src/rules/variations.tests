@@ -26,8 +26,8 @@ test "a group's edit spares the variations whose wording comes out the same" {
 test "a changed value makes only its own row stale, and only if a step uses it" {
   var library = shop()
   var case = copy library.cases[CaseId(1)]
-  case.rows[RowId(1)] = row([("user", "Ann"), ("unused", "x")])
-  case.rows[RowId(2)] = row([("user", "Cy")])
+  case.put_row(RowId(1), row([("user", "Ann"), ("unused", "x")]))
+  case.put_row(RowId(2), row([("user", "Cy")]))
   library.change_case(CaseId(1), case)
   expect statuses(library, all_passing()) == [:passed, :stale, :passed, :passed]
 }
@@ -79,7 +79,7 @@ test "statuses agree with a plain model, through any edits and runs" (events: Li
       }
       :set_user(slot, user) => {
         var case = copy library.cases[CaseId(1)]
-        case.rows[RowId(slot + 1)] = row([("user", user.text)])
+        case.put_row(RowId(slot + 1), row([("user", user.text)]))
         library.change_case(CaseId(1), case)
         users[slot] = user
       }

@@ -55,9 +55,7 @@ view CaseEditor(id: CaseId?, saved: Case?, start: Case) {
   fn submit() {
     @has_tried_saving = true
     if @draft.problem() is none {
-      save(if saved is none { none } else { id }, @draft.case(saved: saved)) catch refusal {
-        store.report(refusal)
-      }
+      save(if saved is none { none } else { id }, @draft) catch refusal { store.report(refusal) }
     }
   }
 
@@ -95,7 +93,7 @@ view CaseEditor(id: CaseId?, saved: Case?, start: Case) {
       </div>
     </form>
     if id is some(known) and saved is not none {
-      <ImpactPanel edited={with_case(store.library, known, @draft.case(saved: saved))}/>
+      <ImpactPanel edited={with_draft(store.library, known, @draft)}/>
     }
   </div>
   <LeavingGuard is_changed={@is_changed}/>
@@ -123,18 +121,18 @@ view CoversField(edit covers: List<RequirementId>) {
   />
 }
 
-fn save(id: CaseId?, case: Case) {
+fn save(id: CaseId?, draft: CaseDraft) {
   if id is some(known) {
-    store.change_with_undo("Saved {known.code()}.", it => it.change_case(known, case))
+    store.change_with_undo("Saved {known.code()}.", (edit it) => draft.save_over(known, edit it))
     router.replace("/cases/{Int(known)}")
   } else {
-    added = store.change(it => it.add_case(case))
+    added = store.change(it => it.add_case(draft.case()))
     router.replace("/cases/{Int(added)}")
   }
 }
 
 // A save that would be refused changes nothing.
-fn with_case(take library: Library, id: CaseId, case: Case) -> Library {
-  library.change_case(id, case) catch _ {}
+fn with_draft(take library: Library, id: CaseId, draft: CaseDraft) -> Library {
+  draft.save_over(id, edit library) catch _ {}
   library
 }
