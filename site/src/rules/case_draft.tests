@@ -34,3 +34,13 @@ test "the last row can't be removed" {
   for id in [1, 2] { draft.remove_row(id) }
   expect draft.case().rows.keys() == [RowId(2)]
 }
+
+test "only a value that was typed is tidied" {
+  untidy = row([("user", " Ann"), ("suffix", ""), ("pet", "cat"), ("hat", "cap")])
+  var draft = CaseDraft(Case("Greet", [own(`Greet {user}{suffix}`)], rows: [untidy, untidy]))
+  draft.change_row(1, (edit it) => it.name = " First ")
+  draft.change_row(2, (edit it) => it.values["pet"] = " dog ")
+  draft.change_row(2, (edit it) => it.values["hat"] = " ")
+  expect draft.case().rows.values()
+    == [Row { ..untidy, name: "First" }, row([("user", " Ann"), ("suffix", ""), ("pet", "dog")])]
+}

@@ -1,9 +1,10 @@
 // Claims about what a person does from start to finish. Each of these makes the calls that the page
 // makes, in its order, and is only here to be proved.
+import ./case_draft { CaseDraft }
 import ./cases { own_steps_stay }
-import ./ids { GroupId, VariationId }
+import ./ids { GroupId, RequirementId, VariationId }
 import ./library { Library }
-import ./outline { GroupDraft }
+import ./outline { GroupDraft, saved_parts }
 
 pub fn rename_group(edit library: Library, id: GroupId, name: Str) {
   claim succeeds
@@ -16,4 +17,43 @@ pub fn rename_group(edit library: Library, id: GroupId, name: Str) {
   var draft = GroupDraft(saved)
   draft.name = name
   library.change_group(id, draft.group())
+}
+
+pub type CaseEdit =
+  | retitle(Text)
+  | cover(List<RequirementId>)
+  | add_blank_step
+  | add_row
+  | name_row(row: Int, name: Text)
+  | set_value(row: Int, name: Text, value: Text)
+  | remove_row(Int)
+
+// Any number of edits, apart from those that set a value in the variation's own row or remove it.
+pub fn edit_case_around(edit library: Library, variation: VariationId, edits: [CaseEdit]) {
+  claim succeeds
+  claim library.wording(variation) == old library.wording(variation)
+
+  saved = copy (library.cases.get(variation.case) else return)
+  if not saved.rows.has(variation.row) { return }
+  spec (parts, values) = (saved.parts, saved.rows[variation.row].values)
+  own_row = Int(variation.row)
+  var draft = CaseDraft(saved)
+  for change in edits {
+    invariant saved_parts(draft.outline.lines) == parts
+      and draft.has_untouched(variation.row, values)
+
+    match change {
+      :retitle(title) => draft.title = title
+      :cover(ids) => draft.covers = ids
+      :add_blank_step => _ = draft.outline.add_blank_step()
+      :add_row => _ = draft.add_row()
+      :name_row(row, name) => draft.change_row(row, (edit it) => it.name = name)
+      :set_value(row, name, value) => if row != own_row {
+        draft.change_row(row, (edit it) => it.values[name] = value)
+      }
+      :remove_row(row) => if row != own_row { draft.remove_row(row) }
+    }
+  }
+
+  draft.save_over(variation.case, edit library)
 }

@@ -1,5 +1,5 @@
 import test_tabs { css, open_tab, role, wait }
-import ../gestures { pass_open_attempt, tally }
+import ../gestures { open_edited_sample, pass_open_attempt, tally }
 
 with test_tabs
 
@@ -28,6 +28,18 @@ test "a new title, a new requirement and a copied-in group make nothing stale" {
   tab.click("Save")
   expect tally(tab) == ["9", "3", "1", "1"]
   expect tab.texts(css("h1")) == ["3 of 6 requirements proven"]
+}
+
+test "a new title or another row's edit leaves alone the stray spaces that came from a file" {
+  tab = open_tab("/")
+  untidy = each("Press Enter", "octavia butler")
+  open_edited_sample(tab, untidy, "{untidy} ")
+  tab.visit("/cases/3/edit")
+  tab.type("Title", "Find a book")
+  tab.type("query in row 1", "eliot")
+  expect tab.texts(css(".impact small")) == ["TC-3.1 By title"]
+  tab.click("Save")
+  expect tally(tab) == ["8", "4", "1", "1"]
 }
 
 test "putting the steps in another order is a rewording" {
