@@ -48,8 +48,7 @@ pub fn change<R: Owned, E>(edit_library: pure fn(edit Library) -> R fails E) -> 
   @saved_library.change(edit_library)
 }
 
-// The same, with a notice that can take it back. That isn't for an addition, whose id would then
-// be given out again.
+// The same, with a notice that can take it back.
 pub fn change_with_undo<E>(notice: Str, edit_library: pure fn(edit Library) fails E) fails E {
   before = change((edit it) => {
     was = copy it
@@ -67,7 +66,7 @@ action offer_undo(notice: Text, before: Library, after: Library) {
 
   if not await toasts.show_with_button(notice, "Undo") { return }
   if @library == after {
-    @saved_library.set(before)
+    @saved_library.set(after.undone_to(before))
   } else {
     toasts.show("That can't be undone, since the library has changed again.", kind: :warning)
   }

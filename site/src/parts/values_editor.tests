@@ -1,5 +1,5 @@
 import test_tabs { css, open_tab }
-import ../gestures { tally }
+import ../gestures { pass_open_attempt, tally }
 
 with test_tabs
 
@@ -44,6 +44,21 @@ test "a new row has to be run before its requirement is proven again" {
   tab = open_tab("/cases/3/edit")
   tab.click("Add a variation")
   expect tab.texts(css(".impact b")) == ["R-2 will no longer be proven:"]
+  tab.click("Save")
+  expect tally(tab) == ["9", "3", "1", "2"]
+}
+
+test "a new row doesn't inherit the pass of one whose adding was undone" {
+  tab = open_tab("/cases/3/edit")
+  tab.click("Add a variation")
+  tab.click("Save")
+  tab.click("Run 4 variations")
+  tab.click("Run TC-3.4")
+  tab.click("Undo")
+  pass_open_attempt(tab)
+  expect tally(tab) == ["9", "3", "1", "1"]
+  tab.visit("/cases/3/edit")
+  tab.click("Add a variation")
   tab.click("Save")
   expect tally(tab) == ["9", "3", "1", "2"]
 }

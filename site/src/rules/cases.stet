@@ -54,6 +54,13 @@ pub fn Case.put_row(edit self, id: RowId, take row: Row) {
 
 pub fn Case.reserve_rows_below(edit self, next_row: Int) { @next_row = max(@next_row, next_row) }
 
+pub spec fn Case.has_contents_of(self, other: Case) -> Bool {
+  @title == other.title
+    and @covers == other.covers
+    and @parts == other.parts
+    and identical(@rows, other.rows)
+}
+
 // Each row is one that `saved` has, or has an id that `saved` never gave out.
 pub spec fn Case.reuses_no_id(self, saved: Case) -> Bool {
   @next_row >= saved.next_row

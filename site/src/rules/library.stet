@@ -219,3 +219,42 @@ pub fn Library.delete_case(edit self, id: CaseId) {
 
   @cases.retain((other, _) => other != id)
 }
+
+// The library as it was `before` an edit, but with the ids that the edit gave out still taken.
+pub fn Library.undone_to(self, before: Library) -> Library {
+  claim result.requirements == before.requirements and result.groups == before.groups
+  claim every variation: VariationId { result.wording(variation) == before.wording(variation) }
+
+  // A case that comes back can have new rows again, from where it had got to.
+  claim every id: VariationId {
+    is_back = before.cases.has(id.case) and not @cases.has(id.case)
+    if before.has_given_out(id) or (@has_given_out(id) and not is_back) { result.has_given_out(id) }
+  }
+
+  Library {
+    requirements: before.requirements,
+    groups: before.groups,
+    cases: with_rows_reserved(before.cases, @cases),
+    next_requirement: max(@next_requirement, before.next_requirement),
+    next_group: max(@next_group, before.next_group),
+    next_case: max(@next_case, before.next_case),
+  }
+}
+
+fn with_rows_reserved(cases: Map<CaseId, Case>, later: Map<CaseId, Case>) -> Map<CaseId, Case> {
+  claim every key, _ in cases { result.has(key) }
+  claim every key, now in result {
+    cases.get(key) is some(was)
+      and now.has_contents_of(was)
+      and now.next_row == max(was.next_row, later.get(key)?.next_row else was.next_row)
+  }
+
+  var reserved = Map<CaseId, Case>()
+  for id, earlier in cases {
+    var case = copy earlier
+    if later.get(id) is some(edited) { case.reserve_rows_below(edited.next_row) }
+    reserved[id] = case
+  }
+
+  reserved
+}

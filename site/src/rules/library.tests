@@ -1,3 +1,4 @@
+import ./cases { Row }
 import ./fixtures { group, own, shop, step, variation }
 
 test "a group's new steps reach every case that uses it" {
@@ -30,6 +31,18 @@ test "a deleted case's id isn't used again" {
   library.delete_case(CaseId(3))
   expect library.change_case(CaseId(3), case) fails Refusal.deleted
   expect library.add_case(case) == CaseId(4)
+}
+
+test "Undo puts everything back, but doesn't free an id" {
+  var library = shop(), paying = copy shop().cases[CaseId(1)]
+  paying.add_row(Row {})
+  library.change_case(CaseId(1), paying)
+  expect library.add_case(paying) == CaseId(4)
+  library.delete_case(CaseId(2))
+  var undone = library.undone_to(shop())
+  expect undone.cases.map((id, case) => (Int(id), case.rows.size, case.next_row))
+    == [(1, 2, 4), (2, 1, 2), (3, 1, 2)]
+  expect undone.add_case(paying) == CaseId(5)
 }
 
 test "saved text reads back, unless a case has lost its group" {
