@@ -17,7 +17,14 @@ live desk = storage.slot("desk", Desk {}, area: :session)
 
 pub live round = @saved_round.value
 pub live tester = @saved_tester.value
-pub live attempt = @desk.value.open
+
+// An attempt goes with its library, if another tab replaces that.
+pub live attempt = if @desk.value.open is some(open) and open.is_from(store.library) {
+  some(open)
+} else {
+  none
+}
+
 pub live members = @round.members(store.variations)
 pub live waiting = @members.filter(member => not @round.is_done(member))
 
@@ -36,12 +43,16 @@ pub fn forget_round() {
 
 // Sets the open attempt aside, with its ticks, and opens another.
 pub fn turn_to(id: VariationId?) {
-  fresh = @members.first_where(member => member.id == id).map(member => Attempt(member))
+  fresh = begin(id)
   @desk.change((edit it) => {
     if it.open.take() is some(left) and left.is_begun() { it.set_aside[left.variation] = left }
-    if fresh is some(next) { it.open = it.set_aside.swap_remove(next.variation) else next }
+    next = fresh else return
+    it.set_aside.retain((_, other) => other.library_identity == next.library_identity)
+    it.open = it.set_aside.swap_remove(next.variation) else next
   })
 }
+
+fn begin(id: VariationId?) -> Attempt? { Attempt.begin(store.library, try id) }
 
 // For coming back to the screen. An attempt that wasn't begun picks up the newest wording.
 pub fn resume() {
@@ -56,8 +67,8 @@ fn move_on_from(id: VariationId) {
   turn_to(@round.next_after(id, @members) else @waiting.first()?.id)
 }
 
-pub fn start_over(variation: Variation) {
-  fresh = Attempt(variation)
+pub fn start_over() {
+  fresh = begin(@attempt?.variation)
   @desk.change(it => it.open = fresh)
 }
 

@@ -38,7 +38,7 @@ task open {
 pub fn record(attempt: Attempt, outcome: Outcome, tester: Str) {
   // An Undo from before the run could take away the very row that was run.
   offer_undo.stop()
-  run = attempt.finish(outcome, page.uuid(), tester, Clock.now(), @runs)
+  run = attempt.finish(@library, outcome, page.uuid(), tester, Clock.now(), @runs) else return
   @saved_runs.set(run.id, run)
 }
 
@@ -79,6 +79,6 @@ pub fn replace_everything(contents: Backup) {
 }
 
 fn add_contents(contents: Backup) {
-  @saved_library.set(contents.library)
+  @saved_library.set(contents.library.with_identity(page.uuid()))
   for run in contents.runs { @saved_runs.set(run.id, run) }
 }

@@ -1,5 +1,5 @@
-import test_tabs { css, open_tab }
-import ../gestures { open_file, pass_open_attempt, tally }
+import test_tabs { BrowserTab, css, open_tab, wait }
+import ../gestures { open_file, pass_open_attempt, tally, tick }
 
 with test_tabs
 
@@ -60,4 +60,33 @@ test "a save that the browser refuses isn't called saved" {
     expect tab.has_text(css("main"), "wouldn't save your latest changes") == is_full
     expect tab.is_visible("Saved “Check out”.") != is_full
   }
+}
+
+fn start_over(tab: BrowserTab, button: Str) {
+  for label in ["Your data", button, "Replace"] { tab.click(label) }
+}
+
+fn write_case(tab: BrowserTab) {
+  tab.visit("/cases/new")
+  tab.type("Title", "Look around")
+  tab.type("Step 1", "Look")
+  tab.click("Save")
+}
+
+test "a run that's under way in another tab doesn't get into the library that replaces its own" {
+  (tab, other) = (open_tab("/cases/1"), open_tab("/"))
+  tab.click("Run 2 variations")
+  tick(tab, 1)
+  is_set_aside = each(false, true)
+  if is_set_aside { tab.click("Skip") }
+  expect tab.is_visible("Pass")
+  start_over(other, "Start empty")
+  write_case(other)
+  wait(1s)
+  expect tab.is_visible("Nothing has been gathered") and not tab.is_visible("Pass")
+  tab.visit("/cases/1")
+  tab.click("Run this case")
+  expect tab.texts(css(".instruction")) == ["Look"]
+  pass_open_attempt(tab)
+  expect tally(tab) == ["1", "0", "0", "0"]
 }

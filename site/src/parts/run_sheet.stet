@@ -61,7 +61,7 @@ view Warnings(attempt: Attempt) {
       </p>
       <StepsDiff before={attempt.steps} after={today.steps}/>
       <div>
-        <button on.click={running.start_over(today)}>"Start over with the new steps"</button>
+        <button on.click={running.start_over()}>"Start over with the new steps"</button>
       </div>
     </div>
     some(today) => <MissingValues names={today.missing_values}/>

@@ -15,6 +15,8 @@ pub table Refusal | message: Str {
 }
 
 pub type Library {
+  // Every library counts its ids from 1, so this tells it from one that it has replaced.
+  pub readonly identity: Text = "",
   pub readonly requirements: Map<RequirementId, Requirement> = Map(),
   pub readonly groups: Groups = Map(),
   pub readonly cases: Map<CaseId, Case> = Map(),
@@ -28,6 +30,7 @@ pub type Library {
   claim every id, _ in @requirements { Int(id) < @next_requirement }
   claim every id, _ in @groups { Int(id) < @next_group }
   claim every id, _ in @cases { Int(id) < @next_case }
+  claim every method { @identity == old @identity }
   // No edit frees a variation's id, or gives a new variation one that was given out before.
   claim every method {
     every id: VariationId {
@@ -38,6 +41,8 @@ pub type Library {
 pub Library is Json
 
 pub fn Library.new() -> Library { Library {} }
+
+pub fn Library.with_identity(self, identity: Str) -> Library { Library { ..self, identity } }
 
 pub fn Library.has(self, id: VariationId) -> Bool {
   @cases.get(id.case) is some(case) and case.rows.has(id.row)
@@ -222,6 +227,7 @@ pub fn Library.delete_case(edit self, id: CaseId) {
 
 // The library as it was `before` an edit, but with the ids that the edit gave out still taken.
 pub fn Library.undone_to(self, before: Library) -> Library {
+  claim result.identity == @identity
   claim result.requirements == before.requirements and result.groups == before.groups
   claim every variation: VariationId { result.wording(variation) == before.wording(variation) }
 
@@ -232,6 +238,7 @@ pub fn Library.undone_to(self, before: Library) -> Library {
   }
 
   Library {
+    identity: @identity,
     requirements: before.requirements,
     groups: before.groups,
     cases: with_rows_reserved(before.cases, @cases),

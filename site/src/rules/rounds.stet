@@ -1,6 +1,7 @@
 // A round is a gathered list of variations, which a tester works through one attempt at a time.
 import json { Json }
 import ./ids { VariationId }
+import ./library { Library }
 import ./runs { Outcome, Run, next_number }
 import ./steps { Step, reads_the_same }
 import ./variations { Variation }
@@ -54,6 +55,7 @@ pub fn Round.next_after(self, id: VariationId, members: [Variation]) -> Variatio
 // The sheet that a tester follows. Its steps are fixed when it's begun, so an edit that's made
 // meanwhile can't slip into the result.
 pub type Attempt {
+  pub readonly library_identity: Text = "",
   pub readonly variation: VariationId,
   pub readonly title: Text,
   pub readonly label: Text,
@@ -63,19 +65,30 @@ pub type Attempt {
 }
   claim @ticked <= @steps.size
   claim every method { @steps == old @steps }
+  claim every method {
+    @variation == old @variation and @library_identity == old @library_identity
+  }
 
 pub Attempt is Json
 
-pub fn Attempt.new(variation: Variation) -> Attempt {
-  claim result.variation == variation.id and result.steps == variation.steps
+pub fn Attempt.begin(library: Library, id: VariationId) -> Attempt? {
+  claim (result is none) == not library.has(id)
+  claim if result is some(attempt) {
+    attempt.is_from(library) and attempt.variation == id and library.wording(id) == attempt.steps
+  }
 
+  case = try library.cases.get(id.case)
+  row = try case.rows.get(id.row)
   Attempt {
-    variation: variation.id,
-    title: variation.title,
-    label: variation.label,
-    steps: variation.steps,
+    library_identity: library.identity,
+    variation: id,
+    title: case.title,
+    label: row.label(case.steps(library.groups)),
+    steps: case.wording(row, library.groups),
   }
 }
+
+pub fn Attempt.is_from(self, library: Library) -> Bool { @library_identity == library.identity }
 
 // Steps are followed in order, so the ticked ones are always the first `count`.
 pub fn Attempt.tick_first(edit self, count: Int) { @ticked = count.clamp(0, @steps.size) }
@@ -83,17 +96,26 @@ pub fn Attempt.tick_first(edit self, count: Int) { @ticked = count.clamp(0, @ste
 pub fn Attempt.is_complete(self) -> Bool { @ticked == @steps.size }
 pub fn Attempt.is_begun(self) -> Bool { @ticked > 0 or not @note.is_empty() }
 
+// There's no result if the library has been replaced, since its id would mean another variation.
 pub fn Attempt.finish(
   self,
+  library: Library,
   outcome: Outcome,
   id: Str,
   tester: Str,
   at: Moment,
   earlier: [Run],
-) -> Run {
-  claim result.variation == @variation and result.steps == @steps and result.outcome == outcome
-  claim every run in earlier { run.number < result.number }
+) -> Run? {
+  claim (result is none) == (@library_identity != library.identity)
+  claim if result is some(run) {
+    run.variation == @variation and run.steps == @steps and run.outcome == outcome
+  }
 
+  claim if result is some(run) {
+    run.id == id and every other in earlier { other.number < run.number }
+  }
+
+  if not @is_from(library) { return none }
   Run {
     id,
     number: next_number(earlier),

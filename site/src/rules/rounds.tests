@@ -30,7 +30,13 @@ test "the next turn skips what's done or deleted, and goes round" {
 
 test "an attempt that was overtaken by an edit is stale as soon as it's recorded" {
   var library = shop()
-  attempt = Attempt(survey(library, [])[0])
+  attempt = Attempt.begin(library, variation(1, 1))
   library.change_group(GroupId(1), group("Sign in", ["Knock"]))
-  expect attempt.finish(:passed, "a", "Ann", Moment.epoch(), []).is_stale(library)
+  expect attempt?.finish(library, :passed, "a", "Ann", Moment.epoch(), [])?.is_stale(library)
+    == true
+}
+
+test "an attempt has no result in a library that has replaced its own" {
+  attempt = Attempt.begin(shop(), variation(1, 1)) else panic("the shop has it")
+  expect attempt.finish(shop().with_identity("new"), :passed, "a", "", Moment.epoch(), []) is none
 }

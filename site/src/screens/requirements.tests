@@ -61,3 +61,11 @@ test "Undo doesn't erase what another tab has done since" {
   expect tab.is_visible("That can't be undone, since the library has changed again.")
   expect tab.texts(css("h1")) == ["1 of 4 requirements proven"]
 }
+
+test "the sample says that it's a sample, until it's changed" {
+  tab = open_tab("/")
+  expect tab.count(css(".welcome")) == 1
+  tab.click("More for R-6")
+  tab.click("Delete")
+  expect tab.count(css(".welcome")) == 0
+}
