@@ -45,7 +45,11 @@ pub fn record(attempt: Attempt, outcome: Outcome, tester: Str) {
 // Makes an edit to the newest saved library.
 pub fn change<R: Owned, E>(edit_library: pure fn(edit Library) -> R fails E) -> R fails E {
   offer_undo.stop()
-  @saved_library.change(edit_library)
+  recorded = @runs.map(run => run.variation)
+  @saved_library.change((edit it) => {
+    it.reserve(recorded)
+    edit_library(edit it)
+  })
 }
 
 // The same, with a notice that can take it back.

@@ -1,5 +1,5 @@
 import test_tabs { BrowserTab, css, open_tab, wait }
-import ../gestures { open_file, pass_open_attempt, tally, tick }
+import ../gestures { open_edited_sample, open_file, pass_open_attempt, tally, tick }
 
 with test_tabs
 
@@ -89,4 +89,21 @@ test "a run that's under way in another tab doesn't get into the library that re
   expect tab.texts(css(".instruction")) == ["Look"]
   pass_open_attempt(tab)
   expect tally(tab) == ["1", "0", "0", "0"]
+}
+
+test "a new case doesn't inherit the results of a library that can't be read" {
+  tab = open_tab("/")
+  tab.store(:unsent, "library", "damaged")
+  tab.reload()
+  write_case(tab)
+  expect tab.address() == "/cases/9" and tally(tab) == ["0", "0", "0", "1"]
+}
+
+test "a new row doesn't inherit a result that a file has for an id that was still free" {
+  tab = open_tab("/")
+  open_edited_sample(tab, `"case":3,"row":3`, `"case":3,"row":4`)
+  tab.visit("/cases/3/edit")
+  tab.click("Add a variation")
+  tab.click("Save")
+  expect tally(tab) == ["8", "3", "1", "3"]
 }

@@ -18,3 +18,14 @@ test "a backup is refused if a case has no steps, no rows or a row id that's sti
   expect Backup.read(whole) is not none
   expect Backup.read(whole.replace(`"next_row":3`, `"next_row":2`)) is none
 }
+
+test "a backup is refused if nothing could be numbered after one of its runs" {
+  (run, last) = (run_of(shop(), variation(1, 1)), Int.max_value())
+  for odd in [
+    Run { ..run, number: last },
+    Run { ..run, variation: variation(last, 1) },
+    Run { ..run, variation: variation(1, last) },
+  ] {
+    expect Backup.read(json.encode(Backup { library: shop(), runs: [odd] })) is none
+  }
+}

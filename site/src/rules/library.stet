@@ -225,6 +225,29 @@ pub fn Library.delete_case(edit self, id: CaseId) {
   @cases.retain((other, _) => other != id)
 }
 
+// Results are kept apart from the library, so they may name ids that it knows nothing of, as when
+// it has been lost. This keeps those from any new variation.
+pub fn Library.reserve(edit self, ids: [VariationId]) {
+  claim every id in ids { @has_given_out(id) }
+  claim every variation: VariationId { @wording(variation) == old @wording(variation) }
+
+  for id in ids {
+    invariant identical(@groups, old @groups)
+    invariant every key: CaseId {
+      if @cases.get(key) is some(now) {
+        (old @cases).get(key) is some(was)
+          and now.has_contents_of(was)
+          and now.next_row >= was.next_row
+      } else {
+        not (old @cases).has(key)
+      }
+    }
+
+    @next_case = max(@next_case, Int(id.case) + 1)
+    if edit @cases.get(id.case) is some(case) { case.reserve_rows_below(Int(id.row) + 1) }
+  }
+}
+
 // The library as it was `before` an edit, but with the ids that the edit gave out still taken.
 pub fn Library.undone_to(self, before: Library) -> Library {
   claim result.identity == @identity
