@@ -1,6 +1,9 @@
 import calls { CallError }
 import widgets/dialog
+import ./ledger
 import ./parts/frame { Frame, Missing }
+import ./rules/rounds { Attempt }
+import ./running
 import ./screens/case_detail
 import ./screens/case_editor
 import ./screens/cases
@@ -11,7 +14,18 @@ import ./screens/results
 import ./screens/run
 import ./store
 
-// This is the one call that erases results.
+// Only replacing everything erases a result, and that asks first.
+claim never uses ledger.erase_all except [store.replace_everything]
 claim before store.replace_everything(_) { dialog.confirm returned true }
+
+// A result is only added by finishing an attempt, and is saved just as that made it.
+claim never uses ledger.add except [running.finish]
+
+claim before ledger.add(added) {
+  any Attempt.finish returned made { made == added }
+}
+
+// Any others come with a whole library, on a first visit or in place of everything.
+claim never uses ledger.load except [store.open, store.replace_everything]
 
 view NotFound(_error: CallError) at else in Frame { <Missing what="page"/> }

@@ -2,6 +2,7 @@
 import page
 import storage
 import widgets/toasts
+import ./ledger
 import ./rules/backup { Backup }
 import ./rules/library { Library, Refusal }
 import ./rules/rounds { Attempt }
@@ -11,27 +12,22 @@ import ./rules/variations { survey }
 
 live saved_library = storage.slot("library", Library(), area: :unsent)
 
-// Runs pile up without limit, and two tabs may record at once, so each is a record of its own.
-live saved_runs = storage.records<Run>("runs")
-
 pub var is_loading = true
 
-pub live is_damaged = @saved_library.is_unreadable
-  or @saved_runs.is_unavailable
-  or not @saved_runs.unreadable.is_empty()
+pub live is_damaged = @saved_library.is_unreadable or ledger.is_damaged
 
-pub live is_unsaved = @saved_library.has_failed or @saved_runs.has_failed
+pub live is_unsaved = @saved_library.has_failed or ledger.has_failed
 pub live library = @saved_library.value
-pub live runs = oldest_first(@saved_runs.all.values())
+pub live runs = oldest_first(ledger.runs)
 pub live variations = survey(@library, @runs)
 
-pub fn find_run(id: Str) -> Run? { @saved_runs.all.get(id) }
+pub fn find_run(id: Str) -> Run? { ledger.find(id) }
 
 task open {
-  run while not @saved_runs.is_loading
+  run while not ledger.is_loading
 
   is_first_visit = @saved_library.found is none and not @saved_library.is_unreadable
-  if is_first_visit and @runs.is_empty() { add_contents(sample.bookshop(Clock.now())) }
+  if is_first_visit and ledger.is_empty { add_contents(sample.bookshop(Clock.now())) }
   @is_loading = false
 }
 
@@ -39,7 +35,7 @@ pub fn record(attempt: Attempt, outcome: Outcome, tester: Str) {
   // An Undo from before the run could take away the very row that was run.
   offer_undo.stop()
   run = attempt.finish(@library, outcome, page.uuid(), tester, Clock.now(), @runs) else return
-  @saved_runs.set(run.id, run)
+  ledger.add(run)
 }
 
 // Makes an edit to the newest saved library.
@@ -78,11 +74,11 @@ action offer_undo(notice: Text, before: Library, after: Library) {
 
 pub fn replace_everything(contents: Backup) {
   offer_undo.stop()
-  for id in @saved_runs.all.keys() + @saved_runs.unreadable { @saved_runs.remove(id) }
+  ledger.erase_all()
   add_contents(contents)
 }
 
 fn add_contents(contents: Backup) {
   @saved_library.set(contents.library.with_identity(page.uuid()))
-  for run in contents.runs { @saved_runs.set(run.id, run) }
+  ledger.load(contents.runs)
 }

@@ -1,0 +1,62 @@
+import test_tabs { BrowserTab, css, open_tab }
+import ./gestures { pass_open_attempt }
+import ./rules/backup { Backup }
+
+with test_tabs
+
+// Every field of every result, as the browser has kept it.
+fn kept_runs(tab: BrowserTab) -> List<Run> {
+  tab.reload()
+  click_each(tab, ["Your data", "Download", "Close"])
+  file = tab.downloads().last() else panic("nothing was downloaded")
+  Backup.read(file.body.utf8_lossy())?.runs else panic("the download can't be opened")
+}
+
+fn click_each(tab: BrowserTab, labels: [Str]) {
+  for label in labels { tab.click(label) }
+}
+
+fn retype(tab: BrowserTab, address: Str, field: Str) {
+  tab.visit(address)
+  tab.type(field, "Something else")
+  tab.click("Save")
+}
+
+test "no edit, deletion or Undo changes a result" {
+  set_time_limit(120s)
+  tab = open_tab("/")
+  before = kept_runs(tab)
+  expect before.size == 13
+  click_each(tab, ["More for R-1", "Delete"])
+  retype(tab, "/groups/1", "Expected after step 1")
+  retype(tab, "/cases/2/edit", "Title")
+  retype(tab, "/cases/2/edit", "Step 1")
+  tab.click("Undo")
+  tab.visit("/groups/2")
+  click_each(tab, ["Delete group", "Delete"])
+  tab.visit("/cases/3")
+  click_each(tab, ["More", "Delete"])
+  tab.visit("/cases/4/edit")
+  click_each(tab, ["Remove row 1", "Save", "More", "Duplicate", "Save"])
+  expect kept_runs(tab) == before
+}
+
+test "running a variation again adds a result, and leaves its earlier one as it was" {
+  tab = open_tab("/cases/2")
+  before = kept_runs(tab)
+  tab.click("Run this case")
+  pass_open_attempt(tab)
+  after = kept_runs(tab)
+  expect after.size == 14 and after[..13] == before
+  expect after[13].variation == before[2].variation and after[13].steps == before[2].steps
+}
+
+test "a result that can't be read isn't written over by the sample" {
+  tab = open_tab("/")
+  click_each(tab, ["Your data", "Start empty", "Replace"])
+  tab.store(:unsent, "library", none)
+  tab.store_file("runs/sample-1", "damaged")
+  tab.reload()
+  expect tab.has_text(css("main > [role=alert]"), "can't be read")
+  expect tab.stored_file("runs/sample-1")?.body.utf8_lossy() == "damaged"
+}
