@@ -11,6 +11,7 @@ pub data Rewording { key id: VariationId, before: Variation, wording: List<Step>
 pub fn rewordings(variations: [Variation], edited: Library) -> List<Rewording> {
   claim every found in result {
     variations.has(found.before)
+      and found.id == found.before.id
       and found.wording == edited.wording(found.before.id)
       and found.wording != found.before.steps
   }

@@ -5,6 +5,8 @@ import ./cases { own_steps_stay }
 import ./ids { GroupId, RequirementId, VariationId }
 import ./library { Library }
 import ./outline { GroupDraft, saved_parts }
+import ./rounds { Attempt }
+import ./runs { Outcome, Run }
 
 pub fn rename_group(edit library: Library, id: GroupId, name: Str) {
   claim succeeds
@@ -56,4 +58,22 @@ pub fn edit_case_around(edit library: Library, variation: VariationId, edits: [C
   }
 
   draft.save_over(variation.case, edit library)
+}
+
+// The library is `begun_in` as the tester starts, and may be anything by the time that they finish.
+pub fn run_variation(
+  id: VariationId,
+  begun_in: Library,
+  ticks: [Int],
+  outcome: Outcome,
+  finished_in: Library,
+) -> Run? {
+  claim (result is not none) == (begun_in.has(id) and finished_in.identity == begun_in.identity)
+  claim if result is some(run) {
+    run.variation == id and run.outcome == outcome and begun_in.wording(id) == run.steps
+  }
+
+  var attempt = try Attempt.begin(begun_in, id)
+  for count in ticks { attempt.tick_first(count) }
+  attempt.finish(finished_in, outcome, "", "", Moment.epoch(), [])
 }

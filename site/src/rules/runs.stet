@@ -55,8 +55,16 @@ pub fn Run.standing(self, library: Library, latest: Map<VariationId, Run>) -> St
 pub fn oldest_first(runs: [Run]) -> List<Run> {
   claim is_permutation(result, runs)
   claim every i in 1..result.size { result[i - 1].number <= result[i].number }
+  claim every later in 0..result.size {
+    every earlier in 0..later { not result[earlier].outranks(result[later]) }
+  }
 
   runs.sorted_by(run => (run.number, run.outcome is not :passed))
+}
+
+spec fn Run.outranks(self, other: Run) -> Bool {
+  @number > other.number
+    or (@number == other.number and @outcome != :passed and other.outcome == :passed)
 }
 
 pub fn next_number(runs: [Run]) -> Int {
@@ -78,4 +86,30 @@ pub fn latest_runs(runs: [Run]) -> Map<VariationId, Run> {
 pub spec fn latest_of(id: VariationId, runs: [Run]) -> Run? {
   last = try runs.last()
   if last.variation == id { last } else { latest_of(id, runs[..runs.size - 1]) }
+}
+
+// However the browser lists the runs, an old pass never hides a later failure.
+pub proof fn the_newest_run_counts(id: VariationId, runs: [Run], other: Run) {
+  require runs.has(other) and other.variation == id
+
+  claim if oldest_first(runs) returns sorted {
+    latest_of(id, sorted) is some(run)
+      and runs.has(run)
+      and run.variation == id
+      and not other.outranks(run)
+  }
+
+  if oldest_first(runs) returns sorted { latest_is_last(id, sorted) }
+}
+
+proof fn latest_is_last(id: VariationId, runs: [Run]) {
+  claim every at, run in runs {
+    if run.variation == id {
+      any last in at..runs.size {
+        latest_of(id, runs) == runs[last] and runs[last].variation == id
+      }
+    }
+  }
+
+  if runs.size > 0 { latest_is_last(id, runs[..runs.size - 1]) }
 }

@@ -36,6 +36,7 @@ pub fn Variation.caption(self) -> Text { "{@id.code()} {@label}".trim() }
 pub fn Variation.status(self) -> Status {
   claim (result == :stale) == (@latest is some(run) and run.steps != @steps)
   claim (result == :passed) == @has_current_pass()
+  claim (result == :not_run) == (@latest is none)
 
   run = @latest else return :not_run
   if run.steps != @steps { return :stale }
@@ -129,11 +130,19 @@ pub fn proof_of(id: RequirementId, variations: [Variation]) -> Proof {
         if variation.covers.has(id) { variation.has_current_pass() }
       })
 
+  claim (result == :uncovered) == not any variation in variations { variation.covers.has(id) }
+  claim (result == :failing) == has_evidence(id, variations, :failed)
+  claim (result == :stale) == (result != :failing and has_evidence(id, variations, :stale))
+
   statuses = covering(id, variations).map(variation => variation.status())
   if statuses.is_empty() { return :uncovered }
   if statuses.has(:failed) { return :failing }
   if statuses.has(:stale) { return :stale }
   if statuses.has(:not_run) { :untested } else { :proven }
+}
+
+spec fn has_evidence(id: RequirementId, variations: [Variation], status: Status) -> Bool {
+  any variation in variations { variation.covers.has(id) and variation.status() == status }
 }
 
 // Those that are stale, that failed, or that have never been run.
