@@ -51,7 +51,7 @@ test "running a variation again adds a result, and leaves its earlier one as it 
   expect after[13].variation == before[2].variation and after[13].steps == before[2].steps
 }
 
-test "a result that can't be read isn't written over by the sample" {
+test "a result that can't be read is kept, until everything is replaced" {
   tab = open_tab("/")
   click_each(tab, ["Your data", "Start empty", "Replace"])
   tab.store(:unsent, "library", none)
@@ -59,4 +59,7 @@ test "a result that can't be read isn't written over by the sample" {
   tab.reload()
   expect tab.has_text(css("main > [role=alert]"), "can't be read")
   expect tab.stored_file("runs/sample-1")?.body.utf8_lossy() == "damaged"
+  click_each(tab, ["Your data", "Start empty", "Replace"])
+  tab.reload()
+  expect tab.stored_file("runs/sample-1") is none and tab.count(css("main > [role=alert]")) == 0
 }

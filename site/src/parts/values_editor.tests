@@ -1,5 +1,5 @@
 import test_tabs { css, open_tab }
-import ../gestures { pass_open_attempt, tally }
+import ../gestures { pass_open_attempt, tally, tick }
 
 with test_tabs
 
@@ -40,6 +40,14 @@ test "a renamed placeholder can take over its values, and its passes" {
   expect tally(tab) == ["9", "3", "1", "1"]
 }
 
+test "forgetting a placeholder's values leaves the others" {
+  tab = open_tab("/cases/3/edit")
+  tab.type("Step 1", "Search")
+  tab.click("Forget them")
+  tab.type("Step 1", `Search for {query}`)
+  expect tab.value("query in row 2") == "" and tab.value("book in row 2") == "Kindred"
+}
+
 test "a new row has to be run before its requirement is proven again" {
   tab = open_tab("/cases/3/edit")
   tab.click("Add a variation")
@@ -55,10 +63,16 @@ test "a new row doesn't inherit the pass of one whose adding was undone" {
   tab.click("Run 4 variations")
   tab.click("Run TC-3.4")
   tab.click("Undo")
-  pass_open_attempt(tab)
+  passes_first = each(true, false)
+  if passes_first { pass_open_attempt(tab) } else { tick(tab, 1) }
   expect tally(tab) == ["9", "3", "1", "1"]
   tab.visit("/cases/3/edit")
   tab.click("Add a variation")
   tab.click("Save")
+  if not passes_first {
+    tab.visit("/run")
+    pass_open_attempt(tab)
+  }
+
   expect tally(tab) == ["9", "3", "1", "2"]
 }

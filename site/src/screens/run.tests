@@ -142,6 +142,7 @@ test "a case, its sheet and its result show the same instructions and expected r
 
   open_newest_result(tab)
   expect shown_wording(tab) == three_copies
+  expect tab.texts(css("hgroup > *")) == ["Change a quantity", "TC-4.1 Three copies"]
 }
 
 test "a new expected result reopens a done variation, and its result keeps the old one" {
@@ -170,4 +171,15 @@ test "a sheet keeps its expected results, and warns, if one is changed in the mi
   expect shown_wording(tab) == three_copies and tab.texts(css("ins")) == ["two"]
   tab.click("Start over with the new steps")
   expect shown_wording(tab)[2] == "The basket's count goes up by two"
+}
+
+test "an edit can't be undone once something has been run" {
+  tab = open_tab("/groups/3")
+  tab.type("Step 3", "Press Buy")
+  tab.click("Save")
+  tab.click("Gather 3 to run")
+  expect tab.is_visible("Undo")
+  pass_open_attempt(tab)
+  wait(1s)
+  expect not tab.is_visible("Undo")
 }
