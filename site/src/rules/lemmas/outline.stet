@@ -6,8 +6,6 @@ proof fn splits_at_line(lines: [Line], at: Int) {
 
   claim saved_parts(lines)
     == saved_parts(lines[..at]) + saved_parts([lines[at]]) + saved_parts(lines[at + 1..])
-
-  prove lines == lines[..at] + [lines[at]] + lines[at + 1..]
 }
 
 proof fn replacing_keeps_steps(

@@ -27,16 +27,11 @@ proof fn splits_at_brace(left: [u8], right: [u8], values: Values) {
     == filled_in(left, values) + filled_in("\{" + right, values)
 
   if left.size == 0 { return }
-  whole = left + "\{" + right
-  prove whole[1..] == left[1..] + "\{" + right
   splits_at_brace(left[1..], right, values)
   (name, after) = left[1..].cut('}')
   if after is some(rest) {
-    cut_is(left[1..], '}')
     cut_join(name, '}', rest + "\{" + right)
     splits_at_brace(rest, right, values)
-  } else {
-    prove whole[1..].cut('}').0[left.size - 1] == '{'
   }
 }
 
@@ -50,8 +45,5 @@ proof fn fills_one_placeholder(part: [u8], values: Values) {
       "\{" + part
     }
 
-  prove ("\{" + part)[1..] == part
-
   plain_text_stays(part, values)
-  if part.cut('}').1 is some(rest) { plain_text_stays(rest, values) }
 }
