@@ -1,4 +1,5 @@
-// An id is never given out twice, so a result can't come to belong to another variation.
+// An id is never given out twice, so a result can't come to belong to another variation. The claims
+// that say so are on Library, `Library.undone_to`, `Library.reserve` and `Attempt.finish`.
 import json { Json }
 
 pub type RequirementId = distinct Int
