@@ -85,6 +85,12 @@ pub fn CaseDraft.case(self, saved: read Case? = none) -> Case {
 
 // New rows get their ids here, from the very case that's being replaced.
 pub fn CaseDraft.save_over(self, id: CaseId, edit library: Library) {
+  claim if succeeds {
+    library.cases.get(id) is some(now)
+      and now.parts == saved_parts(@outline.lines)
+      and now.covers == @covers
+  }
+
   // Saving rewords no variation whose steps and values were left alone.
   claim every variation: VariationId {
     if (old library).cases.get(id) is some(was)

@@ -91,10 +91,16 @@ pub fn Case.wording(self, row: Row, groups: Groups) -> List<Step> {
 }
 
 pub fn Case.uses(self, id: GroupId) -> Bool {
+  claim result == @parts.has(:shared(id))
+
   @parts.any(part => part is :shared(used) and used == id)
 }
 
 pub fn Case.has_its_groups(self, groups: Groups) -> Bool {
+  claim result == every part in @parts {
+    if part is :shared(id) { groups.has(id) }
+  }
+
   not @parts.any(part => part is :shared(id) and not groups.has(id))
 }
 

@@ -51,6 +51,7 @@ pub fn Library.has(self, id: VariationId) -> Bool {
 // A deleted case takes all of its rows' ids with it, since it can never get another row.
 pub fn Library.has_given_out(self, id: VariationId) -> Bool {
   claim if @has(id) { result }
+  claim if Int(id.case) == @next_case or @cases.get(id.case)?.next_row == Int(id.row) { not result }
 
   if @cases.get(id.case) is some(case) {
     Int(id.row) < case.next_row
@@ -75,6 +76,7 @@ pub fn Library.wording(self, id: VariationId) -> List<Step>? {
 pub fn Library.count_users(self, id: GroupId) -> Int { @cases.count((_, case) => case.uses(id)) }
 
 pub fn Library.add_requirement(edit self, take requirement: Requirement) -> RequirementId {
+  claim not (old @requirements).has(result) and @requirements.get(result) == old requirement
   claim every variation: VariationId { @wording(variation) == old @wording(variation) }
 
   id = RequirementId(@next_requirement)
@@ -84,6 +86,7 @@ pub fn Library.add_requirement(edit self, take requirement: Requirement) -> Requ
 }
 
 pub fn Library.change_requirement(edit self, id: RequirementId, take requirement: Requirement) {
+  claim if succeeds { @requirements.get(id) == old requirement } else { not @requirements.has(id) }
   claim every variation: VariationId { @wording(variation) == old @wording(variation) }
 
   if not @requirements.has(id) { fail Refusal.deleted }
@@ -99,6 +102,7 @@ pub fn Library.delete_requirement(edit self, id: RequirementId) {
 }
 
 pub fn Library.add_group(edit self, take group: Group) -> GroupId {
+  claim not (old @groups).has(result) and @groups.get(result) == old group
   claim every variation: VariationId { @wording(variation) == old @wording(variation) }
 
   id = GroupId(@next_group)

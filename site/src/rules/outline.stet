@@ -39,6 +39,7 @@ pub fn Outline.remove(edit self, id: Int) {
 pub fn Outline.reword(edit self, id: Int, take step: Step) {
   claim @lines.size == old @lines.size
   claim every at, was in old @lines { was.id == id or @lines[at] == was }
+  claim if @lines.first_where(line => line.id == id) is some(found) { found.part == :own(old step) }
 
   if edit @lines.first_where(line => line.id == id) is some(line) { line.part = :own(step) }
 }
@@ -52,6 +53,13 @@ pub fn Outline.add_group(edit self, id: GroupId) {
 // Replaces a shared group's line with a copy of its steps.
 pub fn Outline.copy_in(edit self, id: Int, groups: Groups) {
   claim written_out(saved_parts(@lines), groups) == written_out(saved_parts(old @lines), groups)
+  claim if (old @lines).find_where(line => line.id == id and line.part is :shared(_))
+      is some(place) {
+    saved_parts(@lines)
+      == saved_parts((old @lines)[..place])
+        + (old @lines)[place].part.steps(groups).map(step => Part.own(step))
+        + saved_parts((old @lines)[place + 1..])
+  }
 
   at = @lines.find_where(line => line.id == id and line.part is :shared(_)) else return
   proof splits_at_line(@lines, at)
