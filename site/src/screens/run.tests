@@ -183,3 +183,16 @@ test "an edit can't be undone once something has been run" {
   wait(1s)
   expect not tab.is_visible("Undo")
 }
+
+test "finishing a run of the old steps doesn't make a pass of the new ones stale" {
+  (tab, other) = (open_tab("/cases/2"), open_tab("/"))
+  tab.click("Run this case")
+  reword_and_return(other, "Knock")
+  pass_open_attempt(other)
+  wait(1s)
+  expect tally(other) == ["9", "3", "1", "1"]
+  pass_open_attempt(tab)
+  expect tally(tab) == ["9", "3", "1", "1"]
+  tab.click("Results")
+  expect tab.texts(css("tbody tr > :nth-child(3)"))[..2] == ["Stale", "Counts"]
+}
