@@ -2,7 +2,7 @@
 import json { Json }
 import ./ids { VariationId }
 import ./library { Library }
-import ./runs { Outcome, Run, next_number }
+import ./runs { Outcome, Run, latest_of, next_number }
 import ./steps { Step, reads_the_same }
 import ./variations { Variation }
 
@@ -113,6 +113,18 @@ pub fn Attempt.finish(
 
   claim if result is some(run) {
     run.id == id and every other in earlier { other.number < run.number }
+  }
+
+  // Recording a result never makes a variation stale that had a result of today's wording.
+  claim if result is some(run)
+      and latest_of(@variation, earlier) is some(was)
+      and library.wording(@variation) == was.steps {
+    latest_of(@variation, earlier + [run])?.steps == was.steps
+  }
+
+  // A run of today's wording always takes over.
+  claim if result is some(run) and library.wording(@variation) == @steps {
+    latest_of(@variation, earlier + [run]) == run
   }
 
   if not @is_from(library) { return none }
