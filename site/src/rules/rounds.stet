@@ -2,7 +2,7 @@
 import json { Json }
 import ./ids { VariationId }
 import ./library { Library }
-import ./runs { Outcome, Run, latest_of, next_number }
+import ./runs { Outcome, Run, latest_of, latest_runs, next_number }
 import ./steps { Step, reads_the_same }
 import ./variations { Variation }
 
@@ -128,6 +128,9 @@ pub fn Attempt.finish(
   }
 
   if not @is_from(library) { return none }
+  today = library.wording(@variation)
+  has_current_result =
+    latest_runs(earlier).get(@variation) is some(latest) and today == latest.steps
   Run {
     id,
     number: next_number(earlier),
@@ -139,5 +142,6 @@ pub fn Attempt.finish(
     note: @note.trim(),
     tester: tester.trim(),
     at,
+    was_overtaken: has_current_result and today != @steps,
   }
 }

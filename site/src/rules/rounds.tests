@@ -1,6 +1,6 @@
 import ./fixtures { all_passing, group, run_of, shop, shop_expecting, variation }
 import ./ids { CaseId, GroupId }
-import ./variations { survey }
+import ./variations { Status, survey }
 
 fn whole_round() -> Round { Round.of(survey(shop(), all_passing()), all_passing()) }
 
@@ -39,4 +39,21 @@ test "an attempt that was overtaken by an edit is stale as soon as it's recorded
 test "an attempt has no result in a library that has replaced its own" {
   attempt = Attempt.begin(shop(), variation(1, 1)) else panic("the shop has it")
   expect attempt.finish(shop().with_identity("new"), :passed, "a", "", Moment.epoch(), []) is none
+}
+
+test "an overtaken run hides no result, and doesn't revive an old pass if its wording comes back" {
+  (id, reworded) = (variation(1, 1), shop_expecting("It opens"))
+  attempt = Attempt.begin(shop(), id) else panic("the shop has it")
+  (outcome, status) = each((Outcome.passed, Status.passed), (Outcome.failed(1), Status.failed))
+  runs = all_passing() + [run_of(reworded, id, outcome: outcome, number: 2)]
+  late = attempt.finish(
+    reworded,
+    each(Outcome.passed, Outcome.failed(1)),
+    "a",
+    "",
+    Moment.epoch(),
+    runs,
+  ) else panic("it's the same library")
+  expect survey(reworded, runs + [late])[0].status() == status
+  expect survey(shop(), runs + [late])[0].status() == :stale
 }

@@ -21,6 +21,9 @@ pub data Run {
   note: Text = "",
   tester: Text = "",
   at: Moment,
+  // By the time that it was finished, its variation had other wording, and a result of that. It's
+  // kept for the record, and doesn't take that result's place.
+  was_overtaken: Bool = false,
 }
 
 pub Run is Json
@@ -35,7 +38,7 @@ pub fn Run.is_stale(self, library: Library) -> Bool {
 pub table Standing | label: Str   | reason: Str {
   counts           | "Counts"     | "This is its variation's latest result, and the wording is the same today."
   stale            | "Stale"      | "The wording has changed since, so this result no longer counts."
-  superseded       | "Superseded" | "The wording is the same today, but there's a later result."
+  superseded       | "Superseded" | "The wording is the same today, but another result has taken its place."
   retired          | "Retired"    | "Its variation has been deleted. The result is kept for the record."
 }
 
@@ -73,24 +76,26 @@ pub fn next_number(runs: [Run]) -> Int {
   (runs.max_by(run => run.number)?.number else 0) + 1
 }
 
-// The last of each variation's runs.
+// The last of each variation's runs that wasn't overtaken.
 pub fn latest_runs(runs: [Run]) -> Map<VariationId, Run> {
   claim every id: VariationId { result.get(id) == latest_of(id, runs) }
 
   var latest = Map<VariationId, Run>()
-  for run in runs { latest[run.variation] = run }
+  for run in runs {
+    if not run.was_overtaken { latest[run.variation] = run }
+  }
 
   latest
 }
 
 pub spec fn latest_of(id: VariationId, runs: [Run]) -> Run? {
   last = try runs.last()
-  if last.variation == id { last } else { latest_of(id, runs[..runs.size - 1]) }
+  if last.variation == id and not last.was_overtaken { last } else { latest_of(id, runs[..runs.size - 1]) }
 }
 
 // However the browser lists the runs, an old pass never hides a later failure.
 pub proof fn the_newest_run_counts(id: VariationId, runs: [Run], other: Run) {
-  require runs.has(other) and other.variation == id
+  require runs.has(other) and other.variation == id and not other.was_overtaken
 
   claim if oldest_first(runs) returns sorted {
     latest_of(id, sorted) is some(run)
@@ -104,7 +109,7 @@ pub proof fn the_newest_run_counts(id: VariationId, runs: [Run], other: Run) {
 
 proof fn latest_is_last(id: VariationId, runs: [Run]) {
   claim every at, run in runs {
-    if run.variation == id {
+    if run.variation == id and not run.was_overtaken {
       any last in at..runs.size {
         latest_of(id, runs) == runs[last] and runs[last].variation == id
       }
