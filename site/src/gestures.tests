@@ -1,7 +1,12 @@
 // What a person does again and again in the page tests.
 import json
 import test_tabs { BrowserTab, css }
+import ./rules/backup { Backup }
 import ./rules/sample
+
+pub fn click_each(tab: BrowserTab, labels: [Str]) {
+  for label in labels { tab.click(label) }
+}
 
 pub fn tick(tab: BrowserTab, number: Int) { tab.click(css("label.step:nth-child({number}) input")) }
 
@@ -36,4 +41,12 @@ pub fn open_edited_sample(tab: BrowserTab, from: Str, to: Str) {
   expect text.contains(from)
   open_file(tab, text.replace(from, to))
   tab.click("Replace")
+}
+
+// Every field of the library and its results, as the browser has kept them.
+pub fn kept(tab: BrowserTab) -> Backup {
+  tab.reload()
+  click_each(tab, ["Your data", "Download", "Close"])
+  file = tab.downloads().last() else panic("nothing was downloaded")
+  Backup.read(file.text()) else panic("the download can't be opened")
 }

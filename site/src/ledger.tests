@@ -1,20 +1,9 @@
 import test_tabs { BrowserTab, css, open_tab }
-import ./gestures { pass_open_attempt }
-import ./rules/backup { Backup }
+import ./gestures { click_each, kept, pass_open_attempt }
 
 with test_tabs
 
-// Every field of every result, as the browser has kept it.
-fn kept_runs(tab: BrowserTab) -> List<Run> {
-  tab.reload()
-  click_each(tab, ["Your data", "Download", "Close"])
-  file = tab.downloads().last() else panic("nothing was downloaded")
-  Backup.read(file.body.utf8_lossy())?.runs else panic("the download can't be opened")
-}
-
-fn click_each(tab: BrowserTab, labels: [Str]) {
-  for label in labels { tab.click(label) }
-}
+fn kept_runs(tab: BrowserTab) -> List<Run> { kept(tab).runs }
 
 fn retype(tab: BrowserTab, address: Str, field: Str) {
   tab.visit(address)

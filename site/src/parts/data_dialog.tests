@@ -1,5 +1,5 @@
 import test_tabs { BrowserTab, css, open_tab, wait }
-import ../gestures { open_edited_sample, open_file, pass_open_attempt, tally, tick }
+import ../gestures { click_each, open_edited_sample, open_file, pass_open_attempt, tally, tick }
 
 with test_tabs
 
@@ -62,9 +62,7 @@ test "a save that the browser refuses isn't called saved" {
   }
 }
 
-fn start_over(tab: BrowserTab, button: Str) {
-  for label in ["Your data", button, "Replace"] { tab.click(label) }
-}
+fn start_over(tab: BrowserTab, button: Str) { click_each(tab, ["Your data", button, "Replace"]) }
 
 fn write_case(tab: BrowserTab) {
   tab.visit("/cases/new")
@@ -106,4 +104,14 @@ test "a new row doesn't inherit a result that a file has for an id that was stil
   tab.click("Add a variation")
   tab.click("Save")
   expect tally(tab) == ["8", "3", "1", "3"]
+}
+
+test "a file that's too large for the browser doesn't cost the old library its results" {
+  set_time_limit(180s)
+  tab = open_tab("/")
+  tab.click("Gather 5 to run")
+  pass_open_attempt(tab)
+  open_edited_sample(tab, "A refusal never says", "words ".repeat(1_000_000))
+  tab.reload()
+  expect tally(tab) == ["10", "3", "0", "1"]
 }
