@@ -1,5 +1,7 @@
 import test_tabs { BrowserTab, css, open_tab, wait }
-import ../gestures { click_each, open_edited_sample, open_file, pass_open_attempt, tally, tick }
+import ../gestures {
+  click_each, kept, open_edited_sample, open_file, pass_open_attempt, tally, tick,
+}
 
 with test_tabs
 
@@ -114,4 +116,34 @@ test "a file that's too large for the browser doesn't cost the old library its r
   open_edited_sample(tab, "A refusal never says", "words ".repeat(1_000_000))
   tab.reload()
   expect tally(tab) == ["10", "3", "0", "1"]
+}
+
+// The library and its results are saved apart, so either write can fail without the other. Old
+// results also linger if the tab is killed, or if another tab was just recording one.
+type Fault = library_refused | old_results_linger
+
+test "however a replacement goes wrong, no library is left with another's results" {
+  set_time_limit(120s)
+  tab = open_tab("/")
+  before = kept(tab)
+  keys = before.runs.map(run => "runs/{run.id}")
+  old_files = keys.map(key => tab.stored_file(key)?.body else panic("each result is a file"))
+  fault = each(Fault.library_refused, Fault.old_results_linger)
+  tab.set_storage_full(fault == :library_refused)
+  is_emptied = each(true, false)
+  if is_emptied {
+    start_over(tab, "Start empty")
+  } else {
+    open_edited_sample(tab, "sample-", "new-")
+  }
+
+  tab.set_storage_full(false)
+  match fault {
+    :library_refused => expect kept(tab) == before
+    :old_results_linger => {
+      for at, key in keys { tab.store_file(key, old_files[at]) }
+      expect kept(tab).runs.map(run => run.id)
+        == List.filled_by(if is_emptied { 0 } else { 13 }, at => "new-{at + 1}")
+    }
+  }
 }
