@@ -1,3 +1,4 @@
+import json
 import test_tabs { BrowserTab, css, open_tab }
 import ./gestures { click_each, kept, pass_open_attempt }
 
@@ -51,4 +52,11 @@ test "a result that can't be read is kept, until everything is replaced" {
   click_each(tab, ["Your data", "Start empty", "Replace"])
   tab.reload()
   expect tab.stored_file("runs/sample-1") is none and tab.count(css("main > [role=alert]")) == 0
+}
+
+test "a result that was saved before results named their library is still shown" {
+  tab = open_tab("/")
+  earliest = Run { ..kept_runs(tab)[0], library_identity: "" }
+  tab.store_file("runs/sample-1", json.encode(earliest).replace(`"library_identity":"",`, ""))
+  expect kept_runs(tab)[0] == earliest
 }

@@ -1,4 +1,5 @@
 // What the page keeps in the browser. Every change goes through this file.
+import json
 import page
 import storage
 import widgets/toasts
@@ -6,11 +7,13 @@ import ./ledger
 import ./rules/backup { Backup }
 import ./rules/library { Library, Refusal }
 import ./rules/rounds { Attempt }
-import ./rules/runs { Outcome, Run, oldest_first }
+import ./rules/runs { Outcome, Run, belonging_to, oldest_first }
 import ./rules/sample
 import ./rules/variations { survey }
 
-live saved_library = storage.slot("library", Library(), area: :unsent)
+const library_key = "library"
+
+live saved_library = storage.slot(library_key, Library(), area: :unsent)
 
 pub var is_loading = true
 
@@ -18,16 +21,22 @@ pub live is_damaged = @saved_library.is_unreadable or ledger.is_damaged
 
 pub live is_unsaved = @saved_library.has_failed or ledger.has_failed
 pub live library = @saved_library.value
-pub live runs = oldest_first(ledger.runs)
+pub live runs = oldest_first(belonging_to(@library, ledger.runs))
 pub live variations = survey(@library, @runs)
 
-pub fn find_run(id: Str) -> Run? { ledger.find(id) }
+pub fn find_run(id: Str) -> Run? {
+  run = try ledger.find(id)
+  if run.belongs_to(@library) { run } else { none }
+}
 
 task open {
   run while not ledger.is_loading
 
   is_first_visit = @saved_library.found is none and not @saved_library.is_unreadable
-  if is_first_visit and ledger.is_empty { add_contents(sample.bookshop(Clock.now())) }
+  if is_first_visit and ledger.is_empty {
+    add_contents(sample.bookshop(Clock.now()).with_identity(page.uuid()))
+  }
+
   @is_loading = false
 }
 
@@ -72,13 +81,20 @@ action offer_undo(notice: Text, before: Library, after: Library) {
   }
 }
 
-pub fn replace_everything(contents: Backup) {
+// Returns false, and changes nothing, if the browser won't keep the new library in place of the old.
+pub fn replace_everything(backup: Backup) -> Bool {
+  contents = backup.with_identity(page.uuid())
+
+  // This is tried outside the slot, which would take the new value even if it couldn't save it.
+  is_kept = Storage.set(:unsent, library_key, json.encode(contents.library))
+  if not is_kept and Storage.get(:unsent, library_key) is not none { return false }
   offer_undo.stop()
   ledger.erase_all()
   add_contents(contents)
+  true
 }
 
 fn add_contents(contents: Backup) {
-  @saved_library.set(contents.library.with_identity(page.uuid()))
+  @saved_library.set(contents.library)
   ledger.load(contents.runs)
 }

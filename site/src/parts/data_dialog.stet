@@ -5,6 +5,7 @@ import json
 import router
 import uploads
 import widgets/dialog
+import widgets/toasts
 import ../rules/backup { Backup }
 import ../rules/library { Library }
 import ../rules/sample
@@ -82,11 +83,13 @@ fn ask_and_replace(contents: Backup, name: Str) -> Bool {
     accept: "Replace",
     is_destructive: true,
   )
-  if is_sure {
-    store.replace_everything(contents)
-    running.forget_round()
-    router.push("/")
+  if not is_sure { return false }
+  if not store.replace_everything(contents) {
+    toasts.show("This browser has no room for {name}, so nothing was changed.", kind: :error)
+    return false
   }
 
-  is_sure
+  running.forget_round()
+  router.push("/")
+  true
 }

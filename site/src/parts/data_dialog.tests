@@ -1,4 +1,4 @@
-import test_tabs { BrowserTab, css, open_tab, wait }
+import test_tabs { BrowserTab, css, open_blank_tab, open_tab, wait }
 import ../gestures {
   click_each, kept, open_edited_sample, open_file, pass_open_attempt, tally, tick,
 }
@@ -114,6 +114,7 @@ test "a file that's too large for the browser doesn't cost the old library its r
   tab.click("Gather 5 to run")
   pass_open_attempt(tab)
   open_edited_sample(tab, "A refusal never says", "words ".repeat(1_000_000))
+  expect tab.is_visible("This browser has no room for this file, so nothing was changed.")
   tab.reload()
   expect tally(tab) == ["10", "3", "0", "1"]
 }
@@ -144,6 +145,17 @@ test "however a replacement goes wrong, no library is left with another's result
       for at, key in keys { tab.store_file(key, old_files[at]) }
       expect kept(tab).runs.map(run => run.id)
         == List.filled_by(if is_emptied { 0 } else { 13 }, at => "new-{at + 1}")
+      tab.visit("/results/sample-1")
+      expect tab.is_visible("There's no such result")
     }
   }
+}
+
+test "a browser that keeps nothing can still show a file" {
+  tab = open_blank_tab()
+  tab.set_storage_full(true)
+  tab.visit("/")
+  open_edited_sample(tab, "Press Place order", "Press Pay now")
+  expect tally(tab) == ["12", "0", "1", "1"]
+  expect tab.has_text(css("main"), "wouldn't save your latest changes")
 }

@@ -7,6 +7,17 @@ import ./runs { Run }
 pub data Backup { library: Library, runs: List<Run> }
 pub Backup is Json { is_saved = true }
 
+// The same library under a new identity, which its results get too.
+pub fn Backup.with_identity(self, identity: Str) -> Backup {
+  claim result.library.identity == identity and result.runs.size == @runs.size
+  claim every at, run in @runs { result.runs[at] == Run { ..run, library_identity: identity } }
+
+  Backup {
+    library: @library.with_identity(identity),
+    runs: @runs.map(run => Run { ..run, library_identity: identity }),
+  }
+}
+
 // The file may have been written by hand, so this refuses what the page would never have saved.
 pub fn Backup.read(text: Str) -> Backup? {
   backup = try json.try_decode<Backup>(text)

@@ -115,6 +115,8 @@ pub fn Attempt.finish(
     run.id == id and every other in earlier { other.number < run.number }
   }
 
+  claim if result is some(run) { run.library_identity == library.identity }
+
   // Recording a result never makes a variation stale that had a result of today's wording.
   claim if result is some(run)
       and latest_of(@variation, earlier) is some(was)
@@ -134,6 +136,7 @@ pub fn Attempt.finish(
   Run {
     id,
     number: next_number(earlier),
+    library_identity: @library_identity,
     variation: @variation,
     title: @title,
     label: @label,

@@ -13,6 +13,8 @@ pub data Run {
   key id: Text,
   // Runs are ordered by this, and not by the clock, which may have been wrong.
   number: Int,
+  // It's blank in a result from before they had one.
+  library_identity: Text = "",
   variation: VariationId,
   title: Text,
   label: Text,
@@ -27,6 +29,25 @@ pub data Run {
 }
 
 pub Run is Json
+
+// A library has no identity if the saved one was lost. It then shows all results, so that they aren't
+// lost with it.
+pub fn Run.belongs_to(self, library: Library) -> Bool {
+  @library_identity == library.identity or @library_identity.is_empty() or library.identity.is_empty()
+}
+
+// Results are saved apart from their library, so some may outlast its being replaced.
+pub fn belonging_to(library: Library, runs: [Run]) -> List<Run> {
+  claim every run in runs {
+    if run.library_identity == library.identity { result.has(run) }
+  }
+
+  claim every run in result {
+    runs.has(run) and (library.identity == "" or run.library_identity == "" or run.library_identity == library.identity)
+  }
+
+  runs.filter(run => run.belongs_to(library))
+}
 
 // Staleness is never stored. So a run counts again if its wording is put back.
 pub fn Run.is_stale(self, library: Library) -> Bool {
