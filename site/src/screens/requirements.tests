@@ -1,4 +1,5 @@
 import test_tabs { css, open_tab, wait }
+import ../gestures { click_each }
 
 with test_tabs
 
@@ -68,4 +69,14 @@ test "the sample says that it's a sample, until it's changed" {
   tab.click("More for R-6")
   tab.click("Delete")
   expect tab.count(css(".welcome")) == 0
+}
+
+test "a requirement that's deleted elsewhere while it's being edited is saved as a new one" {
+  (tab, other) = (open_tab("/"), open_tab("/"))
+  click_each(tab, ["More for R-2", "Edit"])
+  tab.type("Detail", "Still wanted")
+  click_each(other, ["More for R-2", "Delete"])
+  wait(1s)
+  tab.click("Save")
+  expect tab.texts(css("[aria-label=R-7] hgroup > *")) == ["Any book can be found", "Still wanted"]
 }
