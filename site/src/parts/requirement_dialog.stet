@@ -3,15 +3,19 @@ import widgets/dialog
 import ../rules/ids { RequirementId }
 import ../rules/library { Requirement }
 import ../store
+import ./editing { ChangedElsewhere, LeavingGuard }
 
 // Edits a requirement, or adds one if there's no id.
-pub view RequirementDialog(
-  id: RequirementId? = none,
-  saved: Requirement = Requirement { title: "" },
-  on.close,
-) {
-  var draft = saved
+pub view RequirementDialog(id: RequirementId? = none, on.close) {
+  live saved: Requirement? = if id is some(known) { store.library.requirements.get(known) } else { none }
+  var opened = @saved else Requirement { title: "" }
+  var draft = @opened
   live heading = if id is some(known) { "Edit {known.code()}" } else { "New requirement" }
+
+  fn reopen() {
+    @opened = @saved else return
+    @draft = @opened
+  }
 
   fn save() {
     requirement = Requirement {
@@ -19,10 +23,12 @@ pub view RequirementDialog(
       detail: unicode.trim(@draft.detail),
     }
 
-    match id {
-      // If it has been deleted, this dialog is about to go with its card.
-      some(known) => store.change(it => it.change_requirement(known, requirement)) catch _ {}
-      none => _ = store.change(it => it.add_requirement(requirement))
+    if id is some(known) and @saved is not none {
+      store.change(it => it.change_requirement(known, requirement)) catch refusal {
+        return store.report(refusal)
+      }
+    } else {
+      _ = store.change(it => it.add_requirement(requirement))
     }
 
     on.close()
@@ -31,6 +37,9 @@ pub view RequirementDialog(
   <dialog.AlertDialog aria-label={@heading} on.close={on.close()}>
     <form on.submit={save()}>
       <h2>{@heading}</h2>
+      if id is not none and @saved != @opened {
+        <ChangedElsewhere is_deleted={@saved is none} on.reopen={reopen()}/>
+      }
       <label>"Title" <input value={edit @draft.title} placeholder="What has to be true?"/></label>
       <label>
         "Detail" <textarea value={edit @draft.detail} placeholder="Optional"></textarea>
@@ -41,4 +50,5 @@ pub view RequirementDialog(
       </footer>
     </form>
   </dialog.AlertDialog>
+  <LeavingGuard is_changed={@draft != @opened}/>
 }

@@ -15,6 +15,9 @@ const sample_library = sample.bookshop(Moment.epoch()).library
 
 view Requirements() at "/" in Frame {
   var is_adding = false
+
+  // The dialog isn't in the card, which goes if another tab deletes the requirement.
+  var editing: RequirementId? = none
   live ids = store.library.requirements.keys()
   live proven = @ids.count(id => proof_of(id, store.variations) == :proven)
 
@@ -36,6 +39,9 @@ view Requirements() at "/" in Frame {
     </div>
   </header>
   if @is_adding { <RequirementDialog on.close={@is_adding = false}/> }
+  if @editing is some(edited) {
+    <RequirementDialog id={edited} on.close={@editing = none}/>
+  }
   if not store.variations.is_empty() {
     <div class="stack summary"><StatusBar variations={store.variations}/></div>
   }
@@ -50,13 +56,12 @@ view Requirements() at "/" in Frame {
   }
   <div class="cards">
     for id, requirement in store.library.requirements {
-      <RequirementCard id={id} requirement={requirement}/>
+      <RequirementCard id={id} requirement={requirement} on.open={@editing = id}/>
     }
   </div>
 }
 
-view RequirementCard(id: RequirementId, requirement: Requirement) {
-  var is_editing = false
+view RequirementCard(id: RequirementId, requirement: Requirement, on.open) {
   live state = proof_of(id, store.variations)
   live evidence = covering(id, store.variations)
 
@@ -68,7 +73,7 @@ view RequirementCard(id: RequirementId, requirement: Requirement) {
       <GatherButton class="ghost small" among={@evidence} purpose="for {id.code()}"/>
       <menus.Menu class="ghost icon small" aria-label="More for {id.code()}">
         view label() { <Icon name={icons.ellipsis}/> }
-        <menus.MenuItem on.click={@is_editing = true}>"Edit"</menus.MenuItem>
+        <menus.MenuItem on.click={on.open()}>"Edit"</menus.MenuItem>
         <menus.MenuLink href="/cases/new?covers={Int(id)}">"Write a case"</menus.MenuLink>
         <menus.MenuItem on.click={delete(id)}>"Delete"</menus.MenuItem>
       </menus.Menu>
@@ -92,9 +97,6 @@ view RequirementCard(id: RequirementId, requirement: Requirement) {
       }
     </ul>
   </article>
-  if @is_editing {
-    <RequirementDialog id={id} saved={requirement} on.close={@is_editing = false}/>
-  }
 }
 
 fn delete(id: RequirementId) {
