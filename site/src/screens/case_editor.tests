@@ -93,3 +93,13 @@ test "a case that's deleted elsewhere while it's being edited is saved as a new 
   tab.click("Save")
   expect tab.address() == "/cases/9" and tab.texts(css("h1")) == ["Still wanted"]
 }
+
+test "a case whose library is replaced elsewhere keeps its steps, and is saved as a new one" {
+  (tab, other) = (open_tab(each("/cases/1/edit", "/cases/new?like=1")), open_tab("/"))
+  tab.type("Title", "Still wanted")
+  open_edited_sample(other, "Open the shop and choose Sign in", "Erase the disk")
+  wait(1s)
+  tab.click("Save")
+  expect tab.texts(css(".instruction"))[0] == "Open the shop and choose Sign in"
+  expect tab.address() == "/cases/9" and tab.texts(css("hgroup > *")) == ["Still wanted"]
+}

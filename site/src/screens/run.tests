@@ -1,5 +1,5 @@
 import test_tabs { BrowserTab, css, open_tab, wait }
-import ../gestures { open_newest_result, pass_open_attempt, shown_wording, tally, tick }
+import ../gestures { click_each, open_newest_result, pass_open_attempt, shown_wording, tally, tick }
 
 with test_tabs
 
@@ -195,4 +195,14 @@ test "finishing a run of the old steps doesn't make a pass of the new ones stale
   expect tally(tab) == ["9", "3", "1", "1"]
   tab.click("Results")
   expect tab.texts(css("tbody tr > :nth-child(3)"))[..2] == ["Stale", "Counts"]
+}
+
+test "a failure that was being written for a replaced library isn't offered for the next run" {
+  tab = open_tab("/cases/2")
+  click_each(tab, ["Run this case", "Fail…"])
+  expect tab.is_visible("Record the failure")
+  click_each(open_tab("/"), ["Your data", "Load the sample", "Replace"])
+  wait(1s)
+  tab.click("Gather 5 to run")
+  expect not tab.is_visible("Record the failure")
 }
