@@ -1,5 +1,6 @@
 import test_tabs { BrowserTab, css, open_tab, wait }
-import ../gestures { click_each }
+import ../gestures { click_each, kept }
+import ../rules/library { Library }
 
 with test_tabs
 
@@ -58,4 +59,32 @@ test "each editor asks before Back or a reload loses what was typed" {
   expect tab.value(editor.field) == "Mine"
   tab.reload()
   expect tab.browser_messages() == ["Leave site?"]
+}
+
+// The new library is just like the old, so that only its identity tells them apart.
+fn replace_elsewhere() -> Library {
+  other = open_tab("/")
+  click_each(other, ["Your data", "Load the sample", "Replace"])
+  wait(1s)
+  kept(other).library
+}
+
+test "an editor that was opened in one library can only add to the next" {
+  set_time_limit(120s)
+  tab = Editor.all[each(0..3)].open("Mine")
+  was = replace_elsewhere()
+  tab.click("Save")
+  expect tab.count(css("h1, h2", text: "Mine")) == 1
+  now = kept(tab).library
+  expect was.requirements.all((id, requirement) => now.requirements.get(id) == requirement)
+  expect was.groups.all((id, group) => now.groups.get(id) == group)
+  expect was.cases.all((id, case) => now.cases.get(id) == case)
+}
+
+test "a deletion that was asked about in one library isn't made in the next" {
+  tab = open_tab("/groups/1")
+  tab.click("Delete group")
+  was = replace_elsewhere()
+  tab.click("Delete")
+  expect kept(tab).library == was
 }
