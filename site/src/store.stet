@@ -24,6 +24,9 @@ pub live library = @saved_library.value
 pub live runs = oldest_first(belonging_to(@library, ledger.runs))
 pub live variations = survey(@library, @runs)
 
+// Whatever holds on to an id has to ask this, since the id means something else in another library.
+pub fn is_replaced(identity: Str) -> Bool { identity != @library.identity }
+
 pub fn find_run(id: Str) -> Run? {
   run = try ledger.find(id)
   if run.belongs_to(@library) { run } else { none }

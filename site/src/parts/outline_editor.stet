@@ -8,16 +8,6 @@ import ../rules/steps { Step }
 import ./wording { MarkedStep }
 
 pub view OutlineEditor(edit outline: Outline, groups: Groups = Map()) {
-  var groups_seen = groups
-
-  // A group that another tab deletes is copied into this draft, as it is into the saved cases.
-  task keep_deleted_steps {
-    restart on groups
-
-    @outline.copy_in_deleted(@groups_seen, groups)
-    @groups_seen = groups
-  }
-
   <hgroup>
     <h2>"Steps"</h2>
     <p>

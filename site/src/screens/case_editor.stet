@@ -32,9 +32,15 @@ view NewCase(covers: Int? = none, like: Int? = none) at "/cases/new" in Frame {
 view EditCase(id: Int) at "/cases/{id}/edit" in Frame {
   // The editor stays open if the case is deleted elsewhere, so that what's typed isn't lost.
   var opened: Case? = store.library.cases.get(CaseId(id))
+  var opened_in = store.library.identity
+  live saved: Case? = if store.is_replaced(@opened_in) {
+    none
+  } else {
+    store.library.cases.get(CaseId(id))
+  }
 
   if @opened is some(start) {
-    <CaseEditor id={CaseId(id)} saved={store.library.cases.get(CaseId(id))} start={start}/>
+    <CaseEditor id={CaseId(id)} saved={@saved} start={start}/>
   } else {
     <Missing what="case"/>
   }
@@ -44,8 +50,16 @@ view CaseEditor(id: CaseId?, saved: Case?, start: Case) {
   var opened = start
   var draft = CaseDraft(start)
   var has_tried_saving = false
+  var library_seen = store.library
   live is_changed = @draft.case() != CaseDraft(@opened).case()
   live heading = if id is some(known) { "Edit {known.code()}" } else { "New case" }
+
+  task follow_library {
+    restart on store.library
+
+    @draft.follow(@library_seen, store.library)
+    @library_seen = store.library
+  }
 
   fn reopen() {
     @opened = saved else return

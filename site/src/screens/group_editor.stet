@@ -16,29 +16,32 @@ import ../store
 
 data LastSave { group: Group, reworded: List<VariationId> }
 
-view NewGroup() at "/groups/new" in Frame { <GroupEditor id={none} saved={none}/> }
+view NewGroup() at "/groups/new" in Frame { <GroupEditor id={none} found={none}/> }
 
 view EditGroup(id: Int) at "/groups/{id}" in Frame {
-  <GroupEditor id={GroupId(id)} saved={store.library.groups.get(GroupId(id))}/>
+  <GroupEditor id={GroupId(id)} found={store.library.groups.get(GroupId(id))}/>
 }
 
-view GroupEditor(id: GroupId?, saved: Group?) {
-  var opened = saved
-  var draft = GroupDraft(saved)
+view GroupEditor(id: GroupId?, found: Group?) {
+  var opened_in = store.library.identity
+  var opened = found
+  var draft = GroupDraft(found)
   var has_tried_saving = false
   var last_save: LastSave? = none
+  live saved: Group? = if store.is_replaced(@opened_in) { none } else { found }
   live group = @draft.group()
   live is_changed = @group != GroupDraft(@opened).group()
 
   task follow_saved_group {
-    restart on saved
+    restart on found, store.library.identity
 
-    if not @is_changed or saved == @group { reopen() }
+    if not @is_changed or @saved == @group { reopen() }
   }
 
   fn reopen() {
-    @opened = saved
-    @draft = GroupDraft(saved)
+    @opened_in = store.library.identity
+    @opened = found
+    @draft = GroupDraft(found)
     @has_tried_saving = false
   }
 
@@ -46,7 +49,7 @@ view GroupEditor(id: GroupId?, saved: Group?) {
     @has_tried_saving = true
     if @draft.problem() is not none { return }
     edited = copy @group
-    if id is some(known) and saved is not none {
+    if id is some(known) and @saved is not none {
       before = copy store.variations
       store.change_with_undo(
         "Saved “{edited.name}”.",
@@ -76,14 +79,14 @@ view GroupEditor(id: GroupId?, saved: Group?) {
       <h1>{heading}</h1>
       <p>"What you save here reaches every case that uses these steps."</p>
     </hgroup>
-    if id is some(known) and saved is some(current) {
+    if id is some(known) and @saved is some(current) {
       <button class="ghost" on.click={delete(known, current.name)}>
         <Icon name={icons.trash_2}/>"Delete group"
       </button>
     }
   </header>
-  if saved != @opened {
-    <ChangedElsewhere is_deleted={saved is none} on.reopen={reopen()}/>
+  if @saved != @opened {
+    <ChangedElsewhere is_deleted={@saved is none} on.reopen={reopen()}/>
   }
   <div class="with-aside">
     <form class="panel" on.submit={save()}>
@@ -101,7 +104,7 @@ view GroupEditor(id: GroupId?, saved: Group?) {
         <button class="primary" disabled={not @is_changed}>"Save"</button>
       </footer>
     </form>
-    if id is some(known) and saved is some(current) {
+    if id is some(known) and @saved is some(current) {
       if @is_changed {
         <ImpactPanel edited={with_group(store.library, known, @group)}/>
       } else if @last_save is some(last)
@@ -125,6 +128,7 @@ fn with_group(take library: Library, id: GroupId, group: Group) -> Library {
 action delete(id: GroupId, name: Text) {
   skip if running
 
+  asked_in = copy store.library.identity
   users = store.library.count_users(id)
   detail = if users == 0 {
     "No case uses it."
@@ -138,6 +142,7 @@ action delete(id: GroupId, name: Text) {
     accept: "Delete",
     is_destructive: true,
   ) {
+    if store.is_replaced(asked_in) { return store.report(:deleted) }
     store.change_with_undo("Deleted “{name}”.", it => it.delete_group(id))
     router.replace("/groups")
   }

@@ -24,6 +24,13 @@ view RunScreen() at "/run" in Frame {
 
   task pick_up { running.resume() }
 
+  // An attempt ends by itself if another tab replaces everything.
+  task close_dialog {
+    run while running.attempt is none
+
+    @is_failing = false
+  }
+
   fn make(move: Move) {
     attempt = copy (running.attempt else return)
     match move {
