@@ -1,5 +1,5 @@
 import test_tabs { css, open_tab, wait }
-import ../gestures { click_each }
+import ../gestures { click_each, open_edited_sample }
 
 with test_tabs
 
@@ -79,4 +79,13 @@ test "a requirement that's deleted elsewhere while it's being edited is saved as
   wait(1s)
   tab.click("Save")
   expect tab.texts(css("[aria-label=R-7] hgroup > *")) == ["Any book can be found", "Still wanted"]
+}
+
+test "a new requirement isn't proven by a case that a file had covering its id" {
+  tab = open_tab("/")
+  open_edited_sample(tab, `"covers":[1,3]`, `"covers":[1,7]`)
+  tab.click("New requirement")
+  tab.type("Title", "Gifts can be wrapped")
+  tab.click("Save")
+  expect tab.texts(css(".proof"))[6..] == ["No cases"]
 }
