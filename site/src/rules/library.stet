@@ -79,6 +79,9 @@ pub fn Library.add_requirement(edit self, take requirement: Requirement) -> Requ
   claim not (old @requirements).has(result) and @requirements.get(result) == old requirement
   claim every variation: VariationId { @wording(variation) == old @wording(variation) }
 
+  // Nothing was written to test it, so no pass may count for it.
+  claim every _, case in @cases { not case.covers.has(result) }
+
   id = RequirementId(@next_requirement)
   @requirements[id] = requirement
   @next_requirement += 1
