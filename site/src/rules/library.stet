@@ -82,6 +82,10 @@ pub fn Library.add_requirement(edit self, take requirement: Requirement) -> Requ
   // Nothing was written to test it, so no pass may count for it.
   claim every _, case in @cases { not case.covers.has(result) }
 
+  while @cases.any((_, case) => case.covers.has(RequirementId(@next_requirement))) {
+    @next_requirement += 1
+  }
+
   id = RequirementId(@next_requirement)
   @requirements[id] = requirement
   @next_requirement += 1
