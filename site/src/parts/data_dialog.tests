@@ -159,3 +159,18 @@ test "a browser that keeps nothing can still show a file" {
   expect tally(tab) == ["12", "0", "1", "1"]
   expect tab.has_text(css("main"), "wouldn't save your latest changes")
 }
+
+test "a file's empty group doesn't lead to a case with no steps, or a download that won't open" {
+  tab = open_tab("/")
+  open_edited_sample(tab, `"groups":[`, `"groups":[[0,{"name":"Nothing","steps":[]}],`)
+  tab.visit("/cases/new")
+  tab.type("Title", "Do nothing")
+  click_each(tab, ["Use shared steps", "Nothing", "Save"])
+  expect kept(tab).library.cases.size == 8
+}
+
+test "a file is refused if no case could ever be added to it" {
+  tab = open_tab("/")
+  open_file(tab, `{"library": {"next_case": 9223372036854775807}, "runs": []}`)
+  expect tab.is_visible("That isn't a Stillgreen library, so nothing was changed.")
+}
