@@ -1,4 +1,6 @@
-import ./fixtures { own, run_of, shop, variation }
+import ./case_draft { CaseDraft }
+import ./fixtures { all_passing, group, own, run_of, shop, variation }
+import ./library { Requirement }
 
 test "a backup is refused if its runs can't be told apart" {
   run = run_of(shop(), variation(1, 1))
@@ -27,5 +29,49 @@ test "a backup is refused if nothing could be numbered after one of its runs" {
     Run { ..run, variation: variation(1, last) },
   ] {
     expect Backup.read(json.encode(Backup { library: shop(), runs: [odd] })) is none
+  }
+}
+
+// Every way to put an extreme in place of one of a file's numbers, or to empty one of its flat
+// lists.
+fn odd_copies(text: Str) -> List<Text> {
+  var copies = List<Text>()
+  for at, byte in text.bytes {
+    (before, after) = (text.bytes[..at], text.bytes[at + 1..])
+    if byte.is_digit() {
+      for number in [Int.min_value(), 0, Int.max_value() - 1, Int.max_value()] {
+        copies.push(concat([before, "{number}", after]).utf8_lossy())
+      }
+    } else if byte == '[' and after.cut(']').1 is some(rest) {
+      copies.push(concat([before, "[]", rest]).utf8_lossy())
+    }
+  }
+
+  copies
+}
+
+test "any file that opens can be added to, downloaded and opened again" {
+  set_time_limit(120s)
+  opened = odd_copies(json.encode(Backup { library: shop(), runs: all_passing()[..1] }))
+    .filter_map(text => Backup.read(text))
+  expect opened.size > 10
+  for backup in opened {
+    var library = copy backup.library
+    library.reserve(backup.runs.map(run => run.variation))
+    _ = library.add_requirement(Requirement { title: "New" })
+    _ = library.add_group(group("New", ["Look"]))
+    for id, case in backup.library.cases {
+      var draft = CaseDraft(case)
+      _ = draft.add_row()
+      draft.save_over(id, edit library)
+    }
+
+    for id, _ in backup.library.groups {
+      draft = CaseDraft(Case("New", [:shared(id)]))
+      if draft.problem() is none { _ = library.add_case(draft.case()) }
+    }
+
+    edited = Backup { library, runs: backup.runs }
+    expect Backup.read(json.encode(edited)) == edited
   }
 }
