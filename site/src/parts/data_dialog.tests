@@ -166,6 +166,7 @@ test "a file's empty group doesn't lead to a case with no steps, or a download t
   tab.visit("/cases/new")
   tab.type("Title", "Do nothing")
   click_each(tab, ["Use shared steps", "Nothing", "Save"])
+  expect tab.is_visible("Write at least one step.")
   expect kept(tab).library.cases.size == 8
 }
 

@@ -24,18 +24,18 @@ pub fn Backup.read(text: Str) -> Backup? {
   ids = backup.runs.map(run => run.id)
   are_runs_distinct = Set.of(ids).size == ids.size and ids.all(id => fits_in_address(id))
   are_cases_whole = backup.library.cases.all((_, case) => is_whole(case, backup.library))
-  if are_runs_distinct and are_cases_whole and backup.runs.all(leaves_room) { backup } else { none }
+  if are_runs_distinct and are_cases_whole and leaves_room(backup) { backup } else { none }
 }
 
 fn fits_in_address(id: Str) -> Bool {
   not id.is_empty() and id.bytes.all(byte => byte is 'a'..='z' | '0'..='9' | '-')
 }
 
-// Later runs, cases and rows count on from a run's numbers, which mustn't make them overflow.
-fn leaves_room(run: Run) -> Bool {
-  [run.number, Int(run.variation.case), Int(run.variation.row)].all(
-    number => number < Int.max_value() / 2
-  )
+// Whatever is added counts on from these numbers, which mustn't make it overflow.
+fn leaves_room(backup: Backup) -> Bool {
+  of_runs =
+    backup.runs.flat_map(run => [run.number, Int(run.variation.case), Int(run.variation.row)])
+  (backup.library.next_ids() + of_runs).all(number => number < Int.max_value() / 2)
 }
 
 fn is_whole(case: Case, library: Library) -> Bool {

@@ -68,7 +68,7 @@ test "any file that opens can be added to, downloaded and opened again" {
 
     for id, _ in backup.library.groups {
       draft = CaseDraft(Case("New", [:shared(id)]))
-      if draft.problem() is none { _ = library.add_case(draft.case()) }
+      if draft.problem(library.groups) is none { _ = library.add_case(draft.case()) }
     }
 
     edited = Backup { library, runs: backup.runs }

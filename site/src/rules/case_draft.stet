@@ -141,8 +141,8 @@ pub fn CaseDraft.follow(edit self, before: Library, now: Library) {
   }
 }
 
-pub fn CaseDraft.problem(self) -> Text? {
-  if unicode.trim(@title).is_empty() { "Give the case a title." } else { @outline.problem() }
+pub fn CaseDraft.problem(self, groups: Groups) -> Text? {
+  if unicode.trim(@title).is_empty() { "Give the case a title." } else { @outline.problem(groups) }
 }
 
 // A new row starts with the last one's values, since most variations differ in only a few.

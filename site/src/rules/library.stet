@@ -44,6 +44,10 @@ pub fn Library.new() -> Library { Library {} }
 
 pub fn Library.with_identity(self, identity: Str) -> Library { Library { ..self, identity } }
 
+pub fn Library.next_ids(self) -> List<Int> {
+  @cases.map((_, case) => case.next_row) + [@next_requirement, @next_group, @next_case]
+}
+
 pub fn Library.has(self, id: VariationId) -> Bool {
   @cases.get(id.case) is some(case) and case.rows.has(id.row)
 }

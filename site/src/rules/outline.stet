@@ -117,9 +117,9 @@ fn Line.to_save(self) -> List<Part> {
 }
 
 // Why it can't be saved yet.
-pub fn Outline.problem(self) -> Text? {
+pub fn Outline.problem(self, groups: Groups) -> Text? {
   parts = @parts()
-  if parts.is_empty() { return "Write at least one step." }
+  if parts.all(part => part.steps(groups).is_empty()) { return "Write at least one step." }
   if parts.any(part => part is :own(step) and step.instruction.is_empty() and not step.is_empty()) {
     return "A step says what to expect, but not what to do."
   }
@@ -141,5 +141,5 @@ pub fn GroupDraft.group(self) -> Group {
 }
 
 pub fn GroupDraft.problem(self) -> Text? {
-  if @group().name.is_empty() { "Give the group a name." } else { @outline.problem() }
+  if @group().name.is_empty() { "Give the group a name." } else { @outline.problem(Map()) }
 }

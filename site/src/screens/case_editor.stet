@@ -68,7 +68,7 @@ view CaseEditor(id: CaseId?, saved: Case?, start: Case) {
 
   fn submit() {
     @has_tried_saving = true
-    if @draft.problem() is none {
+    if @draft.problem(store.library.groups) is none {
       save(if saved is none { none } else { id }, @draft) catch refusal { store.report(refusal) }
     }
   }
@@ -93,7 +93,7 @@ view CaseEditor(id: CaseId?, saved: Case?, start: Case) {
         <OutlineEditor outline={edit @draft.outline} groups={store.library.groups}/>
       </div>
       <ValuesEditor draft={edit @draft} groups={store.library.groups}/>
-      if @has_tried_saving and @draft.problem() is some(problem) {
+      if @has_tried_saving and @draft.problem(store.library.groups) is some(problem) {
         <p class="alert danger" role="alert">{problem}</p>
       }
       <div class="row">
