@@ -175,3 +175,12 @@ test "a file is refused if no case could ever be added to it" {
   open_file(tab, `{"library": {"next_case": 9223372036854775807}, "runs": []}`)
   expect tab.is_visible("That isn't a Stillgreen library, so nothing was changed.")
 }
+
+test "the browser asks before a tab goes with an edit that it wouldn't save" {
+  tab = open_tab("/")
+  is_full = each(true, false)
+  tab.set_storage_full(is_full)
+  click_each(tab, ["More for R-1", "Delete"])
+  tab.reload()
+  expect tab.browser_messages().has("Leave site?") == is_full
+}

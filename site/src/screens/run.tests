@@ -206,3 +206,12 @@ test "a failure that was being written for a replaced library isn't offered for 
   tab.click("Gather 5 to run")
   expect not tab.is_visible("Record the failure")
 }
+
+test "starting over with the new steps keeps the note" {
+  tab = open_tab("/cases/2")
+  tab.click("Run this case")
+  tab.type("Note", "Slow")
+  reword_and_return(tab, "Knock")
+  tab.click("Start over with the new steps")
+  expect tab.value("Note") == "Slow"
+}
