@@ -1,5 +1,7 @@
 import test_tabs { BrowserTab, css, open_tab, wait }
-import ../gestures { click_each, open_newest_result, pass_open_attempt, shown_wording, tally, tick }
+import ../gestures {
+  click_each, kept, open_newest_result, pass_open_attempt, shown_wording, tally, tick,
+}
 
 with test_tabs
 
@@ -214,4 +216,37 @@ test "starting over with the new steps keeps the note" {
   reword_and_return(tab, "Knock")
   tab.click("Start over with the new steps")
   expect tab.value("Note") == "Slow"
+}
+
+type Detour = skip | gather_again | reload | start_over
+
+test "after any two detours a note reaches its result, and until then the tab asks before it goes" {
+  set_time_limit(180s)
+  tab = open_tab("/cases/4")
+  tab.click("Run 2 variations")
+  tab.type("Note", "Slow")
+  for turn in 0..2 {
+    match Detour.all[each(0..4)] {
+      :skip => tab.click("Skip")
+      :gather_again => click_each(tab, ["Requirements", "Gather 3 to run for R-4"])
+      :reload => tab.reload()
+      :start_over => {
+        click_each(tab, ["Shared steps", "Edit Put a book in the basket"])
+        tab.type("Step 2", "Press button {turn}")
+        tab.click("Save")
+        tab.visit("/run")
+        tab.click("Start over with the new steps")
+      }
+    }
+
+    asked = tab.browser_messages().size
+    tab.visit("/cases/4")
+    expect tab.browser_messages()[asked..] == ["Leave site?"]
+    tab.click("Run 2 variations")
+  }
+
+  pass_open_attempt(tab)
+  asked = tab.browser_messages().size
+  expect kept(tab).runs.last()?.note == "Slow"
+  expect tab.browser_messages().size == asked
 }
