@@ -1,3 +1,4 @@
+import browser
 import calls { CallError }
 import widgets/dialog
 import ./ledger
@@ -27,5 +28,9 @@ claim before ledger.add(added) {
 
 // Any others come with a whole library, on a first visit or in place of everything.
 claim never uses ledger.load except [store.open, store.replace_everything]
+
+task ask_before_closing {
+  window.on_beforeunload(event => if store.is_unsaved or running.has_note { event.prevent_default() })
+}
 
 view NotFound(_error: CallError) at else in Frame { <Missing what="page"/> }

@@ -28,6 +28,11 @@ pub live attempt = if @desk.value.open is some(open) and open.is_from(store.libr
 pub live members = @round.members(store.variations)
 pub live waiting = @members.filter(member => not @round.is_done(member))
 
+// Whether closing the tab would lose a note that could still be recorded.
+pub live has_note = (@attempt is some(open) and not open.note.is_blank()) or @desk.value.set_aside.any((id, aside) => {
+  not aside.note.is_blank() and aside.is_from(store.library) and store.library.has(id)
+})
+
 pub fn set_tester(name: Str) { @saved_tester.set(name) }
 
 pub fn gather(variations: [Variation]) {
@@ -68,7 +73,8 @@ fn move_on_from(id: VariationId) {
 }
 
 pub fn start_over() {
-  fresh = begin(@attempt?.variation)
+  var fresh = begin(@attempt?.variation)
+  if edit fresh is some(next) and @attempt is some(open) { next.note = open.note }
   @desk.change(it => it.open = fresh)
 }
 
