@@ -89,3 +89,14 @@ test "a new requirement isn't proven by a case that a file had covering its id" 
   tab.click("Save")
   expect tab.texts(css(".proof"))[6..] == ["No cases"]
 }
+
+test "Undo doesn't erase another tab's edit that this one hasn't heard of yet" {
+  tab = open_tab("/")
+  click_each(tab, ["More for R-1", "Delete"])
+  saved = tab.stored(:unsent, "library") else panic("it was just saved")
+  theirs = saved.replace("Any book", "Any film")
+  tab.store(:unsent, "library", theirs, is_heard: false)
+  tab.click("Undo")
+  expect tab.stored(:unsent, "library") == theirs
+  expect tab.is_visible("That can't be undone, since the library has changed again.")
+}
