@@ -77,9 +77,13 @@ action offer_undo(notice: Text, before: Library, after: Library) {
   restart if running
 
   if not await toasts.show_with_button(notice, "Undo") { return }
-  if @library == after {
-    @saved_library.set(after.undone_to(before))
-  } else {
+  is_undone = @saved_library.change((edit it) => {
+    if it != after { return false }
+    it = after.undone_to(before)
+    true
+  })
+
+  if not is_undone {
     toasts.show("That can't be undone, since the library has changed again.", kind: :warning)
   }
 }
