@@ -250,3 +250,14 @@ test "after any two detours a note reaches its result, and until then the tab as
   expect kept(tab).runs.last()?.note == "Slow"
   expect tab.browser_messages().size == asked
 }
+
+test "holding P doesn't also pass a variation that was ticked and then skipped" {
+  tab = open_tab("/cases/1")
+  tab.click("Run 2 variations")
+  tick(tab, 3)
+  tab.click("Skip")
+  tick(tab, 3)
+  tab.key_down("p")
+  tab.key_repeat("p")
+  expect tab.is_visible("1 of 2 done")
+}
