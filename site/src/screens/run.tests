@@ -261,3 +261,16 @@ test "holding P doesn't also pass a variation that was ticked and then skipped" 
   tab.key_repeat("p")
   expect tab.is_visible("1 of 2 done")
 }
+
+test "no key that's held records more than it would if it were tapped" {
+  set_time_limit(120s)
+  tab = open_tab("/cases/1")
+  tab.click("Run 2 variations")
+  for key in ["j", "j", "j", "s", "j", "j", "j"] { tab.press(key) }
+  tab.focus("Pass")
+  held = each("j", "k", "p", "f", "s", "enter")
+  tab.key_down(held)
+  done = tab.texts(css("[aria-label=Done] small"))
+  for _ in 0..3 { tab.key_repeat(held) }
+  expect tab.texts(css("[aria-label=Done] small")) == done
+}
