@@ -31,12 +31,12 @@ view RunScreen() at "/run" in Frame {
     @is_failing = false
   }
 
-  fn make(move: Move) {
+  fn make(move: Move, is_repeat: Bool) {
     attempt = copy (running.attempt else return)
     match move {
       :tick => running.tick_first(attempt.ticked + 1)
       :untick => running.tick_first(attempt.ticked - 1)
-      :pass => if attempt.is_complete() { running.finish(:passed) }
+      :pass => if attempt.is_complete() and not is_repeat { running.finish(:passed) }
       :report_failure => @is_failing = true
       :skip => running.skip()
     }
@@ -44,7 +44,7 @@ view RunScreen() at "/run" in Frame {
 
   <div
     class="stack run"
-    on.keydown={if @listener.press(event, commands) is some(move) { make(move) }}
+    on.keydown={if @listener.press(event, commands) is some(move) { make(move, event.repeat) }}
   >
     <title>"Run · Stillgreen"</title>
     <Heading/>
