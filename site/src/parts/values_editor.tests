@@ -76,3 +76,13 @@ test "a new row doesn't inherit the pass of one whose adding was undone" {
 
   expect tally(tab) == ["9", "3", "1", "2"]
 }
+
+test "a row's name can be emptied and typed again, whatever else the table has" {
+  set_time_limit(120s)
+  tab = open_tab("/cases/3/edit")
+  for _ in 0..each(0, 2) { tab.click("Remove row 1") }
+  tab.click("Remove step 2")
+  tab.type("Step 1", each(`Find {book}`, "Look"))
+  tab.type("Row 1's name", "")
+  expect tab.is_focused("Row 1's name")
+}
