@@ -29,10 +29,15 @@ pub view ValuesEditor(edit draft: CaseDraft, groups: Groups) {
 
   live columns = columns_for(@names)
   live table = data_table.table(@lines, line => "{line.id}", @columns, is_paged: false)
+  live is_needed =
+    not @names.is_empty() or @lines.size > 1 or @lines.any(line => not line.name.is_empty())
 
-  <div class="panel">
+  // Once it's been typed in, the table stays, or emptying a name would take away its own field.
+  var is_used = false
+
+  <div class="panel" on.input={@is_used = true}>
     <h2>"Table of values"</h2>
-    if @names.is_empty() and @lines.size == 1 and @lines[0].name.is_empty() {
+    if not @is_needed and not @is_used {
       <p class="muted">
         "Write a placeholder in a step, and it gets a column here. Each row is then a variation of this case."
       </p>
