@@ -30,7 +30,9 @@ claim before ledger.add(added) {
 claim never uses ledger.load except [store.open, store.replace_everything]
 
 task ask_before_closing {
-  window.on_beforeunload(event => if store.is_unsaved or running.has_note { event.prevent_default() })
+  window.on_beforeunload(event => if store.is_unsaved or running.has_note {
+    event.prevent_default()
+  })
 }
 
 view NotFound(_error: CallError) at else in Frame { <Missing what="page"/> }

@@ -29,9 +29,10 @@ pub live members = @round.members(store.variations)
 pub live waiting = @members.filter(member => not @round.is_done(member))
 
 // Whether closing the tab would lose a note that could still be recorded.
-pub live has_note = (@attempt is some(open) and not open.note.is_blank()) or @desk.value.set_aside.any((id, aside) => {
-  not aside.note.is_blank() and aside.is_from(store.library) and store.library.has(id)
-})
+pub live has_note = (@attempt is some(open) and not open.note.is_blank())
+  or @desk.value.set_aside.any((id, aside) => {
+    not aside.note.is_blank() and aside.is_from(store.library) and store.library.has(id)
+  })
 
 pub fn set_tester(name: Str) { @saved_tester.set(name) }
 

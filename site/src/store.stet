@@ -88,7 +88,8 @@ action offer_undo(notice: Text, before: Library, after: Library) {
   }
 }
 
-// Returns false, and changes nothing, if the browser won't keep the new library in place of the old.
+// Returns false, and changes nothing, if the browser won't keep the new library in place of the
+// old.
 pub fn replace_everything(backup: Backup) -> Bool {
   contents = backup.with_identity(page.uuid())
 

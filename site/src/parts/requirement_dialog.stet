@@ -8,7 +8,12 @@ import ./editing { ChangedElsewhere, LeavingGuard }
 // Edits a requirement, or adds one if there's no id.
 pub view RequirementDialog(id: RequirementId? = none, on.close) {
   var opened_in = store.library.identity
-  live saved: Requirement? = if id is some(known) and not store.is_replaced(@opened_in) { store.library.requirements.get(known) } else { none }
+  live saved: Requirement? = if id is some(known) and not store.is_replaced(@opened_in) {
+    store.library.requirements.get(known)
+  } else {
+    none
+  }
+
   var opened = @saved else Requirement { title: "" }
   var draft = @opened
   live heading = if id is some(known) { "Edit {known.code()}" } else { "New requirement" }

@@ -30,10 +30,12 @@ pub data Run {
 
 pub Run is Json
 
-// A library has no identity if the saved one was lost. It then shows all results, so that they aren't
-// lost with it.
+// A library has no identity if the saved one was lost. It then shows all results, so that they
+// aren't lost with it.
 pub fn Run.belongs_to(self, library: Library) -> Bool {
-  @library_identity == library.identity or @library_identity.is_empty() or library.identity.is_empty()
+  @library_identity == library.identity
+    or @library_identity.is_empty()
+    or library.identity.is_empty()
 }
 
 // Results are saved apart from their library, so some may outlast its being replaced.
@@ -43,7 +45,10 @@ pub fn belonging_to(library: Library, runs: [Run]) -> List<Run> {
   }
 
   claim every run in result {
-    runs.has(run) and (library.identity == "" or run.library_identity == "" or run.library_identity == library.identity)
+    runs.has(run)
+      and (library.identity == ""
+        or run.library_identity == ""
+        or run.library_identity == library.identity)
   }
 
   runs.filter(run => run.belongs_to(library))
@@ -111,7 +116,11 @@ pub fn latest_runs(runs: [Run]) -> Map<VariationId, Run> {
 
 pub spec fn latest_of(id: VariationId, runs: [Run]) -> Run? {
   last = try runs.last()
-  if last.variation == id and not last.was_overtaken { last } else { latest_of(id, runs[..runs.size - 1]) }
+  if last.variation == id and not last.was_overtaken {
+    last
+  } else {
+    latest_of(id, runs[..runs.size - 1])
+  }
 }
 
 // However the browser lists the runs, an old pass never hides a later failure.
