@@ -35,10 +35,21 @@ pub fn Rewording.status_after(self) -> Status? {
 }
 
 pub fn Rewording.loses_pass(self) -> Bool {
+  claim result
+    == (@was_passed_as(@before.steps) and @wording is some(steps) and steps != @before.steps)
+
   @before.status() == :passed and @status_after() == :stale
 }
 
-pub fn Rewording.regains_pass(self) -> Bool { @status_after() == :passed }
+pub fn Rewording.regains_pass(self) -> Bool {
+  claim result == (@wording is some(steps) and @was_passed_as(steps))
+
+  @status_after() == :passed
+}
+
+spec fn Rewording.was_passed_as(self, steps: [Step]) -> Bool {
+  @before.latest is some(run) and run.outcome == :passed and run.steps == steps
+}
 
 pub fn loses_proof(id: RequirementId, before: [Variation], after: [Variation]) -> Bool {
   proof_of(id, before) == :proven and proof_of(id, after) != :proven

@@ -79,8 +79,25 @@ pub fn Library.wording(self, id: VariationId) -> List<Step>? {
 
 pub fn Library.count_users(self, id: GroupId) -> Int { @cases.count((_, case) => case.uses(id)) }
 
+// A requirement that's lost, or a failing case that stops covering one, would make a release look
+// safe without rewording anything. So each edit claims to leave the others alone.
+pub spec fn Library.keeps_requirements(self, before: Library, but: RequirementId?) -> Bool {
+  every id, was in before.requirements { id == but or @requirements.get(id) == was }
+}
+
+pub spec fn Library.keeps_cases(self, before: Library, but: CaseId?) -> Bool {
+  every id, was in before.cases {
+    id == but
+      or (@cases.get(id) is some(now)
+        and now.title == was.title
+        and now.covers == was.covers
+        and identical(now.rows, was.rows))
+  }
+}
+
 pub fn Library.add_requirement(edit self, take requirement: Requirement) -> RequirementId {
   claim not (old @requirements).has(result) and @requirements.get(result) == old requirement
+  claim @keeps_requirements(old self, but: none) and @keeps_cases(old self, but: none)
   claim every variation: VariationId { @wording(variation) == old @wording(variation) }
 
   // Nothing was written to test it, so no pass may count for it.
@@ -98,6 +115,7 @@ pub fn Library.add_requirement(edit self, take requirement: Requirement) -> Requ
 
 pub fn Library.change_requirement(edit self, id: RequirementId, take requirement: Requirement) {
   claim if succeeds { @requirements.get(id) == old requirement } else { not @requirements.has(id) }
+  claim @keeps_requirements(old self, but: id) and @keeps_cases(old self, but: none)
   claim every variation: VariationId { @wording(variation) == old @wording(variation) }
 
   if not @requirements.has(id) { fail Refusal.deleted }
@@ -106,6 +124,7 @@ pub fn Library.change_requirement(edit self, id: RequirementId, take requirement
 
 pub fn Library.delete_requirement(edit self, id: RequirementId) {
   claim not @requirements.has(id)
+  claim @keeps_requirements(old self, but: id) and @keeps_cases(old self, but: none)
   claim every variation: VariationId { @wording(variation) == old @wording(variation) }
 
   // The cases can go on naming it, since its id will never mean anything else.
@@ -114,6 +133,7 @@ pub fn Library.delete_requirement(edit self, id: RequirementId) {
 
 pub fn Library.add_group(edit self, take group: Group) -> GroupId {
   claim not (old @groups).has(result) and @groups.get(result) == old group
+  claim @keeps_requirements(old self, but: none) and @keeps_cases(old self, but: none)
   claim every variation: VariationId { @wording(variation) == old @wording(variation) }
 
   id = GroupId(@next_group)
@@ -132,6 +152,7 @@ pub fn Library.change_group(edit self, id: GroupId, group: Group) {
   spec is_only_renamed = (old @groups).get(id)?.steps == group.steps
   claim succeeds == (old @groups).has(id)
   claim if fails { identical(self, old self) } else { @groups.get(id) == group }
+  claim @keeps_requirements(old self, but: none) and @keeps_cases(old self, but: none)
   claim every variation: VariationId {
     if @cases.get(variation.case) is some(case) and (is_only_renamed or not case.uses(id)) {
       @wording(variation) == old @wording(variation)
@@ -152,6 +173,7 @@ pub fn Library.change_group(edit self, id: GroupId, group: Group) {
 // Copies the group's steps into every case that uses it, and only then removes it.
 pub fn Library.delete_group(edit self, id: GroupId) {
   claim not @groups.has(id)
+  claim @keeps_requirements(old self, but: none) and @keeps_cases(old self, but: none)
   claim every other, group in old @groups { other == id or @groups.get(other) == group }
   claim every case_id, case in old @cases {
     @cases.get(case_id) is some(now) and now.steps(@groups) == case.steps(old @groups)
@@ -198,6 +220,7 @@ fn with_copies(cases: Map<CaseId, Case>, id: GroupId, groups: Groups) -> Map<Cas
 pub fn Library.add_case(edit self, case: Case) -> CaseId {
   claim succeeds == case.has_its_groups(@groups)
   claim if fails { identical(self, old self) } else { @cases.get(result) == case }
+  claim @keeps_requirements(old self, but: none) and @keeps_cases(old self, but: none)
   claim every variation: VariationId {
     old @wording(variation) is none or @wording(variation) == old @wording(variation)
   }
@@ -213,6 +236,7 @@ pub fn Library.change_case(edit self, id: CaseId, case: Case) {
   proved require if @cases.get(id) is some(saved) { case.reuses_no_id(saved) }
   claim succeeds == ((old @cases).has(id) and case.has_its_groups(@groups))
   claim if fails { identical(self, old self) } else { @cases.get(id) == case }
+  claim @keeps_requirements(old self, but: none) and @keeps_cases(old self, but: id)
   claim every variation: VariationId {
     variation.case == id or @wording(variation) == old @wording(variation)
   }
@@ -233,6 +257,7 @@ pub fn Library.change_case(edit self, id: CaseId, case: Case) {
 
 pub fn Library.delete_case(edit self, id: CaseId) {
   claim not @cases.has(id)
+  claim @keeps_requirements(old self, but: none) and @keeps_cases(old self, but: id)
   claim every variation: VariationId {
     variation.case == id or @wording(variation) == old @wording(variation)
   }
@@ -244,6 +269,7 @@ pub fn Library.delete_case(edit self, id: CaseId) {
 // it has been lost. This keeps those from any new variation.
 pub fn Library.reserve(edit self, ids: [VariationId]) {
   claim every id in ids { @has_given_out(id) }
+  claim @keeps_requirements(old self, but: none) and @keeps_cases(old self, but: none)
   claim every variation: VariationId { @wording(variation) == old @wording(variation) }
 
   for id in ids {
@@ -267,6 +293,7 @@ pub fn Library.reserve(edit self, ids: [VariationId]) {
 pub fn Library.undone_to(self, before: Library) -> Library {
   claim result.identity == @identity
   claim result.requirements == before.requirements and result.groups == before.groups
+  claim result.keeps_cases(before, but: none)
   claim every variation: VariationId { result.wording(variation) == before.wording(variation) }
 
   // A case that comes back can have new rows again, from where it had got to.

@@ -116,6 +116,9 @@ pub fn Attempt.finish(
   }
 
   claim if result is some(run) { run.library_identity == library.identity }
+  claim if result is some(run) {
+    run.title == @title and run.label == @label and run.note == @note.trim()
+  }
 
   // Recording a result never makes a variation stale that had a result of today's wording.
   claim if result is some(run)
@@ -124,8 +127,11 @@ pub fn Attempt.finish(
     latest_of(@variation, earlier + [run])?.steps == was.steps
   }
 
-  // A run of today's wording always takes over.
-  claim if result is some(run) and library.wording(@variation) == @steps {
+  // Any other run takes over: one of today's wording, or one with no such result before it.
+  claim if result is some(run)
+      and (library.wording(@variation) == @steps
+        or not (latest_of(@variation, earlier) is some(was)
+          and library.wording(@variation) == was.steps)) {
     latest_of(@variation, earlier + [run]) == run
   }
 
