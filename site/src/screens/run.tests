@@ -274,3 +274,74 @@ test "no key that's held records more than it would if it were tapped" {
   for _ in 0..3 { tab.key_repeat(held) }
   expect tab.texts(css("[aria-label=Done] small")) == done
 }
+
+const old_step = "Open the shop and choose Sign in"
+const new_step = "Open the shop and choose Log in"
+
+fn open_first_sheet() -> BrowserTab {
+  tab = open_tab("/cases/1")
+  tab.click("Run 2 variations")
+  tab
+}
+
+fn reword_sign_in(tab: BrowserTab) {
+  click_each(tab, ["Shared steps", "Edit Sign in"])
+  tab.type("Step 1", new_step)
+  tab.click("Save")
+}
+
+fn go_to_run(tab: BrowserTab) { tab.click(css("nav a[href='/run']")) }
+
+// The open sheet's first step, and whether it warns that today's wording is different.
+fn sheet(tab: BrowserTab) -> (Text, Bool) {
+  (tab.texts(css(".instruction"))[0], tab.is_visible("Start over with the new steps"))
+}
+
+test "a sheet with no tick keeps its steps and warns, and its result shows them" {
+  tab = open_first_sheet()
+  reword_sign_in(tab)
+  go_to_run(tab)
+  expect sheet(tab) == (old_step, true)
+  tab.reload()
+  expect sheet(tab) == (old_step, true)
+  tab.click("Run TC-1.1")
+  expect sheet(tab) == (old_step, true)
+  pass_open_attempt(tab)
+  expect tab.texts(css("[aria-label='Run TC-1.1'] .pill")) == ["Stale"]
+  open_newest_result(tab)
+  expect shown_wording(tab)[0] == old_step and tab.is_visible("TC-1.1 Customer")
+}
+
+test "starting over gives a sheet with no tick the new steps" {
+  tab = open_first_sheet()
+  reword_sign_in(tab)
+  go_to_run(tab)
+  tab.click("Start over with the new steps")
+  expect sheet(tab) == (new_step, false)
+  pass_open_attempt(tab)
+  expect tab.texts(css("[aria-label='Run TC-1.1'] .pill")) == ["Passed"]
+}
+
+test "a skip lets a sheet with no tick go, and the next one keeps its steps" {
+  tab = open_first_sheet()
+  tab.click("Skip")
+  reword_sign_in(tab)
+  go_to_run(tab)
+  expect tab.texts(css(".which")) == ["TC-1.2 Book club member"] and sheet(tab) == (old_step, true)
+  tab.click("Run TC-1.1")
+  expect sheet(tab) == (new_step, false)
+  tab.click("Run TC-1.2")
+  expect sheet(tab) == (new_step, false)
+}
+
+test "starting a run afresh, or gathering, lets a sheet with no tick go" {
+  tab = open_first_sheet()
+  reword_sign_in(tab)
+  if each(true, false) {
+    click_each(tab, ["Requirements", "Sign in and be greeted", "Run 2 variations"])
+  } else {
+    tab.click("Gather 6 to run")
+  }
+
+  expect tab.texts(css(".which")) == ["TC-1.1 Customer"] and sheet(tab) == (new_step, false)
+}
