@@ -124,7 +124,7 @@ view Queue(heading: Str, members: [Variation]) {
         class="plain"
         aria-label="Run {member.id.code()}"
         aria-current={if running.attempt?.variation == member.id { "true" }}
-        on.click={running.turn_to(member.id)}
+        on.click={running.choose(member.id)}
       >
         <span>{member.title}<small class="muted">{member.caption()}</small></span>
         <StatusBadge status={member.status()}/>
