@@ -345,3 +345,32 @@ test "starting a run afresh, or gathering, lets a sheet with no tick go" {
 
   expect tab.texts(css(".which")) == ["TC-1.1 Customer"] and sheet(tab) == (new_step, false)
 }
+
+test "whatever another tab does, and however the tester comes back, the open sheet is the same" {
+  set_time_limit(180s)
+  (tab, other) = (open_first_sheet(), open_tab("/cases/1"))
+  followed = shown_wording(tab)
+  if each(true, false) { click_each(other, ["More", "Delete"]) } else { reword_sign_in(other) }
+
+  // The new round doesn't have the open sheet's variation.
+  is_regathered = each(true, false)
+  if is_regathered {
+    click_each(other, ["Requirements", "Gather 3 to run for R-4"])
+  }
+
+  wait(1s)
+  if each(true, false) {
+    tick(tab, 1)
+    tick(tab, 1)
+  }
+
+  tab.click("Cases")
+  tab.back()
+  expect shown_wording(tab) == followed
+  tab.reload()
+  expect shown_wording(tab) == followed
+  if tab.is_visible("Run TC-1.1") { tab.click("Run TC-1.1") }
+  pass_open_attempt(tab)
+  open_newest_result(tab)
+  expect shown_wording(tab) == followed
+}
