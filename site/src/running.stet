@@ -44,10 +44,8 @@ fn turn_to(id: VariationId?) { change_desk((edit it, current) => it.turn_to(curr
 
 pub fn choose(id: VariationId) { change_desk((edit it, current) => it.choose(current, id)) }
 
-// An attempt that wasn't begun picks up the newest wording.
 pub fn resume() {
-  same = @members.first_where(member => member.id == @attempt?.variation)?.id
-  next = same else @waiting.first()?.id
+  next = @waiting.first()?.id
   change_desk((edit it, current) => it.resume(current, next))
 }
 

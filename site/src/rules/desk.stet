@@ -58,15 +58,14 @@ pub fn Desk.turn_to(edit self, library: Library, id: VariationId?) {
 pub fn Desk.choose(edit self, library: Library, id: VariationId) {
   claim if old @open_in(library)?.variation == id { @open == old @open }
 
-  @turn_to(library, id)
+  if @open_in(library)?.variation != id { @turn_to(library, id) }
 }
 
 // For coming back to the screen.
 pub fn Desk.resume(edit self, library: Library, next: VariationId?) {
   claim if old @open_in(library) is not none { @open == old @open }
 
-  if @open_in(library) is some(open) and open.is_begun() { return }
-  @turn_to(library, next)
+  if @open_in(library) is none { @turn_to(library, next) }
 }
 
 pub fn Desk.start_over(edit self, library: Library) {

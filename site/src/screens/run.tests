@@ -105,10 +105,11 @@ fn reword_and_return(tab: BrowserTab, instruction: Str) {
   tab.visit("/run")
 }
 
-test "new wording is picked up before the first tick, and after it only by starting over" {
+test "new wording is only picked up by starting over, before the first tick and after it" {
   tab = open_tab("/cases/2")
   tab.click("Run this case")
   reword_and_return(tab, "Knock")
+  tab.click("Start over with the new steps")
   tick(tab, 1)
   reword_and_return(tab, "Ring")
   expect tab.texts(css(".instruction"))[0] == "Knock"
