@@ -1,4 +1,4 @@
-import test_tabs { BrowserTab, css, open_tab }
+import test_tabs { BrowserTab, css, open_tab, wait }
 import ./gestures { click_each, kept }
 
 with test_tabs
@@ -49,4 +49,62 @@ test "it outlasts replacing everything before any edit" {
   load_sample(tab)
   expect offered(tab) == [text]
   expect kept(tab).library.cases.size == 8 and offered(tab) == [text]
+}
+
+fn add_requirement(tab: BrowserTab) {
+  tab.click("New requirement")
+  tab.type("Title", "Fast")
+  tab.click("Save")
+}
+
+type Happening = an_edit | replacement | refused_saves | damage_before_edit | damage_before_undo
+
+test "after any two happenings, each tab offers every text that wasn't discarded" {
+  set_time_limit(300s)
+  (tab, other) = (open_tab("/"), open_tab("/"))
+
+  // The storage library leaves its own copy under this key, as it did in earlier versions.
+  var expected: List<Text> = [" An “older” one\r\n", `{"cases":`]
+  tab.store(:unsent, "library.unread", expected[0])
+  tab.store(:unsent, "library", expected[1])
+  for turn in 0..2 {
+    // The first is empty.
+    another = "?".repeat(turn)
+    wait(1s)
+    match Happening.all[each(0..5)] {
+      :an_edit => add_requirement(other)
+      :replacement => click_each(tab, ["Your data", "Start empty", "Replace"])
+      :refused_saves => {
+        tab.set_storage_full(true)
+        click_each(tab, ["Your data", "Load the sample", "Replace", "Close"])
+        add_requirement(tab)
+        tab.set_storage_full(false)
+        tab.reload()
+      }
+      :damage_before_edit => {
+        add_requirement(tab)
+        tab.store(:unsent, "library", another, is_heard: false)
+        expected.push(another)
+        add_requirement(tab)
+      }
+      :damage_before_undo => {
+        add_requirement(tab)
+        tab.click(css("article:last-child [aria-label^=More]"))
+        tab.click("Delete")
+        tab.store(:unsent, "library", another, is_heard: false)
+        expected.push(another)
+        tab.click("Undo")
+      }
+    }
+
+    wait(1s)
+    expect offered(tab).sorted() == expected.sorted()
+  }
+
+  discarded = offered(other)[0]
+  click_each(other, [css(".unreadable:first-child button", text: "Discard it…"), "Discard"])
+  expected.retain(text => text != discarded)
+  wait(1s)
+  other.reload()
+  for each_tab in [tab, other] { expect offered(each_tab).sorted() == expected.sorted() }
 }
