@@ -10,4 +10,7 @@ limits site
   // It offers only these, so that a new way to change results can't go round the claims in app.stet.
   nobody may use site/src/ledger.stet except site/src/ledger.add, site/src/ledger.load, site/src/ledger.erase_all, site/src/ledger.find, site/src/ledger.runs, site/src/ledger.is_loading, site/src/ledger.is_empty, site/src/ledger.is_damaged, site/src/ledger.has_failed
 
+  // The library is only saved through the store, which keeps it in step with its results.
+  only site/src/store may use site/src/shelf.change, site/src/shelf.replace_with
+
 ui site/

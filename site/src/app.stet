@@ -13,6 +13,7 @@ import ./screens/groups
 import ./screens/requirements
 import ./screens/results
 import ./screens/run
+import ./shelf
 import ./store
 
 // Only replacing everything erases a result, and that asks first.
@@ -28,6 +29,9 @@ claim before ledger.add(added) {
 
 // Any others come with a whole library, on a first visit or in place of everything.
 claim never uses ledger.load except [store.open, store.replace_everything]
+
+// A library that can't be read is only discarded after asking.
+claim before shelf.discard(_) { dialog.confirm returned true }
 
 task ask_before_closing {
   window.on_beforeunload(event => if store.is_unsaved or running.has_note {

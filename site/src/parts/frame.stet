@@ -7,6 +7,7 @@ import widgets/tooltips
 import ../running
 import ../store
 import ./data_dialog { DataDialog }
+import ./unreadable { UnreadableLibraries }
 
 pub view Frame(children: view()) {
   var shows_data = false
@@ -33,6 +34,7 @@ pub view Frame(children: view()) {
       </div>
     </header>
     <main class="flow">
+      <UnreadableLibraries/>
       if store.is_damaged {
         <p class="alert danger" role="alert">
           "Some of what's saved in this browser can't be read, so what's shown is incomplete. You can open a backup from Your data."

@@ -34,7 +34,9 @@ pub view RequirementDialog(id: RequirementId? = none, on.close) {
         return store.report(refusal)
       }
     } else {
-      _ = store.change(it => it.add_requirement(requirement))
+      _ = store.change(it => it.add_requirement(requirement)) catch refusal {
+        return store.report(refusal)
+      }
     }
 
     on.close()

@@ -45,7 +45,9 @@ pub fn Desk.turn_to(edit self, library: Library, id: VariationId?) {
     @open?.steps == library.wording(wanted)
   }
 
-  claim every other: VariationId { if @set_aside.has(other) { old @has_begun(other) } }
+  claim every other: VariationId {
+    if @set_aside.has(other) { old @has_begun(other) }
+  }
 
   if @open.take() is some(left) and left.is_begun() { @set_aside[left.variation] = left }
   wanted = id else return

@@ -8,10 +8,11 @@ import ./wording_spec { is_wording_of, written_out }
 pub data Requirement { title: Text, detail: Text = "" }
 pub Requirement is Json
 
-// These only come about when another tab deletes something while it's being edited.
+// The first two only come about when another tab deletes something while it's being edited.
 pub table Refusal | message: Str {
   deleted         | "This has been deleted since you opened it."
   unknown_group   | "One of this case's shared groups has been deleted."
+  no_room         | "That change wasn't made, since this browser has no room for it beside the library that can't be read."
 }
 
 pub type Library {

@@ -70,7 +70,13 @@ view Heading(id: CaseId, case: Case) {
 }
 
 fn delete(id: CaseId) {
-  store.change_with_undo("Deleted {id.code()}. Its results are kept.", it => it.delete_case(id))
+  store.change_with_undo(
+    "Deleted {id.code()}. Its results are kept.",
+    it => it.delete_case(id),
+  ) catch refusal {
+    return store.report(refusal)
+  }
+
   router.replace("/cases")
 }
 

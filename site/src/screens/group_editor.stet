@@ -61,7 +61,7 @@ view GroupEditor(id: GroupId?, found: Group?) {
       reworded = rewordings(before, store.library).map(change => change.id)
       @last_save = LastSave { group: edited, reworded }
     } else {
-      _ = store.change(it => it.add_group(edited))
+      _ = store.change(it => it.add_group(edited)) catch refusal { return store.report(refusal) }
       router.replace("/groups")
     }
   }
@@ -143,7 +143,10 @@ action delete(id: GroupId, name: Text) {
     is_destructive: true,
   ) {
     if store.is_replaced(asked_in) { return store.report(:deleted) }
-    store.change_with_undo("Deleted “{name}”.", it => it.delete_group(id))
+    store.change_with_undo("Deleted “{name}”.", it => it.delete_group(id)) catch refusal {
+      return store.report(refusal)
+    }
+
     router.replace("/groups")
   }
 }

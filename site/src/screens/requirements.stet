@@ -103,5 +103,7 @@ fn delete(id: RequirementId) {
   store.change_with_undo(
     "Deleted {id.code()}. Its cases are kept.",
     it => it.delete_requirement(id),
-  )
+  ) catch refusal {
+    store.report(refusal)
+  }
 }

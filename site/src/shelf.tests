@@ -1,5 +1,6 @@
+import json
 import test_tabs { BrowserTab, css, open_tab, wait }
-import ./gestures { click_each, kept }
+import ./gestures { click_each, kept, open_edited_sample, open_file, tally }
 
 with test_tabs
 
@@ -107,4 +108,82 @@ test "after any two happenings, each tab offers every text that wasn't discarded
   wait(1s)
   other.reload()
   for each_tab in [tab, other] { expect offered(each_tab).sorted() == expected.sorted() }
+}
+
+test "discarding it before any edit leaves the results, and doesn't bring in the sample" {
+  tab = open_tab("/")
+  if each(true, false) { click_each(tab, ["Your data", "Start empty", "Replace"]) }
+  _ = damage(tab)
+  before = kept(tab)
+  click_each(tab, ["Discard it…", "Discard"])
+  expect offered(tab) == []
+  expect kept(tab) == before and offered(tab) == []
+}
+
+test "a yes discards just the text that was asked about, whatever has been saved since" {
+  tab = open_tab("/")
+  _ = damage(tab)
+  tab.click("Discard it…")
+  load_sample(open_tab("/"))
+  is_damaged_again = each(true, false)
+  if is_damaged_again { tab.store(:unsent, "library", "newer") }
+  tab.click("Discard")
+  cases = kept(tab).library.cases.size
+  if is_damaged_again {
+    expect offered(tab) == ["newer"]
+  } else {
+    expect offered(tab) == [] and cases == 8
+  }
+}
+
+test "with no room at all, an edit is refused, and can be saved once there is some" {
+  tab = open_tab("/")
+  text = damage(tab)
+  tab.set_storage_full(true)
+  add_requirement(tab)
+  expect tab.has_text(css("body"), "That change wasn't made")
+  tab.set_storage_full(false)
+  tab.click("Save")
+  expect kept(tab).library.requirements.size == 1 and offered(tab) == [text]
+}
+
+test "a text that won't fit twice is kept beside a small library, and outlasts one that's too large" {
+  set_time_limit(240s)
+  tab = open_tab("/")
+  text = "x".repeat(5_200_000)
+  tab.store(:unsent, "library", text)
+  tab.reload()
+  long = "words ".repeat(10_000)
+  open_edited_sample(tab, "A refusal never says", long)
+  expect tab.is_visible("This browser has no room for this file, so nothing was changed.")
+  tab.click("Close")
+  add_requirement(tab)
+  expect not tab.has_text(css("main"), "wouldn't save your latest changes")
+  tab.click("New requirement")
+  tab.paste("Title", long)
+  tab.click("Save")
+  expect tab.has_text(css("main"), "wouldn't save your latest changes")
+  after = kept(tab)
+  expect after.library.requirements.size == 1 and after.runs.size == 13
+  expect offered(tab) == [text]
+}
+
+test "edits that the browser wouldn't save add up, and outlast a discard" {
+  tab = open_tab("/")
+  _ = damage(tab)
+  load_sample(tab)
+  tab.set_storage_full(true)
+  for _ in 0..2 { add_requirement(tab) }
+  click_each(tab, ["Discard it…", "Discard"])
+  tab.set_storage_full(false)
+  add_requirement(tab)
+  expect kept(tab).library.requirements.size == 9
+}
+
+test "a repaired text opens as the library in a download, with its results" {
+  tab = open_tab("/")
+  text = damage(tab)
+  open_file(tab, json.encode(kept(tab)).replace(json.encode(Library()), text + "}"))
+  tab.click("Replace")
+  expect tally(tab) == ["9", "3", "1", "1"]
 }

@@ -1,0 +1,90 @@
+// The saved library, and the text of any that couldn't be read. Whatever saves a library moves such
+// text aside first, and only `discard` removes it.
+import json
+import page
+import storage
+import ./rules/library { Library, Refusal }
+
+const library_key = "library"
+
+// Each text that's moved aside has its own key, which starts with this. Left to itself, the slot
+// would copy one to this very key, over the one before, and only if there were room for it twice.
+const aside_prefix = "library.unread"
+
+live saved =
+  storage.slot(library_key, Library(), area: :unsent, on.outside_change: list_unreadable())
+
+live other_tabs = storage.watch(aside_prefix, on.outside_change: list_unreadable())
+
+pub var unreadable: List<Text> = []
+
+pub live library = @saved.value
+pub live is_empty = @saved.found is none and not @saved.is_unreadable
+pub live has_failed = @saved.has_failed
+
+task open { list_unreadable() }
+
+pub fn change<R: Owned>(edit_library: pure fn(edit Library) -> R fails Refusal) -> R fails Refusal {
+  if not make_way() { fail Refusal.no_room }
+  @saved.change((edit it) => edit_library(edit it))
+}
+
+// Returns false, and changes nothing, if the browser won't keep the new library in place of the
+// old.
+pub fn replace_with(next: Library) -> Bool {
+  if not make_way() { return false }
+
+  // This is tried outside the slot, which would take the new value even if it couldn't save it.
+  if not put(library_key, json.encode(next)) and text_at(library_key) is not none { return false }
+  @saved.set(next)
+  true
+}
+
+// It goes by the text, which another tab may have moved since the person was asked.
+pub fn discard(text: Str) {
+  for key in unreadable_keys() {
+    if text_at(key) != text { continue }
+    _ = put(key, none)
+
+    // With no library at all, the next visit could be taken for the first, and get the sample.
+    if key == library_key { _ = put(key, json.encode(Library())) }
+  }
+
+  @saved.read_again()
+  list_unreadable()
+}
+
+// If the saved library can't be read, this moves it aside, and saves the empty one that's shown for
+// it. It returns false if there's no room for that, and then nothing may be saved.
+fn make_way() -> Bool {
+  @saved.read_again()
+  if not @saved.is_unreadable { return true }
+  text = text_at(library_key) else return true
+  aside_key = "{aside_prefix}.{Clock.now().ms()}.{page.uuid()}"
+  empty = json.encode(Library())
+
+  // If the text won't fit twice, the empty library takes the new key, and then they change places.
+  if not put(aside_key, text) and not put(aside_key, empty) { return false }
+  is_moved = put(library_key, empty) and put(aside_key, text)
+  if not is_moved and put(library_key, text) { _ = put(aside_key, none) }
+  @saved.read_again()
+  list_unreadable()
+  is_moved
+}
+
+fn list_unreadable() {
+  @unreadable = []
+  for text in unreadable_keys().filter_map(key => text_at(key)) {
+    if not @unreadable.has(text) { @unreadable.push(text) }
+  }
+}
+
+// The oldest comes first.
+fn unreadable_keys() -> List<Text> {
+  var keys = Storage.keys(:unsent).filter(key => key.starts_with(aside_prefix))
+  if @saved.is_unreadable { keys.push(library_key) }
+  keys
+}
+
+fn text_at(key: Str) -> Text? { Storage.get(:unsent, key) }
+fn put(key: Str, text: Str?) -> Bool { Storage.set(:unsent, key, text) }
