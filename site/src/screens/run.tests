@@ -375,3 +375,27 @@ test "whatever another tab does, and however the tester comes back, the open she
   open_newest_result(tab)
   expect shown_wording(tab) == followed
 }
+
+const replaced_notice =
+  "The library was replaced in another tab, so the run of “Sign in and be greeted” wasn't recorded."
+
+test "a run that another tab ends is named, with its note, until that's dismissed" {
+  tab = open_first_sheet()
+  tab.type("Note", "Slow to load")
+  other = open_tab("/run")
+  other.type("Note", "Mine")
+  click_each(other, ["Your data", "Start empty", "Replace"])
+  wait(1s)
+  for _ in 0..2 {
+    expect tab.texts(css(".ended p")) == [replaced_notice] and not tab.is_visible("Pass")
+    expect tab.texts(css(".ended blockquote")) == ["Slow to load"]
+    tab.reload()
+  }
+
+  tab.click("Dismiss")
+  for each_tab in [tab, other] {
+    go_to_run(each_tab)
+    expect each_tab.count(css(".ended")) == 0
+    expect kept(each_tab).runs.is_empty() and each_tab.count(css(".ended")) == 0
+  }
+}
