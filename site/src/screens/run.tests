@@ -399,3 +399,56 @@ test "a run that another tab ends is named, with its note, until that's dismisse
     expect kept(each_tab).runs.is_empty() and each_tab.count(css(".ended")) == 0
   }
 }
+
+type Sequel = another_run | replaced_again | replaced_here
+
+test "wherever the tester was, and whatever comes next, Run shows each ended sheet's note" {
+  set_time_limit(240s)
+  tab = open_tab("/")
+  tab.click("Gather 5 to run")
+  tab.type("Note", "First")
+  tab.click("Skip")
+  tick(tab, 1)
+  tab.click("Skip")
+  tab.type("Note", "Third")
+  tab.click("Skip")
+  if each(true, false) { tab.click("Cases") }
+  other = open_tab("/")
+  click_each(other, ["Your data", "Load the sample", "Replace"])
+  wait(1s)
+  match Sequel.all[each(0..3)] {
+    :another_run => {
+      click_each(tab, ["Requirements", "Gather 5 to run"])
+      expect tab.value("Note") == ""
+      pass_open_attempt(tab)
+    }
+    :replaced_again => click_each(other, ["Your data", "Start empty", "Replace"])
+    :replaced_here => click_each(tab, ["Your data", "Start empty", "Replace"])
+  }
+
+  wait(1s)
+  tab.visit("/run")
+  expect tab.texts(css(".ended small"))
+    == ["TC-7.1 No funds", "TC-4.2 Zero copies", "TC-6.2 Mastercard"]
+  expect tab.texts(css(".ended blockquote")) == ["First", "Third"]
+
+  // The tab asks before it goes with the notes, but not once they've been dismissed.
+  tab.click("Dismiss")
+  tab.reload()
+  expect tab.browser_messages() == ["Leave site?"]
+}
+
+test "a pass for a library that has gone unheard, or can't be read, leaves a notice too" {
+  tab = open_first_sheet()
+  tick(tab, 3)
+  (text, notice) = each(
+    (`{"identity": "another"}`, replaced_notice),
+    (
+      "damaged",
+      "The saved library couldn't be read, so the run of “Sign in and be greeted” wasn't recorded.",
+    ),
+  )
+  tab.store(:unsent, "library", text, is_heard: false)
+  tab.click("Pass")
+  expect tab.texts(css(".ended p")) == [notice]
+}
