@@ -7,6 +7,7 @@ import ./rules/library { Library }
 import ./rules/rounds { Round }
 import ./rules/runs { Outcome }
 import ./rules/variations { Variation }
+import ./shelf
 import ./store
 
 live saved_round = storage.slot("round", Round {})
@@ -16,10 +17,11 @@ live saved_desk = storage.slot("desk", Desk(), area: :session)
 pub live round = @saved_round.value
 pub live tester = @saved_tester.value
 pub live attempt = @saved_desk.value.open_in(store.library)
+pub live ended = @saved_desk.value.ended_in(store.library)
 pub live members = @round.members(store.variations)
 pub live waiting = @members.filter(member => not @round.is_done(member))
 
-// Whether closing the tab would lose a note that could still be recorded.
+// Whether closing the tab would lose a note.
 pub live has_note = @saved_desk.value.has_note(store.library)
 
 pub fn set_tester(name: Str) { @saved_tester.set(name) }
@@ -30,9 +32,9 @@ pub fn gather(variations: [Variation]) {
   router.push("/run")
 }
 
-pub fn forget_round() {
+pub fn forget_round(replaced: Library) {
   @saved_round.set(Round {})
-  @saved_desk.set(Desk())
+  @saved_desk.change(it => it.clear(replaced))
 }
 
 fn change_desk(edit_desk: pure fn(edit Desk, Library)) {
@@ -55,11 +57,15 @@ fn move_on_from(id: VariationId) {
   turn_to(@round.next_after(id, @members) else @waiting.first()?.id)
 }
 
+pub fn dismiss_ended() { change_desk((edit it, current) => it.dismiss_ended(current)) }
 pub fn start_over() { change_desk((edit it, current) => it.start_over(current)) }
 pub fn tick_first(count: Int) { @saved_desk.change(it => it.tick_first(count)) }
 pub fn set_note(note: Str) { @saved_desk.change(it => it.set_note(note)) }
 
 pub fn finish(outcome: Outcome) {
+  // Another tab may have ended this run just now.
+  shelf.read_again()
+  if @attempt is none { return }
   finished = @saved_desk.change(it => it.hand_in()) else return
   store.record(finished, outcome, @tester)
   move_on_from(finished.variation)

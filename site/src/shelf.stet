@@ -24,6 +24,9 @@ pub live has_failed = @saved.has_failed
 
 task open { list_unreadable() }
 
+// Takes in what another tab has saved, even if word of that hasn't come.
+pub fn read_again() { @saved.read_again() }
+
 pub fn change<R: Owned>(edit_library: pure fn(edit Library) -> R fails Refusal) -> R fails Refusal {
   if not make_way() { fail Refusal.no_room }
   @saved.change((edit it) => edit_library(edit it))

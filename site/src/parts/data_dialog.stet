@@ -84,12 +84,13 @@ fn ask_and_replace(contents: Backup, name: Str) -> Bool {
     is_destructive: true,
   )
   if not is_sure { return false }
+  replaced = copy store.library
   if not store.replace_everything(contents) {
     toasts.show("This browser has no room for {name}, so nothing was changed.", kind: :error)
     return false
   }
 
-  running.forget_round()
+  running.forget_round(replaced)
   router.push("/")
   true
 }

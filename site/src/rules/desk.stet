@@ -1,13 +1,38 @@
-// One tab's sheets: the one that's open, and those that were left with a tick or a note.
+// One tab's sheets: the one that's open, those that were left with a tick or a note, and those that
+// ended with their library.
 import json { Json }
 import ./ids { VariationId }
 import ./library { Library }
 import ./rounds { Attempt }
 
-pub type Desk { pub readonly open: Attempt? = none, set_aside: Map<VariationId, Attempt> = Map() }
+pub table Cause | words: Str {
+  replaced      | "The library was replaced in another tab"
+  lost          | "The saved library couldn't be read"
+}
+
+pub Cause is Json
+
+pub data EndedRun { attempt: Attempt, cause: Cause }
+pub EndedRun is Json
+
+pub type Desk {
+  pub readonly open: Attempt? = none,
+  set_aside: Map<VariationId, Attempt> = Map(),
+  ended: List<EndedRun> = [],
+}
   // Only the methods that are named here can put other steps on the desk, and each says when.
-  claim every method except [turn_to, choose, resume, start_over, hand_in] {
-    @open?.steps == old @open?.steps
+  claim every method except [
+    turn_to,
+    choose,
+    resume,
+    start_over,
+    hand_in,
+    follow,
+    dismiss_ended,
+    clear,
+  ] { @open?.steps == old @open?.steps }
+  claim every method except [dismiss_ended] {
+    every run in old @ended { @ended.has(run) }
   }
 
 pub Desk is Json
@@ -21,8 +46,64 @@ pub fn Desk.open_in(self, library: Library) -> Attempt? {
   if @open is some(open) and open.is_from(library) { open } else { none }
 }
 
-// Whether there's a note that could still be recorded.
+// The runs that the tester has to be told of, including any that have only just ended.
+pub fn Desk.ended_in(self, library: Library) -> List<EndedRun> {
+  claim every run in @ended { result.has(run) }
+  claim if @open is some(open) and open.library_identity != library.identity {
+    any run in result { run.attempt == open }
+  }
+
+  claim every _, aside in @set_aside {
+    if aside.library_identity != library.identity and not aside.note.is_blank() {
+      any run in result { run.attempt == aside }
+    }
+  }
+
+  // A run that can still be recorded is never said to have ended.
+  claim every run in result {
+    @ended.has(run) or run.attempt.library_identity != library.identity
+  }
+
+  claim if @open == @open_in(library) and every _, aside in @set_aside { aside.is_from(library) } {
+    result == @ended
+  }
+
+  // The empty library that stands in for a lost one has no identity.
+  cause = if library.identity.is_empty() { Cause.lost } else { Cause.replaced }
+  var sheets = @set_aside.values().filter(aside => not aside.note.is_blank())
+  if @open is some(open) { sheets.insert(0, open) }
+  @ended
+    + sheets.filter(sheet => not sheet.is_from(library)).map(attempt => EndedRun { attempt, cause })
+}
+
+// Clears away the sheets of any other library, whose ids mean something else in this one.
+fn Desk.follow(edit self, library: Library) {
+  claim @ended == old @ended_in(library) and @open == old @open_in(library)
+
+  @ended = @ended_in(library)
+  @open = @open_in(library)
+  @set_aside.retain((_, aside) => aside.is_from(library))
+}
+
+pub fn Desk.dismiss_ended(edit self, library: Library) {
+  claim @ended_in(library).is_empty() and @open == old @open_in(library)
+
+  @follow(library)
+  @ended = []
+}
+
+// For the tab that's replacing `library`, which needs no notice of that.
+pub fn Desk.clear(edit self, library: Library) {
+  claim every next: Library { @ended_in(next) == old @ended_in(library) }
+
+  @follow(library)
+  @open = none
+  @set_aside = Map()
+}
+
+// Whether there's a note that could still be recorded, or is being shown to be copied.
 pub fn Desk.has_note(self, library: Library) -> Bool {
+  if @ended_in(library).any(run => not run.attempt.note.is_blank()) { return true }
   (@open_in(library) is some(open) and not open.note.is_blank()) or @set_aside.any((id, aside) => {
     not aside.note.is_blank() and aside.is_from(library) and library.has(id)
   })
@@ -49,10 +130,12 @@ pub fn Desk.turn_to(edit self, library: Library, id: VariationId?) {
     if @set_aside.has(other) { old @has_begun(other) }
   }
 
+  claim @ended == old @ended_in(library)
+
+  @follow(library)
   if @open.take() is some(left) and left.is_begun() { @set_aside[left.variation] = left }
   wanted = id else return
   fresh = Attempt.begin(library, wanted) else return
-  @set_aside.retain((_, other) => other.is_from(library))
   @open = @set_aside.swap_remove(wanted) else fresh
 }
 

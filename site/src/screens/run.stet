@@ -1,5 +1,6 @@
 // Works through the gathered variations, one at a time.
 import widgets/shortcuts { Command }
+import ../parts/ended_runs { EndedRuns }
 import ../parts/frame { Frame }
 import ../parts/gather_button { GatherButton }
 import ../parts/run_sheet { FailDialog, RunSheet }
@@ -48,6 +49,7 @@ view RunScreen() at "/run" in Frame {
   >
     <title>"Run · Stillgreen"</title>
     <Heading/>
+    <EndedRuns/>
     <div class="with-aside">
       if running.attempt is some(attempt) {
         <RunSheet key={attempt.variation} attempt={attempt} on.fail={@is_failing = true}/>

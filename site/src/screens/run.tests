@@ -438,17 +438,21 @@ test "wherever the tester was, and whatever comes next, Run shows each ended she
   expect tab.browser_messages() == ["Leave site?"]
 }
 
-test "a pass for a library that has gone unheard, or can't be read, leaves a notice too" {
+test "a pass just before the tab hears of a replacement leaves a notice too" {
   tab = open_first_sheet()
   tick(tab, 3)
-  (text, notice) = each(
-    (`{"identity": "another"}`, replaced_notice),
-    (
-      "damaged",
-      "The saved library couldn't be read, so the run of “Sign in and be greeted” wasn't recorded.",
-    ),
-  )
-  tab.store(:unsent, "library", text, is_heard: false)
+  tab.store(:unsent, "library", `{"identity": "another"}`, is_heard: false)
   tab.click("Pass")
-  expect tab.texts(css(".ended p")) == [notice]
+  expect tab.texts(css(".ended p")) == [replaced_notice]
+}
+
+test "a run whose library can't be read after a reload isn't blamed on another tab" {
+  tab = open_first_sheet()
+  tab.store(:unsent, "library", "damaged")
+  tab.reload()
+  if each(true, false) { click_each(tab, ["Your data", "Load the sample", "Replace"]) }
+  go_to_run(tab)
+  expect tab.texts(css(".ended p")) == [
+    "The saved library couldn't be read, so the run of “Sign in and be greeted” wasn't recorded.",
+  ]
 }
