@@ -187,3 +187,15 @@ test "a repaired text opens as the library in a download, with its results" {
   tab.click("Replace")
   expect tally(tab) == ["9", "3", "1", "1"]
 }
+
+test "a tab that was open when the text went bad warns, and keeps the library that it had read" {
+  set_time_limit(120s)
+  tab = open_tab("/")
+  before = kept(tab)
+  tab.store(:unsent, "library", "damaged")
+  wait(1s)
+  warned_of = offered(tab)
+  if each(true, false) { add_requirement(tab) } else { click_each(tab, ["Discard it…", "Discard"]) }
+  expect kept(tab).library.cases == before.library.cases
+  expect warned_of == ["damaged"]
+}
