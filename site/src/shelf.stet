@@ -11,10 +11,9 @@ const library_key = "library"
 // would copy one to this very key, over the one before, and only if there were room for it twice.
 const aside_prefix = "library.unread"
 
-live saved =
-  storage.slot(library_key, Library(), area: :unsent, on.outside_change: list_unreadable())
-
-live other_tabs = storage.watch(aside_prefix, on.outside_change: list_unreadable())
+// While its text can't be read, this has the last library that the tab read, or else an empty one.
+live saved = storage.slot(library_key, Library(), area: :unsent)
+live other_tabs = storage.watch(library_key, on.outside_change: read_again())
 
 pub var unreadable: List<Text> = []
 
@@ -22,10 +21,16 @@ pub live library = @saved.value
 pub live is_empty = @saved.found is none and not @saved.is_unreadable
 pub live has_failed = @saved.has_failed
 
-task open { list_unreadable() }
+task open { read_again() }
 
-// Takes in what another tab has saved, even if word of that hasn't come.
-pub fn read_again() { @saved.read_again() }
+// Takes in what's saved now, even if word of another tab's save hasn't come.
+pub fn read_again() {
+  @saved.read_again()
+  @unreadable = []
+  for text in unreadable_keys().filter_map(key => text_at(key)) {
+    if not @unreadable.has(text) { @unreadable.push(text) }
+  }
+}
 
 pub fn change<R: Owned>(edit_library: pure fn(edit Library) -> R fails Refusal) -> R fails Refusal {
   if not make_way() { fail Refusal.no_room }
@@ -45,41 +50,32 @@ pub fn replace_with(next: Library) -> Bool {
 
 // It goes by the text, which another tab may have moved since the person was asked.
 pub fn discard(text: Str) {
+  read_again()
+  shown = copy @library
   for key in unreadable_keys() {
     if text_at(key) != text { continue }
     _ = put(key, none)
-
-    // With no library at all, the next visit could be taken for the first, and get the sample.
-    if key == library_key { _ = put(key, json.encode(Library())) }
+    if key == library_key { @saved.set(shown) }
   }
 
-  @saved.read_again()
-  list_unreadable()
+  read_again()
 }
 
-// If the saved library can't be read, this moves it aside, and saves the empty one that's shown for
-// it. It returns false if there's no room for that, and then nothing may be saved.
+// If the saved library can't be read, this moves it aside, and saves the one that's shown in its
+// place. It returns false if there's no room for that, and then nothing may be saved.
 fn make_way() -> Bool {
-  @saved.read_again()
+  read_again()
   if not @saved.is_unreadable { return true }
   text = text_at(library_key) else return true
   aside_key = "{aside_prefix}.{Clock.now().ms()}.{page.uuid()}"
-  empty = json.encode(Library())
+  shown = json.encode(@library)
 
-  // If the text won't fit twice, the empty library takes the new key, and then they change places.
-  if not put(aside_key, text) and not put(aside_key, empty) { return false }
-  is_moved = put(library_key, empty) and put(aside_key, text)
+  // If the text won't fit twice, the shown library takes the new key, and then they change places.
+  if not put(aside_key, text) and not put(aside_key, shown) { return false }
+  is_moved = put(library_key, shown) and put(aside_key, text)
   if not is_moved and put(library_key, text) { _ = put(aside_key, none) }
-  @saved.read_again()
-  list_unreadable()
+  read_again()
   is_moved
-}
-
-fn list_unreadable() {
-  @unreadable = []
-  for text in unreadable_keys().filter_map(key => text_at(key)) {
-    if not @unreadable.has(text) { @unreadable.push(text) }
-  }
 }
 
 // The oldest comes first.

@@ -13,7 +13,7 @@ pub view UnreadableLibraries() {
     }
     <div class="alert danger stack unreadable" role="alert">
       <p>
-        "A library that was saved in this browser can't be read{which}, so nothing in it is shown. Its text has been kept, in case it can be repaired. You can also open a backup from Your data."
+        "A library that was saved in this browser can't be read{which}. Its text has been kept, in case it can be repaired. You can also open a backup from Your data."
       </p>
       <div class="row">
         <button class="small" on.click={Files.download(File([text], "stillgreen-unreadable.txt"))}>
