@@ -1,5 +1,5 @@
 import test_tabs { css, open_tab, wait }
-import ../gestures { open_edited_sample, pass_open_attempt, tally }
+import ../gestures { click_each, kept, open_edited_sample, pass_open_attempt, tally }
 
 with test_tabs
 
@@ -148,4 +148,20 @@ test "a new placeholder is pointed out, since the cases have no value for it" {
   tab = open_tab("/groups/3")
   tab.type("Step 3", `Press {button}`)
   expect tab.is_visible("3 variations will have a placeholder with no value.")
+}
+
+test "deleting a group says that its unsaved edit will be lost, and Cancel keeps that" {
+  tab = open_tab("/groups/1")
+  tab.click("Delete group")
+  expect tab.is_visible("Its steps will first be copied into 4 cases, so no result will go stale.")
+  tab.click("Cancel")
+  tab.type("Step 1", "Open the shop and choose Log in")
+  tab.click("Delete group")
+  expect tab.is_visible(
+    "Its saved steps will first be copied into 4 cases, so no result will go stale. Your unsaved edit will be lost."
+  )
+  tab.click("Cancel")
+  expect tab.value("Step 1") == "Open the shop and choose Log in"
+  click_each(tab, ["Delete group", "Delete", "Requirements", "TC-1.1 Customer: Passed"])
+  expect tab.texts(css(".instruction"))[0] == "Open the shop and choose Sign in"
 }
