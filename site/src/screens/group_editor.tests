@@ -165,3 +165,35 @@ test "deleting a group says that its unsaved edit will be lost, and Cancel keeps
   click_each(tab, ["Delete group", "Delete", "Requirements", "TC-1.1 Customer: Passed"])
   expect tab.texts(css(".instruction"))[0] == "Open the shop and choose Sign in"
 }
+
+type Edit = nothing | taken_back | name | expected_result | added_step | removed_step
+
+test "the question warns exactly when there's an edit to lose, whether or not a case uses the group" {
+  set_time_limit(180s)
+  tab = open_tab("/groups/1")
+  if each(false, true) {
+    tab.visit("/groups/new")
+    tab.type("Name", "Unused")
+    tab.type("Step 1", "Knock")
+    click_each(tab, ["Save", "Edit Unused"])
+  }
+
+  made = Edit.all[each(0..6)]
+  match made {
+    :nothing => {}
+    :taken_back => {
+      for name in ["Other", tab.value("Name")] { tab.type("Name", name) }
+    }
+    :name => tab.type("Name", "Other")
+    :expected_result => tab.type("Expected after step 1", "It opens")
+    :added_step => {
+      tab.click("Add a step")
+      tab.type(css("textarea:focus"), "Ring")
+    }
+    :removed_step => tab.click("Remove step 1")
+  }
+
+  tab.click("Delete group")
+  expect tab.has_text(css("dialog"), "unsaved edit will be lost")
+    == (made is not :nothing | :taken_back)
+}
