@@ -80,7 +80,7 @@ view GroupEditor(id: GroupId?, found: Group?) {
       <p>"What you save here reaches every case that uses these steps."</p>
     </hgroup>
     if id is some(known) and @saved is some(current) {
-      <button class="ghost" on.click={delete(known, current.name)}>
+      <button class="ghost" on.click={delete(known, current.name, @is_changed)}>
         <Icon name={icons.trash_2}/>"Delete group"
       </button>
     }
@@ -125,20 +125,21 @@ fn with_group(take library: Library, id: GroupId, group: Group) -> Library {
   library
 }
 
-action delete(id: GroupId, name: Text) {
+action delete(id: GroupId, name: Text, has_unsaved_edit: Bool) {
   skip if running
 
   asked_in = copy store.library.identity
   users = store.library.count_users(id)
+  steps = if has_unsaved_edit { "saved steps" } else { "steps" }
   detail = if users == 0 {
     "No case uses it."
   } else {
-    "Its steps will first be copied into {users.with_noun("case", "cases")}, so no result will go stale."
+    "Its {steps} will first be copied into {users.with_noun("case", "cases")}, so no result will go stale."
   }
 
   if await dialog.confirm(
     "Delete “{name}”?",
-    detail: detail,
+    detail: if has_unsaved_edit { "{detail} Your unsaved edit will be lost." } else { detail },
     accept: "Delete",
     is_destructive: true,
   ) {

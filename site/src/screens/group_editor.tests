@@ -135,7 +135,9 @@ test "deleting a group leaves its steps in its cases, and every result as it was
   tab.visit("/groups/1")
   tab.type("Step 1", "This was never saved")
   tab.click("Delete group")
-  expect tab.is_visible("Its steps will first be copied into 4 cases, so no result will go stale.")
+  expect tab.is_visible(
+    "Its saved steps will first be copied into 4 cases, so no result will go stale. Your unsaved edit will be lost."
+  )
   tab.click("Delete")
   expect tab.texts(css("article h2")) == ["Put a book in the basket", "Check out"]
   tab.visit("/cases/5")
