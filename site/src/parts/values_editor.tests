@@ -86,3 +86,14 @@ test "a row's name can be emptied and typed again, whatever else the table has" 
   tab.type("Row 1's name", "")
   expect tab.is_focused("Row 1's name")
 }
+
+test "three placeholders and the Remove buttons fit a laptop's screen, with or without a scroll bar" {
+  set_time_limit(120s)
+  tab = open_tab("/cases/6/edit")
+  for width in [1280, 1263, 1366, 1440] {
+    tab.resize(width, 900)
+    (table, button) =
+      (tab.bounding_box(css("form > .panel:nth-child(2)")), tab.bounding_box("Remove row 1"))
+    expect button.x + button.width <= table.x + table.width - 16.0
+  }
+}

@@ -100,3 +100,18 @@ test "Undo doesn't erase another tab's edit that this one hasn't heard of yet" {
   expect tab.stored(:unsent, "library") == theirs
   expect tab.is_visible("That can't be undone, since the library has changed again.")
 }
+
+test "every card's menu button stays in its top right corner" {
+  set_time_limit(120s)
+  tab = open_tab("/")
+  for width in [390, 320, 360, 768, 1280] {
+    tab.resize(width, 800)
+    cards = tab.bounding_boxes(css("article"))
+    expect cards.size == 6
+    for at, card in cards {
+      button = tab.bounding_box("More for R-{at + 1}")
+      expect button.y - card.y < 20.0
+      expect 0.0 < card.x + card.width - (button.x + button.width) < 20.0
+    }
+  }
+}
