@@ -105,5 +105,7 @@ mark.lacks-value { color: var(--failed); outline: 1px dashed }
 
 @media (width > 72rem) {
   .with-aside { grid-template-columns: minmax(0, 1fr) 22rem }
+  /* The side column gives way, so that a table of values has room for three placeholders. */
+  .with-table { grid-template-columns: minmax(0, 1fr) clamp(15rem, 100% - 44rem, 22rem) }
   .impact { position: sticky; top: 1rem; max-height: calc(100dvh - 2rem); overflow: auto }
 }

@@ -1,5 +1,6 @@
 .variation-line {
   display: flex;
+  flex-wrap: wrap;
   align-items: center;
   justify-content: space-between;
   gap: 0.5rem;
@@ -8,4 +9,5 @@
   overflow-wrap: anywhere;
 }
 
+.variation-line > span:first-child { flex: 1 1 8rem }
 .variation-line small { display: block }

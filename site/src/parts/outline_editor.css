@@ -4,4 +4,4 @@ hgroup { padding-top: 0.6rem }
 .fields { display: grid; grid-template-columns: 1.2rem minmax(0, 1fr); gap: 0.3rem }
 .fields .code { padding-top: 0.55rem }
 .fields textarea { min-height: 0; resize: none }
-.fields textarea:last-child:not(:focus) { border-color: var(--border); color: var(--muted-foreground) }
+.fields textarea:last-child:placeholder-shown:not(:focus) { border-color: var(--border) }

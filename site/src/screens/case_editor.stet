@@ -78,7 +78,7 @@ view CaseEditor(id: CaseId?, saved: Case?, start: Case) {
   if id is not none and saved != @opened {
     <ChangedElsewhere is_deleted={saved is none} on.reopen={reopen()}/>
   }
-  <div class="with-aside">
+  <div class="with-aside with-table">
     <form class="stack" on.submit={submit()}>
       <div class="panel">
         <label>

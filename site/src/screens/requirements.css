@@ -22,6 +22,11 @@
 .requirement > * { margin: 0 }
 .requirement h2 { font-size: 1.2rem }
 
+/* The menu has a column of its own, so that only what's beside it can wrap. */
+.top { display: grid; grid-template-columns: minmax(0, 1fr) auto; align-items: start }
+.top > .row { gap: 0 0.4rem }
+.top .code { flex: 1; line-height: 1.9rem }
+
 .requirement li {
   display: flex;
   flex-wrap: wrap;

@@ -66,11 +66,12 @@ view RequirementCard(id: RequirementId, requirement: Requirement, on.open) {
   live evidence = covering(id, store.variations)
 
   <article class="requirement is-{@state.name}" aria-label={id.code()}>
-    <div class="row">
-      <ProofBadge proof={@state}/>
-      <span class="code">{id.code()}</span>
-      <span class="end"></span>
-      <GatherButton class="ghost small" among={@evidence} purpose="for {id.code()}"/>
+    <div class="top">
+      <div class="row">
+        <ProofBadge proof={@state}/>
+        <span class="code">{id.code()}</span>
+        <GatherButton class="ghost small" among={@evidence} purpose="for {id.code()}"/>
+      </div>
       <menus.Menu class="ghost icon small" aria-label="More for {id.code()}">
         view label() { <Icon name={icons.ellipsis}/> }
         <menus.MenuItem on.click={on.open()}>"Edit"</menus.MenuItem>
