@@ -142,6 +142,7 @@ pub fn Desk.turn_to(edit self, library: Library, id: VariationId?) {
 // For a click in the list.
 pub fn Desk.choose(edit self, library: Library, id: VariationId) {
   claim if old @open_in(library)?.variation == id { @open == old @open }
+  claim identical(self, old self) or @ended == old @ended_in(library)
 
   if @open_in(library)?.variation != id { @turn_to(library, id) }
 }
@@ -149,6 +150,7 @@ pub fn Desk.choose(edit self, library: Library, id: VariationId) {
 // For coming back to the screen.
 pub fn Desk.resume(edit self, library: Library, next: VariationId?) {
   claim if old @open_in(library) is not none { @open == old @open }
+  claim identical(self, old self) or @ended == old @ended_in(library)
 
   if @open_in(library) is none { @turn_to(library, next) }
 }
