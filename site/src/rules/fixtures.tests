@@ -1,8 +1,9 @@
 // Short ways to build the values that the rules' tests need.
 import ./backup { Backup }
 import ./cases { Case, Group, Part, Row }
-import ./ids { CaseId, GroupId, RowId, VariationId }
+import ./ids { CaseId, GroupId, ReleaseId, RequirementId, RowId, VariationId }
 import ./library { Library, Requirement }
+import ./releases { Release }
 import ./runs { Outcome, Run }
 import ./steps { Step }
 
@@ -19,6 +20,10 @@ pub fn row(pairs: [(Str, Str)]) -> Row {
 
 pub fn variation(case: Int, row: Int) -> VariationId {
   VariationId { case: CaseId(case), row: RowId(row) }
+}
+
+pub fn release(id: Int, name: Str, unticked: [Int] = []) -> Release {
+  Release { id: ReleaseId(id), name, unticked: unticked.map(it => RequirementId(it)) }
 }
 
 // TC-1 has two rows and TC-2 has one, and both sign in. TC-3 doesn't. R-1 is covered by TC-1 and

@@ -8,6 +8,9 @@ pub type GroupId = distinct Int
 pub type CaseId = distinct Int
 pub type RowId = distinct Int
 
+// A later release has a greater id.
+pub type ReleaseId = distinct Int
+
 // A variation is a case together with one row of its table.
 pub data VariationId { case: CaseId, row: RowId }
 pub VariationId is Json

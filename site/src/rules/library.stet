@@ -45,6 +45,12 @@ pub fn Library.new() -> Library { Library {} }
 
 pub fn Library.with_identity(self, identity: Str) -> Library { Library { ..self, identity } }
 
+// Whether something that's saved apart, under this identity, is the library's own. A library has no
+// identity if the saved one was lost. It then takes all, so that they aren't lost with it.
+pub fn Library.owns(self, identity: Str) -> Bool {
+  identity == @identity or identity.is_empty() or @identity.is_empty()
+}
+
 pub fn Library.next_ids(self) -> List<Int> {
   @cases.map((_, case) => case.next_row) + [@next_requirement, @next_group, @next_case]
 }

@@ -30,13 +30,7 @@ pub data Run {
 
 pub Run is Json
 
-// A library has no identity if the saved one was lost. It then shows all results, so that they
-// aren't lost with it.
-pub fn Run.belongs_to(self, library: Library) -> Bool {
-  @library_identity == library.identity
-    or @library_identity.is_empty()
-    or library.identity.is_empty()
-}
+pub fn Run.belongs_to(self, library: Library) -> Bool { library.owns(@library_identity) }
 
 // Results are saved apart from their library, so some may outlast its being replaced.
 pub fn belonging_to(library: Library, runs: [Run]) -> List<Run> {

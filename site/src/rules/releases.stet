@@ -1,0 +1,107 @@
+// The releases, and which requirements each one retests. They're kept apart from the library, so
+// that they outlast one that can't be read, as the results that name them do.
+import json { Json }
+import unicode
+import ./ids { ReleaseId, RequirementId }
+import ./library { Library }
+
+pub data Release {
+  key id: ReleaseId,
+  library_identity: Text = "",
+  name: Text,
+  // It lists what isn't ticked, so that a requirement that's added later is.
+  unticked: List<RequirementId> = [],
+}
+
+pub Release is Json
+
+pub table Objection | message: Str {
+  blank_name        | "Give the release a name."
+  name_taken        | "Another release has that name."
+  not_current       | "This is no longer the current release, so nothing was saved."
+}
+
+pub fn Release.is_ticked(self, id: RequirementId) -> Bool { not @unticked.has(id) }
+
+// The library's own releases, newest first.
+pub fn releases_of(library: Library, saved: [Release]) -> List<Release> {
+  claim every release in saved {
+    if release.library_identity == library.identity { result.has(release) }
+  }
+
+  claim every release in result {
+    saved.has(release) and library.owns(release.library_identity)
+  }
+
+  saved.filter(it => library.owns(it.library_identity)).sorted_by(it => Int(it.id)).reversed()
+}
+
+pub fn current_of(releases: [Release]) -> Release? {
+  claim (result is none) == releases.is_empty()
+  claim if result is some(current) {
+    releases.has(current) and every other in releases { Int(other.id) <= Int(current.id) }
+  }
+
+  releases.max_by(release => Int(release.id))
+}
+
+// The release to add to `releases`. Its id comes from the clock unless that's behind, so two tabs
+// that haven't heard of each other's release don't save one over the other.
+pub fn start(
+  releases: [Release],
+  library: Library,
+  name: Str,
+  unticked: [RequirementId],
+  now: Moment,
+) -> Release fails Objection {
+  claim succeeds == is_free(name, releases, but: none)
+  claim if succeeds {
+    result.name == unicode.trim(name)
+      and result.unticked == unticked
+      and result.library_identity == library.identity
+      and every other in releases { Int(other.id) < Int(result.id) }
+  }
+
+  next = if current_of(releases) is some(current) { Int(current.id) + 1 } else { 1 }
+  Release {
+    id: ReleaseId(max(next, now.ms())),
+    library_identity: library.identity,
+    name: free_name(name, releases, but: none),
+    unticked,
+  }
+}
+
+// The release to save in place of the one with this id.
+pub fn change(releases: [Release], id: ReleaseId, name: Str, unticked: [RequirementId]) -> Release
+    fails Objection {
+  claim succeeds == (current_of(releases)?.id == id and is_free(name, releases, but: id))
+  claim if succeeds {
+    result.id == id and result.name == unicode.trim(name) and result.unticked == unticked
+  }
+
+  // An older release stays as it was.
+  claim if succeeds {
+    every other in releases { Int(other.id) <= Int(result.id) }
+  }
+
+  current = current_of(releases) else fail Objection.not_current
+  if current.id != id { fail Objection.not_current }
+  Release { ..current, name: free_name(name, releases, but: id), unticked }
+}
+
+fn free_name(typed: Str, releases: [Release], but: ReleaseId?) -> Text fails Objection {
+  name = unicode.trim(typed)
+  if name.is_empty() { fail Objection.blank_name }
+  wanted = unicode.name_key(name)
+  if releases.any(other => other.id != but and unicode.name_key(other.name) == wanted) {
+    fail Objection.name_taken
+  }
+
+  name
+}
+
+spec fn is_free(typed: Str, releases: [Release], but: ReleaseId?) -> Bool {
+  unicode.trim(typed) != "" and every other in releases {
+    other.id == but or unicode.name_key(other.name) != unicode.name_key(unicode.trim(typed))
+  }
+}
