@@ -10,6 +10,7 @@ import ./screens/case_editor
 import ./screens/cases
 import ./screens/group_editor
 import ./screens/groups
+import ./screens/releases
 import ./screens/requirements
 import ./screens/results
 import ./screens/run
@@ -27,7 +28,10 @@ claim before ledger.add(added) {
   any Attempt.finish returned made { made == added }
 }
 
-// Any others come with a whole library, on a first visit or in place of everything.
+// A release is only saved by the rules for starting and changing one.
+claim never uses ledger.save_release except [store.start_release, store.change_release, ledger.load]
+
+// Any other results come with a whole library, on a first visit or in place of everything.
 claim never uses ledger.load except [store.open, store.replace_everything]
 
 // A library that can't be read is only discarded after asking.

@@ -50,3 +50,40 @@ pub fn kept(tab: BrowserTab) -> Backup {
   file = tab.downloads().last() else panic("nothing was downloaded")
   Backup.read(file.text()) else panic("the download can't be opened")
 }
+
+pub fn tick_requirement(tab: BrowserTab, number: Int) {
+  tab.click(css(".ticks label:nth-child({number}) input"))
+}
+
+// Everything is ticked, unless `only` lists the requirements that are.
+pub fn start_release(tab: BrowserTab, name: Str, only: [Int]? = none) {
+  click_each(tab, ["Releases", "Start a release"])
+  tab.type("Name", name)
+  if only is some(numbers) {
+    tab.click("Untick all")
+    for number in numbers { tick_requirement(tab, number) }
+  }
+
+  tab.click("Start")
+}
+
+pub fn rename_release(tab: BrowserTab, name: Str) {
+  click_each(tab, ["Releases", "Edit"])
+  tab.type("Name", name)
+  tab.click("Save")
+}
+
+pub fn add_requirement(tab: BrowserTab) {
+  tab.click("New requirement")
+  tab.type("Title", "Fast")
+  tab.click("Save")
+}
+
+// Takes the last character off the saved library, and returns what's left.
+pub fn damage(tab: BrowserTab) -> Text {
+  whole = tab.stored(:unsent, "library") else panic("a library is saved")
+  shortened: Text = whole.first_bytes(whole.size - 1)
+  tab.store(:unsent, "library", shortened)
+  tab.reload()
+  shortened
+}

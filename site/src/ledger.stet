@@ -1,16 +1,27 @@
-// The recorded results. No other file can reach them (package.stet), and the claims in app.stet say
-// when the functions that change them may be called.
+// The recorded results, and the releases that they name. No other file can reach them
+// (package.stet), and the claims in app.stet say when the functions that change them may be called.
 import storage
+import ./rules/backup { Backup }
+import ./rules/releases { Release }
 import ./rules/runs { Run }
 
 // Runs pile up without limit, and two tabs may record at once, so each is a record of its own.
 live saved = storage.records<Run>("runs")
+live saved_releases = storage.records<Release>("releases")
 
 pub live runs = @saved.all.values()
-pub live is_loading = @saved.is_loading
-pub live is_empty = @saved.all.is_empty() and @saved.unreadable.is_empty()
-pub live is_damaged = @saved.is_unavailable or not @saved.unreadable.is_empty()
-pub live has_failed = @saved.has_failed
+pub live releases = @saved_releases.all.values()
+
+live unreadable = @saved.unreadable + @saved_releases.unreadable
+pub live is_loading = @saved.is_loading or @saved_releases.is_loading
+
+pub live is_empty =
+  @saved.all.is_empty() and @saved_releases.all.is_empty() and @unreadable.is_empty()
+
+pub live is_damaged =
+  @saved.is_unavailable or @saved_releases.is_unavailable or not @unreadable.is_empty()
+
+pub live has_failed = @saved.has_failed or @saved_releases.has_failed
 
 pub fn find(id: Str) -> Run? {
   claim never uses Storage.set_file
@@ -20,12 +31,20 @@ pub fn find(id: Str) -> Run? {
 
 pub fn add(run: Run) { save_new(run) }
 
-pub fn load(all: [Run]) {
-  for run in all { save_new(run) }
+// The key names its library, so a tab that hasn't heard of a replacement can't save over the new
+// library's copy.
+pub fn save_release(release: Release) {
+  @saved_releases.set("{release.library_identity}.{Int(release.id)}", release)
+}
+
+pub fn load(contents: Backup) {
+  for release in contents.releases { save_release(release) }
+  for run in contents.runs { save_new(run) }
 }
 
 pub fn erase_all() {
   for id in @saved.all.keys() + @saved.unreadable { @saved.remove(id) }
+  for key in @saved_releases.all.keys() + @saved_releases.unreadable { @saved_releases.remove(key) }
 }
 
 fn save_new(run: Run) {

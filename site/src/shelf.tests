@@ -1,17 +1,10 @@
 import json
 import test_tabs { BrowserTab, css, open_tab, wait }
-import ./gestures { click_each, kept, open_edited_sample, open_file, tally }
+import ./gestures {
+  add_requirement, click_each, damage, kept, open_edited_sample, open_file, tally,
+}
 
 with test_tabs
-
-// Takes the last character off the saved library, and returns what's left.
-fn damage(tab: BrowserTab) -> Text {
-  whole = tab.stored(:unsent, "library") else panic("a library is saved")
-  shortened: Text = whole.first_bytes(whole.size - 1)
-  tab.store(:unsent, "library", shortened)
-  tab.reload()
-  shortened
-}
 
 // What each warning gives as its download.
 fn offered(tab: BrowserTab) -> List<Text> {
@@ -50,12 +43,6 @@ test "it outlasts replacing everything before any edit" {
   load_sample(tab)
   expect offered(tab) == [text]
   expect kept(tab).library.cases.size == 8 and offered(tab) == [text]
-}
-
-fn add_requirement(tab: BrowserTab) {
-  tab.click("New requirement")
-  tab.type("Title", "Fast")
-  tab.click("Save")
 }
 
 type Happening = an_edit | replacement | refused_saves | damage_before_edit | damage_before_undo

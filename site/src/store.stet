@@ -1,10 +1,12 @@
-// What the page keeps in the browser. Every change to the library or its results goes through this
-// file.
+// What the page keeps in the browser. Every change to the library, its results or its releases goes
+// through this file.
 import page
 import widgets/toasts
 import ./ledger
 import ./rules/backup { Backup }
+import ./rules/ids { ReleaseId, RequirementId }
 import ./rules/library { Library, Refusal }
+import ./rules/releases as release_rules { Objection, current_of, releases_of }
 import ./rules/rounds { Attempt }
 import ./rules/runs { Outcome, Run, belonging_to, oldest_first }
 import ./rules/sample
@@ -17,6 +19,8 @@ pub live is_damaged = ledger.is_damaged
 pub live is_unsaved = shelf.has_failed or ledger.has_failed
 pub live library = shelf.library
 pub live runs = oldest_first(belonging_to(@library, ledger.runs))
+pub live releases = releases_of(@library, ledger.releases)
+pub live current_release = current_of(@releases)
 pub live variations = survey(@library, @runs)
 
 // Whatever holds on to an id has to ask this, since the id means something else in another library.
@@ -32,7 +36,7 @@ task open {
 
   if shelf.is_empty and ledger.is_empty {
     contents = sample.bookshop(Clock.now()).with_identity(page.uuid())
-    if shelf.replace_with(contents.library) { ledger.load(contents.runs) }
+    if shelf.replace_with(contents.library) { ledger.load(contents) }
   }
 
   @is_loading = false
@@ -45,12 +49,24 @@ pub fn record(attempt: Attempt, outcome: Outcome, tester: Str) {
   ledger.add(run)
 }
 
+pub fn start_release(name: Str, unticked: [RequirementId]) fails Objection {
+  ledger.save_release(release_rules.start(@releases, @library, name, unticked, Clock.now()))
+  offer_undo.stop()
+}
+
+pub fn change_release(id: ReleaseId, name: Str, unticked: [RequirementId]) fails Objection {
+  ledger.save_release(release_rules.change(@releases, id, name, unticked))
+  offer_undo.stop()
+}
+
 // Makes an edit to the newest saved library.
 pub fn change<R: Owned>(edit_library: pure fn(edit Library) -> R fails Refusal) -> R fails Refusal {
   offer_undo.stop()
   recorded = @runs.map(run => run.variation)
+  unticked = @current_release?.unticked else []
   shelf.change((edit it) => {
     it.reserve(recorded)
+    it.reserve_requirements(unticked)
     edit_library(edit it)
   })
 }
@@ -93,6 +109,6 @@ pub fn replace_everything(backup: Backup) -> Bool {
   if not shelf.replace_with(contents.library) { return false }
   offer_undo.stop()
   ledger.erase_all()
-  ledger.load(contents.runs)
+  ledger.load(contents)
   true
 }

@@ -69,9 +69,8 @@ pub view DataDialog(on.close) {
 }
 
 fn download() {
-  Files.download(
-    File([json.encode(Backup { library: store.library, runs: store.runs })], "stillgreen.json")
-  )
+  contents = Backup { library: store.library, runs: store.runs, releases: store.releases }
+  Files.download(File([json.encode(contents)], "stillgreen.json"))
 }
 
 fn ask_and_replace(contents: Backup, name: Str) -> Bool {

@@ -26,6 +26,7 @@ pub view Frame(children: view()) {
           }
         </NavLink>
         <NavLink section="results"><Icon name={icons.scroll_text}/>"Results"</NavLink>
+        <NavLink section="releases"><Icon name={icons.tag}/>"Releases"</NavLink>
       </nav>
       <div>
         <button class="ghost" on.click={@shows_data = true}>

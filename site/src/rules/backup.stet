@@ -1,20 +1,24 @@
-// A whole library with its results, as it's kept in a file.
+// A whole library with its results and releases, as it's kept in a file.
 import json { Json }
+import unicode
 import ./cases { Case }
 import ./library { Library }
+import ./releases { Release }
 import ./runs { Run }
 
-pub data Backup { library: Library, runs: List<Run> }
+pub data Backup { library: Library, runs: List<Run>, releases: List<Release> = [] }
 pub Backup is Json { is_saved = true }
 
-// The same library under a new identity, which its results get too.
+// The same library under a new identity, which all that goes with it gets too.
 pub fn Backup.with_identity(self, identity: Str) -> Backup {
   claim result.library.identity == identity and result.runs.size == @runs.size
   claim every at, run in @runs { result.runs[at] == Run { ..run, library_identity: identity } }
+  claim result.releases == @releases.map(it => Release { ..it, library_identity: identity })
 
   Backup {
     library: @library.with_identity(identity),
     runs: @runs.map(run => Run { ..run, library_identity: identity }),
+    releases: @releases.map(it => Release { ..it, library_identity: identity }),
   }
 }
 
@@ -24,7 +28,17 @@ pub fn Backup.read(text: Str) -> Backup? {
   ids = backup.runs.map(run => run.id)
   are_runs_distinct = Set.of(ids).size == ids.size and ids.all(id => fits_in_address(id))
   are_cases_whole = backup.library.cases.all((_, case) => is_whole(case, backup.library))
-  if are_runs_distinct and are_cases_whole and leaves_room(backup) { backup } else { none }
+  if are_runs_distinct and are_cases_whole and are_releases_whole(backup) and leaves_room(backup) {
+    backup
+  } else {
+    none
+  }
+}
+
+fn are_releases_whole(backup: Backup) -> Bool {
+  ids = Set.of(backup.releases.map(release => release.id))
+  ids.size == backup.releases.size
+    and not backup.releases.any(release => unicode.trim(release.name).is_empty())
 }
 
 fn fits_in_address(id: Str) -> Bool {
@@ -35,7 +49,8 @@ fn fits_in_address(id: Str) -> Bool {
 fn leaves_room(backup: Backup) -> Bool {
   of_runs =
     backup.runs.flat_map(run => [run.number, Int(run.variation.case), Int(run.variation.row)])
-  (backup.library.next_ids() + of_runs).all(number => number < Int.max_value() / 2)
+  of_releases = backup.releases.flat_map(it => it.unticked.map(id => Int(id)) + [Int(it.id)])
+  (backup.library.next_ids() + of_runs + of_releases).all(number => number < Int.max_value() / 2)
 }
 
 fn is_whole(case: Case, library: Library) -> Bool {

@@ -1,5 +1,5 @@
 import ./case_draft { CaseDraft }
-import ./fixtures { all_passing, group, own, run_of, shop, variation }
+import ./fixtures { all_passing, group, own, release, run_of, shop, variation }
 import ./library { Requirement }
 
 test "a backup is refused if its runs can't be told apart" {
@@ -29,6 +29,20 @@ test "a backup is refused if nothing could be numbered after one of its runs" {
     Run { ..run, variation: variation(1, last) },
   ] {
     expect Backup.read(json.encode(Backup { library: shop(), runs: [odd] })) is none
+  }
+}
+
+test "a backup is refused if its releases can't be told apart, or nothing could follow them" {
+  (whole, last) = (release(1, "2.0"), Int.max_value())
+  for (second, opens) in [
+    (release(2, "2.1", unticked: [9]), true),
+    (release(1, "2.1"), false),
+    (release(2, " "), false),
+    (release(last, "2.1"), false),
+    (release(2, "2.1", unticked: [last]), false),
+  ] {
+    text = json.encode(Backup { library: shop(), runs: [], releases: [whole, second] })
+    expect (Backup.read(text) is not none) == opens
   }
 }
 

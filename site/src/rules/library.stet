@@ -296,6 +296,15 @@ pub fn Library.reserve(edit self, ids: [VariationId]) {
   }
 }
 
+// A release is kept apart too. This keeps the ids that it leaves unticked from any new requirement.
+pub fn Library.reserve_requirements(edit self, ids: [RequirementId]) {
+  claim every id in ids { Int(id) < @next_requirement }
+  claim identical(self, Library { ..old self, next_requirement: @next_requirement })
+
+  last = ids.max_by(id => Int(id)) else return
+  @next_requirement = max(@next_requirement, Int(last) + 1)
+}
+
 // The library as it was `before` an edit, but with the ids that the edit gave out still taken.
 pub fn Library.undone_to(self, before: Library) -> Library {
   claim result.identity == @identity
