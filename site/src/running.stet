@@ -2,7 +2,7 @@
 import router
 import storage
 import ./rules/desk { Desk }
-import ./rules/ids { VariationId }
+import ./rules/ids { ReleaseId, VariationId }
 import ./rules/library { Library }
 import ./rules/rounds { Round }
 import ./rules/runs { Outcome }
@@ -37,18 +37,23 @@ pub fn forget_round(replaced: Library) {
   @saved_desk.change(it => it.clear(replaced))
 }
 
-fn change_desk(edit_desk: pure fn(edit Desk, Library)) {
+fn change_desk(edit_desk: pure fn(edit Desk, Library, ReleaseId?)) {
   current = store.library
-  @saved_desk.change((edit it) => edit_desk(edit it, current))
+  release = store.current_release?.id
+  @saved_desk.change((edit it) => edit_desk(edit it, current, release))
 }
 
-fn turn_to(id: VariationId?) { change_desk((edit it, current) => it.turn_to(current, id)) }
+fn turn_to(id: VariationId?) {
+  change_desk((edit it, current, release) => it.turn_to(current, id, release))
+}
 
-pub fn choose(id: VariationId) { change_desk((edit it, current) => it.choose(current, id)) }
+pub fn choose(id: VariationId) {
+  change_desk((edit it, current, release) => it.choose(current, id, release))
+}
 
 pub fn resume() {
   next = @waiting.first()?.id
-  change_desk((edit it, current) => it.resume(current, next))
+  change_desk((edit it, current, release) => it.resume(current, next, release))
 }
 
 pub fn skip() { move_on_from(@attempt?.variation else return) }
@@ -57,8 +62,14 @@ fn move_on_from(id: VariationId) {
   turn_to(@round.next_after(id, @members) else @waiting.first()?.id)
 }
 
-pub fn dismiss_ended() { change_desk((edit it, current) => it.dismiss_ended(current)) }
-pub fn start_over() { change_desk((edit it, current) => it.start_over(current)) }
+pub fn dismiss_ended() {
+  change_desk((edit it, current, _) => it.dismiss_ended(current))
+}
+
+pub fn start_over() {
+  change_desk((edit it, current, release) => it.start_over(current, release))
+}
+
 pub fn tick_first(count: Int) { @saved_desk.change(it => it.tick_first(count)) }
 pub fn set_note(note: Str) { @saved_desk.change(it => it.set_note(note)) }
 

@@ -1,6 +1,7 @@
 // The open attempt: its steps to tick, and the buttons that record it.
 import icons { Icon }
 import widgets/dialog
+import ../rules/releases { name_of }
 import ../rules/rounds { Attempt }
 import ../running
 import ../store
@@ -51,6 +52,17 @@ pub view RunSheet(attempt: Attempt, on.fail) {
 }
 
 view Warnings(attempt: Attempt) {
+  if store.current_release is some(current)
+      and attempt.release != current.id
+      and store.library.has(attempt.variation) {
+    own = name_of(attempt.release, store.releases) else "no release"
+    <div class="panel is-stale outdated" role="alert">
+      <p>
+        "{current.name} has started since you began. This sheet belongs to {own}, and so will its result."
+      </p>
+      <div><button on.click={running.start_over()}>"Start over in {current.name}"</button></div>
+    </div>
+  }
   match store.variations.first_where(variation => variation.id == attempt.variation) {
     none => <p class="alert warning">
       "This variation has been deleted, so its result won't count."

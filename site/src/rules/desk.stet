@@ -1,7 +1,7 @@
 // One tab's sheets: the one that's open, those that were left with a tick or a note, and those that
 // ended with their library.
 import json { Json }
-import ./ids { VariationId }
+import ./ids { ReleaseId, VariationId }
 import ./library { Library }
 import ./rounds { Attempt }
 
@@ -20,7 +20,8 @@ pub type Desk {
   set_aside: Map<VariationId, Attempt> = Map(),
   ended: List<EndedRun> = [],
 }
-  // Only the methods that are named here can put other steps on the desk, and each says when.
+  // Only the methods that are named here can put other steps on the desk, or move its sheet to
+  // another release, and each says when.
   claim every method except [
     turn_to,
     choose,
@@ -30,7 +31,9 @@ pub type Desk {
     follow,
     dismiss_ended,
     clear,
-  ] { @open?.steps == old @open?.steps }
+  ] {
+    @open?.steps == old @open?.steps and @open?.release == old @open?.release
+  }
   claim every method except [dismiss_ended] {
     every run in old @ended { @ended.has(run) }
   }
@@ -115,15 +118,15 @@ spec fn Desk.has_begun(self, id: VariationId) -> Bool {
 }
 
 // Leaves the open sheet, which is set aside if it's begun and otherwise let go, and opens another.
-pub fn Desk.turn_to(edit self, library: Library, id: VariationId?) {
+pub fn Desk.turn_to(edit self, library: Library, id: VariationId?, current: ReleaseId?) {
   // A sheet with a tick or a note is kept as it is.
   claim if old @open_in(library) is some(left) and (left.ticked > 0 or left.note != "") {
     @open == left or @set_aside.get(left.variation) == left
   }
 
-  // One with neither next opens with the newest wording.
+  // One with neither next opens with the newest wording, in the current release.
   claim if id is some(wanted) and not old @has_begun(wanted) {
-    @open?.steps == library.wording(wanted)
+    @open?.steps == library.wording(wanted) and (@open is none or @open?.release == current)
   }
 
   claim every other: VariationId {
@@ -135,33 +138,35 @@ pub fn Desk.turn_to(edit self, library: Library, id: VariationId?) {
   @follow(library)
   if @open.take() is some(left) and left.is_begun() { @set_aside[left.variation] = left }
   wanted = id else return
-  fresh = Attempt.begin(library, wanted) else return
+  fresh = Attempt.begin(library, wanted, current) else return
   @open = @set_aside.swap_remove(wanted) else fresh
 }
 
 // For a click in the list.
-pub fn Desk.choose(edit self, library: Library, id: VariationId) {
+pub fn Desk.choose(edit self, library: Library, id: VariationId, current: ReleaseId?) {
   claim if old @open_in(library)?.variation == id { @open == old @open }
   claim identical(self, old self) or @ended == old @ended_in(library)
 
-  if @open_in(library)?.variation != id { @turn_to(library, id) }
+  if @open_in(library)?.variation != id { @turn_to(library, id, current) }
 }
 
 // For coming back to the screen.
-pub fn Desk.resume(edit self, library: Library, next: VariationId?) {
+pub fn Desk.resume(edit self, library: Library, next: VariationId?, current: ReleaseId?) {
   claim if old @open_in(library) is not none { @open == old @open }
   claim identical(self, old self) or @ended == old @ended_in(library)
 
-  if @open_in(library) is none { @turn_to(library, next) }
+  if @open_in(library) is none { @turn_to(library, next, current) }
 }
 
-pub fn Desk.start_over(edit self, library: Library) {
+pub fn Desk.start_over(edit self, library: Library, current: ReleaseId?) {
   claim if old @open_in(library) is some(was) and library.has(was.variation) {
-    @open?.steps == library.wording(was.variation) and @open?.note == was.note
+    @open?.steps == library.wording(was.variation)
+      and @open?.note == was.note
+      and @open?.release == current
   }
 
   was = @open_in(library) else return
-  @open = Attempt.begin(library, was.variation)
+  @open = Attempt.begin(library, was.variation, current)
   @set_note(was.note)
 }
 

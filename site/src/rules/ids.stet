@@ -15,6 +15,11 @@ pub type ReleaseId = distinct Int
 pub data VariationId { case: CaseId, row: RowId }
 pub VariationId is Json
 
+// None stands for the time before the first release.
+pub fn is_later(release: ReleaseId?, than: ReleaseId?) -> Bool {
+  release is some(later) and not (than is some(earlier) and Int(later) <= Int(earlier))
+}
+
 pub fn RequirementId.code(self) -> Text { "R-{Int(self)}" }
 pub fn CaseId.code(self) -> Text { "TC-{Int(self)}" }
 pub fn VariationId.code(self) -> Text { "{@case.code()}.{Int(@row)}" }

@@ -2,7 +2,7 @@
 // makes, in its order, and is only here to be proved.
 import ./case_draft { CaseDraft }
 import ./cases { own_steps_stay }
-import ./ids { GroupId, RequirementId, VariationId }
+import ./ids { GroupId, ReleaseId, RequirementId, VariationId }
 import ./library { Library }
 import ./outline { GroupDraft, saved_parts }
 import ./rounds { Attempt }
@@ -64,16 +64,20 @@ pub fn edit_case_around(edit library: Library, variation: VariationId, edits: [C
 pub fn run_variation(
   id: VariationId,
   begun_in: Library,
+  begun_on: ReleaseId?,
   ticks: [Int],
   outcome: Outcome,
   finished_in: Library,
 ) -> Run? {
   claim (result is not none) == (begun_in.has(id) and finished_in.identity == begun_in.identity)
   claim if result is some(run) {
-    run.variation == id and run.outcome == outcome and begun_in.wording(id) == run.steps
+    run.variation == id
+      and run.outcome == outcome
+      and begun_in.wording(id) == run.steps
+      and run.release == begun_on
   }
 
-  var attempt = try Attempt.begin(begun_in, id)
+  var attempt = try Attempt.begin(begun_in, id, begun_on)
   for count in ticks { attempt.tick_first(count) }
   attempt.finish(finished_in, outcome, "", "", Moment.epoch(), [])
 }

@@ -45,6 +45,10 @@ pub fn current_of(releases: [Release]) -> Release? {
   releases.max_by(release => Int(release.id))
 }
 
+pub fn name_of(id: ReleaseId?, releases: [Release]) -> Text? {
+  releases.first_where(release => release.id == id)?.name
+}
+
 // The release to add to `releases`. Its id comes from the clock unless that's behind, so two tabs
 // that haven't heard of each other's release don't save one over the other.
 pub fn start(

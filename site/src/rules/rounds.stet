@@ -1,6 +1,6 @@
 // A round is a gathered list of variations, which a tester works through one attempt at a time.
 import json { Json }
-import ./ids { VariationId }
+import ./ids { ReleaseId, VariationId, is_later }
 import ./library { Library }
 import ./runs { Outcome, Run, latest_of, latest_runs, next_number }
 import ./steps { Step, reads_the_same }
@@ -52,10 +52,11 @@ pub fn Round.next_after(self, id: VariationId, members: [Variation]) -> Variatio
   (members[at + 1..] + members[..at]).first_where(member => not @is_done(member))?.id
 }
 
-// The sheet that a tester follows. Its steps are fixed when it's begun, so an edit that's made
-// meanwhile can't slip into the result.
+// The sheet that a tester follows. Its steps and its release are fixed when it's begun, so nothing
+// that happens meanwhile can slip into the result.
 pub type Attempt {
   pub readonly library_identity: Text = "",
+  pub readonly release: ReleaseId? = none,
   pub readonly variation: VariationId,
   pub readonly title: Text,
   pub readonly label: Text,
@@ -64,23 +65,26 @@ pub type Attempt {
   pub note: Text = "",
 }
   claim @ticked <= @steps.size
-  claim every method { @steps == old @steps }
+  claim every method { @steps == old @steps and @release == old @release }
   claim every method {
     @variation == old @variation and @library_identity == old @library_identity
   }
 
 pub Attempt is Json
 
-pub fn Attempt.begin(library: Library, id: VariationId) -> Attempt? {
+pub fn Attempt.begin(library: Library, id: VariationId, release: ReleaseId?) -> Attempt? {
   claim (result is none) == not library.has(id)
   claim if result is some(attempt) {
     attempt.is_from(library) and attempt.variation == id and library.wording(id) == attempt.steps
   }
 
+  claim if result is some(attempt) { attempt.release == release }
+
   case = try library.cases.get(id.case)
   row = try case.rows.get(id.row)
   Attempt {
     library_identity: library.identity,
+    release,
     variation: id,
     title: case.title,
     label: row.label(case.steps(library.groups)),
@@ -115,7 +119,10 @@ pub fn Attempt.finish(
     run.id == id and every other in earlier { other.number < run.number }
   }
 
-  claim if result is some(run) { run.library_identity == library.identity }
+  claim if result is some(run) {
+    run.library_identity == library.identity and run.release == @release
+  }
+
   claim if result is some(run) {
     run.title == @title and run.label == @label and run.note == @note.trim()
   }
@@ -127,8 +134,18 @@ pub fn Attempt.finish(
     latest_of(@variation, earlier + [run])?.steps == was.steps
   }
 
+  // It never takes over from a later release.
+  spec is_late = any other in earlier {
+    other.variation == @variation and is_later(other.release, @release)
+  }
+
+  claim if result is some(run) and is_late {
+    latest_of(@variation, earlier + [run]) == latest_of(@variation, earlier)
+  }
+
   // Any other run takes over: one of today's wording, or one with no such result before it.
   claim if result is some(run)
+      and not is_late
       and (library.wording(@variation) == @steps
         or not (latest_of(@variation, earlier) is some(was)
           and library.wording(@variation) == was.steps)) {
@@ -139,10 +156,13 @@ pub fn Attempt.finish(
   today = library.wording(@variation)
   has_current_result =
     latest_runs(earlier).get(@variation) is some(latest) and today == latest.steps
+  has_later_result =
+    earlier.any(other => other.variation == @variation and is_later(other.release, @release))
   Run {
     id,
     number: next_number(earlier),
     library_identity: @library_identity,
+    release: @release,
     variation: @variation,
     title: @title,
     label: @label,
@@ -151,6 +171,6 @@ pub fn Attempt.finish(
     note: @note.trim(),
     tester: tester.trim(),
     at,
-    was_overtaken: has_current_result and today != @steps,
+    was_overtaken: has_later_result or (has_current_result and today != @steps),
   }
 }

@@ -30,20 +30,20 @@ test "the next turn skips what's done or deleted, and goes round" {
 
 test "an attempt that was overtaken by an edit is stale as soon as it's recorded" {
   var library = shop()
-  attempt = Attempt.begin(library, variation(1, 1))
+  attempt = Attempt.begin(library, variation(1, 1), none)
   library.change_group(GroupId(1), group("Sign in", ["Knock"]))
   expect attempt?.finish(library, :passed, "a", "Ann", Moment.epoch(), [])?.is_stale(library)
     == true
 }
 
 test "an attempt has no result in a library that has replaced its own" {
-  attempt = Attempt.begin(shop(), variation(1, 1)) else panic("the shop has it")
+  attempt = Attempt.begin(shop(), variation(1, 1), none) else panic("the shop has it")
   expect attempt.finish(shop().with_identity("new"), :passed, "a", "", Moment.epoch(), []) is none
 }
 
 test "an overtaken run hides no result, and doesn't revive an old pass if its wording comes back" {
   (id, reworded) = (variation(1, 1), shop_expecting("It opens"))
-  attempt = Attempt.begin(shop(), id) else panic("the shop has it")
+  attempt = Attempt.begin(shop(), id, none) else panic("the shop has it")
   (outcome, status) = each((Outcome.passed, Status.passed), (Outcome.failed(1), Status.failed))
   runs = all_passing() + [run_of(reworded, id, outcome: outcome, number: 2)]
   late = attempt.finish(
@@ -56,4 +56,20 @@ test "an overtaken run hides no result, and doesn't revive an old pass if its wo
   ) else panic("it's the same library")
   expect survey(reworded, runs + [late])[0].status() == status
   expect survey(shop(), runs + [late])[0].status() == :stale
+}
+
+test "a run is overtaken by any result of its variation from a later release, and by no other" {
+  id = variation(1, 1)
+  releases: List<ReleaseId?> = [none, ReleaseId(1), ReleaseId(2)]
+  (mine, theirs, row) = (each(0..3), each(0..3), each(1, 2))
+  attempt = Attempt.begin(shop(), id, releases[mine]) else panic("the shop has it")
+  other = Run {
+    ..run_of(shop_expecting(each("", "It opens")), variation(1, row)),
+    release: releases[theirs],
+    was_overtaken: each(false, true),
+  }
+
+  run = attempt.finish(shop(), :passed, "a", "", Moment.epoch(), [other])
+    else panic("it's the same library")
+  expect run.release == releases[mine] and run.was_overtaken == (row == 1 and theirs > mine)
 }

@@ -1,6 +1,6 @@
 // The recorded results of running variations.
 import json { Json }
-import ./ids { VariationId }
+import ./ids { ReleaseId, VariationId }
 import ./library { Library }
 import ./steps { Step, reads_the_same }
 
@@ -15,6 +15,8 @@ pub data Run {
   number: Int,
   // It's blank in a result from before they had one.
   library_identity: Text = "",
+  // The release that was current when its sheet opened, if any.
+  release: ReleaseId? = none,
   variation: VariationId,
   title: Text,
   label: Text,
@@ -23,8 +25,8 @@ pub data Run {
   note: Text = "",
   tester: Text = "",
   at: Moment,
-  // By the time that it was finished, its variation had other wording, and a result of that. It's
-  // kept for the record, and doesn't take that result's place.
+  // By the time that it was finished, its variation had other wording and a result of that, or a
+  // result from a later release. It's kept for the record, and doesn't take that result's place.
   was_overtaken: Bool = false,
 }
 

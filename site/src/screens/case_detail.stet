@@ -9,6 +9,7 @@ import ../parts/status { OutcomeBadge, StatusBadge, StatusIcon }
 import ../parts/wording { CaseSteps, MissingValues, StepsDiff }
 import ../rules/cases { Case }
 import ../rules/ids { CaseId }
+import ../rules/releases { name_of }
 import ../rules/variations { Variation, of_case }
 import ../running
 import ../store
@@ -110,6 +111,7 @@ view History(variation: Variation) {
         <a class="row quiet-link past-run" href="/results/{run.id}">
           <OutcomeBadge outcome={run.outcome} is_stale={run.is_stale(store.library)}/>
           <small class="muted end">
+            if name_of(run.release, store.releases) is some(name) { "{name} · " }
             if not run.tester.is_empty() { "{run.tester}, " }
             <RelativeTime at={run.at} is_past={true}/>
           </small>

@@ -2,6 +2,7 @@
 import icons { Icon }
 import widgets/menus
 import ../parts/requirement_dialog { RequirementDialog }
+import ../parts/current_release { CurrentRelease }
 import ../parts/frame { Frame }
 import ../parts/gather_button { GatherButton }
 import ../parts/status { ProofBadge, StatusBar, VariationChips }
@@ -31,7 +32,10 @@ view Requirements() at "/" in Frame {
           "{@proven} of {@ids.size.with_noun("requirement", "requirements")} proven"
         }
       </h1>
-      <p>"A pass counts for as long as its steps read the way they did when it was run."</p>
+      <CurrentRelease/>
+      if store.current_release is none {
+        <p>"A pass counts for as long as its steps read the way they did when it was run."</p>
+      }
     </hgroup>
     <div class="row">
       <button on.click={@is_adding = true}><Icon name={icons.plus}/>"New requirement"</button>

@@ -1,10 +1,11 @@
 // Every recorded result, and each one with the exact steps that were followed.
 import fields
 import locale
-import extra/data_table { DataTable, column }
+import extra/data_table { Column, DataTable, column }
 import ../parts/frame { Frame, Missing }
 import ../parts/status { OutcomeBadge }
 import ../parts/wording { StepText, StepsDiff }
+import ../rules/releases { Release, name_of }
 import ../rules/runs { Run, Standing, latest_runs }
 import ../store
 
@@ -15,6 +16,7 @@ data ResultLine {
   label: Text,
   outcome: Text,
   standing: Text,
+  release: Text,
   tester: Text,
   note: Text,
 }
@@ -23,7 +25,7 @@ pub ResultLine is fields.Fields
 
 live latest = latest_runs(store.runs)
 
-fn result_line(run: Run, standing: Standing) -> ResultLine {
+fn result_line(run: Run, standing: Standing, releases: [Release]) -> ResultLine {
   ResultLine {
     id: run.id,
     number: run.number,
@@ -31,20 +33,32 @@ fn result_line(run: Run, standing: Standing) -> ResultLine {
     label: "{run.variation.code()} {run.label}",
     outcome: if run.outcome == :passed { "Passed" } else { "Failed" },
     standing: standing.label,
+    release: name_of(run.release, releases) else "No release",
     tester: run.tester,
     note: run.note,
   }
 }
 
-view Results() at "/results" in Frame {
-  live lines = store.runs.map(run => result_line(run, run.standing(store.library, @latest)))
-  live columns = [
+fn columns_for(has_releases: Bool) -> List<Column> {
+  var columns: List<Column> = [
     column("title", "Variation", cell_class: "wrap", also_shows: ["label", "note"]),
     column("outcome", "Result", filter: true),
     column("standing", "Standing", filter: true),
     column("tester", "Tester"),
     column("number", "When", searchable: false),
   ]
+
+  if has_releases {
+    columns.insert(3, column("release", "Release", filter: true, cell_class: "wrap"))
+  }
+
+  columns
+}
+
+view Results() at "/results" in Frame {
+  live lines =
+    store.runs.map(run => result_line(run, run.standing(store.library, @latest), store.releases))
+  live columns = columns_for(not store.releases.is_empty())
   live table = data_table.table(@lines, line => line.id, @columns, default_sort: "-number")
 
   <title>"Results · Stillgreen"</title>
@@ -76,6 +90,7 @@ view ResultDetail(id: Text) at "/results/{id}" in Frame {
       <hgroup>
         <h1>{run.title}</h1>
         <p>"{run.variation.code()} {run.label}"</p>
+        if name_of(run.release, store.releases) is some(name) { <p>"Release {name}"</p> }
       </hgroup>
       if store.library.cases.has(run.variation.case) {
         <a class="button" href="/cases/{Int(run.variation.case)}?row={Int(run.variation.row)}">

@@ -1,4 +1,7 @@
-import test_tabs { css, open_tab }
+import test_tabs { css, open_tab, wait }
+import ../gestures {
+  click_each, open_newest_result, pass_open_attempt, rename_release, start_release,
+}
 
 with test_tabs
 
@@ -22,4 +25,27 @@ test "a failure shows its step and its note" {
   tab = open_tab("/results/sample-8")
   expect tab.texts(css(".step.is-failed .instruction")) == ["Set its quantity to 0"]
   expect tab.is_visible("The line goes, but the total still says $9.00.")
+}
+
+test "results show their release's present name, and can be filtered by it" {
+  set_time_limit(120s)
+  tab = open_tab("/results")
+  expect not tab.has_text(css("main"), "Release")
+  start_release(tab, "2.0")
+  tab.visit("/cases/3")
+  tab.click("Run 3 variations")
+  for _ in 0..3 { pass_open_attempt(tab) }
+  tab.click("Results")
+  expect tab.texts(css("tbody tr > :nth-child(4)"))
+    == List.filled(3, Text("2.0")) + List.filled(13, Text("No release"))
+  rename_release(open_tab("/"), "2.0, beta")
+  wait(1s)
+  tab.click(css(":not(th) > button", text: "Release"))
+  tab.click(css("label:has([type=checkbox])", showing: "2.0, beta"))
+  tab.press("escape")
+  expect tab.texts(css("tbody tr > :nth-child(4)")) == ["2.0, beta"; 3]
+  open_newest_result(tab)
+  expect tab.is_visible("Release 2.0, beta")
+  tab.click("Open the case")
+  expect tab.has_text(css(".past-run:first-of-type"), "2.0, beta")
 }

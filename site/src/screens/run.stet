@@ -1,5 +1,6 @@
 // Works through the gathered variations, one at a time.
 import widgets/shortcuts { Command }
+import ../parts/current_release { CurrentRelease }
 import ../parts/ended_runs { EndedRuns }
 import ../parts/frame { Frame }
 import ../parts/gather_button { GatherButton }
@@ -79,6 +80,7 @@ view Heading() {
   <header class="row">
     <hgroup>
       <h1>"Run"</h1>
+      <CurrentRelease/>
       if @total > 0 {
         <p role="status">"{@total - running.waiting.size} of {@total} done"</p>
       }

@@ -1,6 +1,7 @@
 import test_tabs { BrowserTab, css, open_tab, wait }
 import ../gestures {
-  click_each, kept, open_newest_result, pass_open_attempt, shown_wording, tally, tick,
+  click_each, kept, open_newest_result, pass_open_attempt, shown_wording, start_release, tally,
+  tick,
 }
 
 with test_tabs
@@ -455,4 +456,79 @@ test "a run whose library can't be read after a reload isn't blamed on another t
   expect tab.texts(css(".ended p")) == [
     "The saved library couldn't be read, so the run of “Sign in and be greeted” wasn't recorded.",
   ]
+}
+
+// The standing and the release of each of the newest results.
+fn newest_results(tab: BrowserTab, count: Int) -> List<Text> {
+  tab.click("Results")
+  tab.texts(css("tbody tr > :is(:nth-child(3), :nth-child(4))"))[..count * 2]
+}
+
+// The first tab has a sheet of TC-2.1 from 2.0, with one tick, and the second has started 2.1.
+fn overtake_sheet() -> (BrowserTab, BrowserTab) {
+  (tab, other) = (open_tab("/"), open_tab("/"))
+  start_release(tab, "2.0")
+  tab.visit("/cases/2")
+  tab.click("Run this case")
+  tick(tab, 1)
+  expect tab.texts(css(".current-release")) == ["Testing release 2.0"]
+    and tab.count(css(".outdated")) == 0
+  start_release(other, "2.1")
+  wait(1s)
+  (tab, other)
+}
+
+fn finish(tab: BrowserTab, passes: Bool) {
+  if passes { pass_open_attempt(tab) } else { click_each(tab, ["Fail…", "Record the failure"]) }
+  wait(1s)
+}
+
+test "a sheet stays in its release, and warns, until the tester starts over in the new one" {
+  set_time_limit(120s)
+  (tab, _) = overtake_sheet()
+  for _ in 0..2 {
+    expect tab.count(css(".step :checked")) == 1
+    expect tab.texts(css(".current-release, .outdated p")) == [
+      "Testing release 2.1",
+      "2.1 has started since you began. This sheet belongs to 2.0, and so will its result.",
+    ]
+    tab.reload()
+  }
+
+  starts_over = each(false, true)
+  if starts_over {
+    tab.click("Start over in 2.1")
+    expect tab.count(css(".step :checked, .outdated")) == 0
+  }
+
+  pass_open_attempt(tab)
+  expect newest_results(tab, 1)[1] == if starts_over { "2.1" } else { "2.0" }
+}
+
+test "a sheet from an earlier release doesn't take the place of a later one's result" {
+  set_time_limit(120s)
+  (tab, other) = overtake_sheet()
+  other_passes = each(false, true)
+  other.visit("/cases/2")
+  other.click("Run this case")
+  finish(other, other_passes)
+  finish(tab, not other_passes)
+  expect newest_results(tab, 2) == ["Superseded", "2.0", "Counts", "2.1"]
+  tab.visit("/cases/2")
+  expect tab.texts(css(".standing")) == [if other_passes { "Passed" } else { "Failed" }]
+}
+
+test "sheets from before the first release are kept by the same rules as for their wording" {
+  tab = open_first_sheet()
+  tab.type("Note", "Slow")
+  tab.click("Skip")
+  start_release(tab, "2.0")
+  go_to_run(tab)
+  expect tab.has_text(css(".outdated"), "belongs to no release")
+  tab.click("Run TC-1.1")
+  expect tab.has_text(css(".outdated"), "belongs to no release")
+  tab.click("Start over in 2.0")
+  expect tab.value("Note") == "Slow" and tab.count(css(".outdated")) == 0
+  tab.click("Run TC-1.2")
+  expect tab.count(css(".outdated")) == 0
 }
