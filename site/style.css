@@ -7,6 +7,7 @@
   --font-size: 15px;
   --passed: light-dark(#11704f, #5fd3a2);
   --stale: light-dark(#8f5600, #f0b95a);
+  --retest: light-dark(#0c62a8, #7fc0fa);
   --failed: light-dark(#b92a24, #ff9188);
   --shared: light-dark(#6141b5, #bba7f7);
   --value: light-dark(#14599e, #8cc2f8);
@@ -15,6 +16,7 @@
 /* Each state sets a tone, which whatever shows it then uses. */
 .is-passed, .is-proven { --state: var(--passed); --state-fill: #2fa876 }
 .is-stale { --state: var(--stale); --state-fill: #eeab32 }
+.is-retest { --state: var(--retest); --state-fill: #459be6 }
 .is-failed, .is-failing { --state: var(--failed); --state-fill: #e0574e }
 .is-not_run, .is-untested, .is-uncovered { --state: var(--muted-foreground); --state-fill: #a9a49b }
 
@@ -90,8 +92,8 @@ mark.lacks-value { color: var(--failed); outline: 1px dashed }
 
 .panel > * { margin: 0 }
 .panel h2 { font-size: 1.05rem }
-.panel.is-stale { border-color: var(--state-fill) }
-.panel.is-stale > h2 { color: var(--state) }
+.panel:is(.is-stale, .is-retest) { border-color: var(--state-fill) }
+.panel:is(.is-stale, .is-retest) > h2 { color: var(--state) }
 
 .cards {
   display: grid;

@@ -15,7 +15,8 @@ pub fn pass_open_attempt(tab: BrowserTab) {
   tab.click("Pass")
 }
 
-// The counts on the first screen: passed, stale, failed and not run.
+// The counts on the first screen: passed, to retest if there's a release, stale, failed and not
+// run.
 pub fn tally(tab: BrowserTab) -> List<Text> {
   tab.click("Requirements")
   tab.texts(css(".legend b"))
@@ -86,4 +87,14 @@ pub fn damage(tab: BrowserTab) -> Text {
   tab.store(:unsent, "library", shortened)
   tab.reload()
   shortened
+}
+
+pub fn go_to_run(tab: BrowserTab) { tab.click(css("nav a[href='/run']")) }
+
+// Runs and passes all of a case's variations.
+pub fn pass_case(tab: BrowserTab, id: Int) {
+  tab.visit("/cases/{id}")
+  count = tab.count(css("[role=tab]"))
+  tab.click(css("header button.primary"))
+  for _ in 0..count { pass_open_attempt(tab) }
 }

@@ -8,9 +8,9 @@ import ./rules/ids { ReleaseId, RequirementId }
 import ./rules/library { Library, Refusal }
 import ./rules/releases as release_rules { Objection, current_of, releases_of }
 import ./rules/rounds { Attempt }
-import ./rules/runs { Outcome, Run, belonging_to, oldest_first }
+import ./rules/runs { Outcome, Run, Standing, belonging_to, latest_runs, oldest_first }
 import ./rules/sample
-import ./rules/variations { survey }
+import ./rules/variations { Status, survey }
 import ./shelf
 
 pub var is_loading = true
@@ -21,7 +21,13 @@ pub live library = shelf.library
 pub live runs = oldest_first(belonging_to(@library, ledger.runs))
 pub live releases = releases_of(@library, ledger.releases)
 pub live current_release = current_of(@releases)
-pub live variations = survey(@library, @runs)
+pub live variations = survey(@library, @runs, @current_release)
+live latest = latest_runs(@runs)
+
+// Retest isn't counted or offered until there's a release.
+pub live statuses = Status.all.filter(status => status != :retest or @current_release is not none)
+
+pub fn standing_of(run: Run) -> Standing { run.standing(@library, @latest, @current_release) }
 
 // Whatever holds on to an id has to ask this, since the id means something else in another library.
 pub fn is_replaced(identity: Str) -> Bool { identity != @library.identity }

@@ -7,12 +7,12 @@ import ./status { StatusBadge }
 
 // `edited` is the library as it would be after saving.
 pub view ImpactPanel(edited: Library) {
-  live afterward = survey(edited, store.runs)
+  live afterward = survey(edited, store.runs, store.current_release)
   live lacking = @afterward.count(
     variation => not variation.missing_values.is_empty()
       and @changes.any(change => change.id == variation.id)
   )
-  live changes = rewordings(store.variations, edited)
+  live changes = rewordings(store.variations, edited, store.current_release)
   live lost = @changes.count(change => change.loses_pass())
   live regained = @changes.count(change => change.regains_pass())
 
@@ -56,6 +56,7 @@ view Effect(change: Rewording) {
       words={if change.loses_pass() { "Pass goes stale" } else { "Failure goes stale" }}
     />
     some(:not_run) => <StatusBadge status={:not_run}/>
+    some(:retest) => <StatusBadge status={:retest} words="Back to retest"/>
     some(status) => <StatusBadge status={status} words="Counts again"/>
   }
 }

@@ -56,7 +56,7 @@ view Warnings(attempt: Attempt) {
       and attempt.release != current.id
       and store.library.has(attempt.variation) {
     own = name_of(attempt.release, store.releases) else "no release"
-    <div class="panel is-stale outdated" role="alert">
+    <div class="panel is-retest outdated" role="alert">
       <p>
         "{current.name} has started since you began. This sheet belongs to {own}, and so will its result."
       </p>

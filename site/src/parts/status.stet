@@ -1,13 +1,15 @@
 // The ways of showing a state. Each has an icon or a word, so that none relies on color.
 import icons { Icon }
-import ../rules/runs { Outcome }
+import ../rules/runs { Outcome, Standing }
 import ../rules/variations { Proof, Status, Variation }
+import ../store
 
 pub view StatusIcon(status: Status) {
   match status {
     :passed => <Icon name={icons.check}/>
     :stale => <Icon name={icons.history}/>
     :failed => <Icon name={icons.x}/>
+    :retest => <Icon name={icons.repeat}/>
     :not_run => <Icon name={icons.circle_dashed}/>
   }
 }
@@ -16,16 +18,16 @@ pub view StatusBadge(status: Status, words: Str? = none) {
   <span class="pill is-{status.name}"><StatusIcon status={status}/>{words else status.label}</span>
 }
 
-pub view OutcomeBadge(outcome: Outcome, is_stale: Bool) {
+pub view OutcomeBadge(outcome: Outcome, standing: Standing = :counts) {
   (status, words) = match outcome {
     :passed => (Status.passed, Text("Passed"))
     :failed(step) => (Status.failed, "Failed at step {step}")
   }
 
-  if is_stale {
-    <StatusBadge status={:stale} words="{words}, now stale"/>
-  } else {
-    <StatusBadge status={status} words={words}/>
+  match standing {
+    :stale => <StatusBadge status={:stale} words="{words}, now stale"/>
+    :retest => <StatusBadge status={:retest} words="{words}, to retest"/>
+    else => <StatusBadge status={status} words={words}/>
   }
 }
 
@@ -60,9 +62,11 @@ pub view VariationChips(variations: [Variation]) {
 }
 
 pub view StatusBar(variations: [Variation]) {
-  live counts = [Status.passed, :stale, :failed, :not_run].map(status => {
-    (status, variations.count(variation => variation.status() == status))
-  })
+  live counts = [Status.passed, :retest, :stale, :failed, :not_run]
+    .filter(status => store.statuses.has(status))
+    .map(status => {
+      (status, variations.count(variation => variation.status() == status))
+    })
 
   <div class="status-bar" aria-hidden="true">
     for (status, count) in @counts if count > 0 key status {
@@ -71,7 +75,7 @@ pub view StatusBar(variations: [Variation]) {
   </div>
   <ul class="legend bare">
     for (status, count) in @counts key status {
-      <li class="is-{status.name}"><b>"{count}"</b>" {status.label.lower_ascii()}"</li>
+      <li class="is-{status.name}"><b>"{count}"</b>" {status.counted}"</li>
     }
   </ul>
 }

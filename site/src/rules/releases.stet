@@ -2,7 +2,7 @@
 // that they outlast one that can't be read, as the results that name them do.
 import json { Json }
 import unicode
-import ./ids { ReleaseId, RequirementId }
+import ./ids { CaseId, ReleaseId, RequirementId }
 import ./library { Library }
 
 pub data Release {
@@ -43,6 +43,28 @@ pub fn current_of(releases: [Release]) -> Release? {
   }
 
   releases.max_by(release => Int(release.id))
+}
+
+// The release that a pass of this case has to be from. It's none if earlier passes carry over.
+pub fn retest_in(id: CaseId, library: Library, current: Release?) -> ReleaseId? {
+  claim result
+    == if current is some(its_release)
+        and library.cases.get(id) is some(case)
+        and ((any covered in case.covers {
+          library.requirements.has(covered) and not its_release.unticked.has(covered)
+        }) or every covered in case.covers { not library.requirements.has(covered) }) {
+          some(its_release.id)
+        } else {
+          none
+        }
+
+  release = try current
+  existing = (try library.cases.get(id)).covers.filter(covered => library.requirements.has(covered))
+  if existing.is_empty() or existing.any(covered => release.is_ticked(covered)) {
+    release.id
+  } else {
+    none
+  }
 }
 
 pub fn name_of(id: ReleaseId?, releases: [Release]) -> Text? {

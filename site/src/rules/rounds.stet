@@ -33,17 +33,23 @@ pub fn Round.members(self, variations: [Variation]) -> List<Variation> {
   variations.filter(variation => ids.has(variation.id))
 }
 
-// A variation that's reworded after its turn has to be run again.
+// A variation that's reworded after its turn, or that a release wants retested, has to be run
+// again.
 pub fn Round.is_done(self, variation: Variation) -> Bool {
   claim result
     == (variation.latest is some(latest)
       and latest.number >= @first_number
-      and reads_the_same(latest.steps, variation.steps))
+      and reads_the_same(latest.steps, variation.steps)
+      and variation.status() != :retest)
 
-  // A tester is never told that something is done while it's stale, or has never been run.
+  // A tester is never told that something is done while it's stale, to retest, or has never been
+  // run.
   claim if result { variation.status() is :passed | :failed }
 
-  variation.latest is some(run) and run.number >= @first_number and run.steps == variation.steps
+  variation.latest is some(run)
+    and run.number >= @first_number
+    and run.steps == variation.steps
+    and not run.needs_retest(variation.retest_in)
 }
 
 // The next one that's waiting, going round to the top after the last.

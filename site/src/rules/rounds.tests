@@ -2,27 +2,28 @@ import ./fixtures { all_passing, group, run_of, shop, shop_expecting, variation 
 import ./ids { CaseId, GroupId }
 import ./variations { Status, survey }
 
-fn whole_round() -> Round { Round.of(survey(shop(), all_passing()), all_passing()) }
+fn whole_round() -> Round { Round.of(survey(shop(), all_passing(), none), all_passing()) }
 
 test "only a run since the gathering is done, and only while its wording lasts" {
   var library = shop()
   runs = all_passing() + [run_of(library, variation(1, 2), number: 2)]
-  expect survey(library, runs).map(it => whole_round().is_done(it)) == [false, true, false, false]
+  expect survey(library, runs, none).map(it => whole_round().is_done(it))
+    == [false, true, false, false]
   library.change_group(GroupId(1), group("Sign in", ["Knock"]))
-  expect not survey(library, runs).any(it => whole_round().is_done(it))
+  expect not survey(library, runs, none).any(it => whole_round().is_done(it))
 }
 
 test "a variation has to be run again if only an expected result changes after its turn" {
   runs = [run_of(shop_expecting("It opens"), variation(1, 1), number: 2)]
-  expect whole_round().is_done(survey(shop_expecting("It opens"), runs)[0])
-  expect not whole_round().is_done(survey(shop_expecting(each("", "It shuts")), runs)[0])
+  expect whole_round().is_done(survey(shop_expecting("It opens"), runs, none)[0])
+  expect not whole_round().is_done(survey(shop_expecting(each("", "It shuts")), runs, none)[0])
 }
 
 test "the next turn skips what's done or deleted, and goes round" {
   var library = shop()
   library.delete_case(CaseId(2))
   round = whole_round()
-  members = round.members(survey(library, [run_of(library, variation(1, 1), number: 2)]))
+  members = round.members(survey(library, [run_of(library, variation(1, 1), number: 2)], none))
   expect round.next_after(variation(1, 2), members) == variation(3, 1)
   expect round.next_after(variation(3, 1), members) == variation(1, 2)
   expect round.next_after(variation(1, 2), members[..2]) is none
@@ -54,8 +55,8 @@ test "an overtaken run hides no result, and doesn't revive an old pass if its wo
     Moment.epoch(),
     runs,
   ) else panic("it's the same library")
-  expect survey(reworded, runs + [late])[0].status() == status
-  expect survey(shop(), runs + [late])[0].status() == :stale
+  expect survey(reworded, runs + [late], none)[0].status() == status
+  expect survey(shop(), runs + [late], none)[0].status() == :stale
 }
 
 test "a run is overtaken by any result of its variation from a later release, and by no other" {

@@ -2,6 +2,7 @@
 import json { Json }
 import ./ids { ReleaseId, VariationId }
 import ./library { Library }
+import ./releases { Release, retest_in }
 import ./steps { Step, reads_the_same }
 
 // Steps count from 1.
@@ -57,22 +58,41 @@ pub fn Run.is_stale(self, library: Library) -> Bool {
   library.wording(@variation) is some(wording) and wording != @steps
 }
 
+// Nor is this stored, so a pass counts again if its requirements are unticked.
+pub fn Run.needs_retest(self, wanted: ReleaseId?) -> Bool {
+  @outcome == :passed and wanted is not none and @release != wanted
+}
+
 pub table Standing | label: Str   | reason: Str {
   counts           | "Counts"     | "This is its variation's latest result, and the wording is the same today."
+  retest           | "Retest"     | "The wording is the same today, but the current release needs a pass of its own."
   stale            | "Stale"      | "The wording has changed since, so this result no longer counts."
   superseded       | "Superseded" | "The wording is the same today, but another result has taken its place."
   retired          | "Retired"    | "Its variation has been deleted. The result is kept for the record."
 }
 
-pub fn Run.standing(self, library: Library, latest: Map<VariationId, Run>) -> Standing {
+pub fn Run.standing(
+  self,
+  library: Library,
+  latest: Map<VariationId, Run>,
+  current: Release?,
+) -> Standing {
   spec is_current = library.wording(@variation) is some(today) and reads_the_same(today, @steps)
   claim (result == :retired) == (library.wording(@variation) is none)
-  claim (result == :counts) == (is_current and latest.get(@variation)?.id == @id)
+  claim (result is :counts | :retest) == (is_current and latest.get(@variation)?.id == @id)
+  claim if result is :counts | :retest {
+    (result == :retest)
+      == (@outcome == :passed
+        and retest_in(@variation.case, library, current) is some(wanted)
+        and @release != wanted)
+  }
+
   claim (result == :superseded) == (is_current and latest.get(@variation)?.id != @id)
 
   if library.wording(@variation) is none { return :retired }
   if @is_stale(library) { return :stale }
-  if latest.get(@variation)?.id == @id { :counts } else { :superseded }
+  if latest.get(@variation)?.id != @id { return :superseded }
+  if @needs_retest(retest_in(@variation.case, library, current)) { :retest } else { :counts }
 }
 
 // Two tabs may give out the same number. A failure then goes last, so that it's the one that

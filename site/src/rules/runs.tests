@@ -11,6 +11,6 @@ test "each run in the history says whether it counts, and if not, why" {
   var library = shop_expecting("It opens")
   library.delete_case(CaseId(2))
   runs = all_passing() + [run_of(library, variation(3, 1), number: 2)]
-  expect runs.map(run => run.standing(library, latest_runs(runs)))
+  expect runs.map(run => run.standing(library, latest_runs(runs), none))
     == [:stale, :stale, :retired, :superseded, :counts]
 }

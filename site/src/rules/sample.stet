@@ -157,7 +157,7 @@ fn paying_cases() -> List<Case> {
 // Everything has been run but the last variation, and one of them failed.
 fn history(library: Library, now: Moment) -> List<Run> {
   zero_copies = VariationId { case: CaseId(4), row: RowId(2) }
-  variations = survey(library, [])
+  variations = survey(library, [], none)
   var runs = List<Run>()
   for index, variation in variations[..variations.size - 1] {
     has_failed = variation.id == zero_copies

@@ -1,12 +1,12 @@
-import ./fixtures { all_passing, group, row, run_of, shop, variation }
+import ./fixtures { all_passing, group, release, row, run_of, shop, variation }
 import ./ids { GroupId, RowId }
 import ./runs { Outcome, oldest_first }
 
 const sign_in = GroupId(1)
 const paying = RequirementId(1)
 
-fn statuses(library: Library, runs: [Run]) -> List<Status> {
-  survey(library, runs).map(found => found.status())
+fn statuses(library: Library, runs: [Run], current: Release? = none) -> List<Status> {
+  survey(library, runs, current).map(found => found.status())
 }
 
 test "rewording a group makes its users stale, until the wording is put back" {
@@ -43,13 +43,22 @@ test "the latest run counts, whatever the clock said, and a failure wins a tie" 
 
 test "a requirement is proven only while all of its variations pass" {
   var library = shop()
-  expect proof_of(paying, survey(library, all_passing())) == :proven
-  expect proof_of(RequirementId(2), survey(library, all_passing())) == :uncovered
-  expect proof_of(paying, survey(library, all_passing()[1..])) == :untested
+  expect proof_of(paying, survey(library, all_passing(), none)) == :proven
+  expect proof_of(RequirementId(2), survey(library, all_passing(), none)) == :uncovered
+  expect proof_of(paying, survey(library, all_passing()[1..], none)) == :untested
   library.change_group(sign_in, group("Sign in", ["Knock"]))
-  expect proof_of(paying, survey(library, all_passing()[1..])) == :stale
+  expect proof_of(paying, survey(library, all_passing()[1..], none)) == :stale
   failure = run_of(library, variation(3, 1), outcome: :failed(1))
-  expect proof_of(paying, survey(library, all_passing() + [failure])) == :failing
+  expect proof_of(paying, survey(library, all_passing() + [failure], none)) == :failing
+}
+
+test "a pass carries over only if its case covers requirements that exist, and none is ticked" {
+  var library = shop()
+  (ticked, unticked) = (release(1, "2.0", unticked: [2]), release(1, "2.0", unticked: [1]))
+  expect statuses(library, all_passing(), current: ticked) == [:retest; 4]
+  expect statuses(library, all_passing(), current: unticked) == [:passed, :passed, :retest, :passed]
+  library.delete_requirement(paying)
+  expect statuses(library, all_passing(), current: unticked) == [:retest; 4]
 }
 
 table Phrase | text: Str {
@@ -64,13 +73,24 @@ table User | text: Str {
 }
 
 type Slot = Int where 0 <= it <= 1
-type Event = reword(Phrase) | set_user(Slot, User) | delete_group | run(Slot, has_passed: Bool)
+
+type Event =
+  | reword(Phrase)
+  | set_user(Slot, User)
+  | delete_group
+  | run(Slot, has_passed: Bool)
+  | start_release
+  | tick(Bool)
+  | delete_requirement
 
 // The model follows TC-1's two rows, and knows only the one line of theirs that can change.
-test "statuses agree with a plain model, through any edits and runs" (events: List<Event>) {
+test "statuses agree with a plain model, through any edits, runs and releases" (
+  events: List<Event>,
+) {
   var library = shop(), recorded = List<Run>()
   var phrase = Phrase.general, users = [User.ann, User.bo]
   var last: List<(Text, Bool)?> = [none, none]
+  var started = 0, is_ticked = true, is_deleted = false, ran_since_start = [false, false]
   for event in events {
     match event {
       :reword(next) => if library.groups.has(sign_in) {
@@ -86,19 +106,39 @@ test "statuses agree with a plain model, through any edits and runs" (events: Li
       :delete_group => library.delete_group(sign_in)
       :run(slot, has_passed) => {
         outcome = if has_passed { Outcome.passed } else { :failed(1) }
-        recorded.push(run_of(library, variation(1, slot + 1), outcome: outcome))
+        run = run_of(library, variation(1, slot + 1), outcome: outcome)
+        recorded.push(Run { ..run, release: if started > 0 { ReleaseId(started) } else { none } })
+        ran_since_start[slot] = true
         last[slot] = (phrase.text.replace(`{user}`, users[slot].text), has_passed)
       }
+      :start_release => {
+        started += 1
+        ran_since_start = [false, false]
+      }
+      :tick(next) => is_ticked = next
+      :delete_requirement => {
+        library.delete_requirement(paying)
+        is_deleted = true
+      }
+    }
+
+    unticked: List<Int> = if is_ticked { [] } else { [1] }
+    current: Release? = if started > 0 {
+      release(started, "A release", unticked: unticked)
+    } else {
+      none
     }
 
     for index in 0..2 {
       expected: Status = match last[index] {
         none => :not_run
         some((line, _)) if line != phrase.text.replace(`{user}`, users[index].text) => :stale
+        some((_, true))
+          if started > 0 and not ran_since_start[index] and (is_ticked or is_deleted) => :retest
         some((_, was_pass)) => if was_pass { :passed } else { :failed }
       }
 
-      expect statuses(library, recorded)[index] == expected
+      expect statuses(library, recorded, current: current)[index] == expected
     }
   }
 }

@@ -109,7 +109,7 @@ view History(variation: Variation) {
       if @runs.is_empty() { <p class="muted">"This variation has never been run."</p> }
       for run in @runs {
         <a class="row quiet-link past-run" href="/results/{run.id}">
-          <OutcomeBadge outcome={run.outcome} is_stale={run.is_stale(store.library)}/>
+          <OutcomeBadge outcome={run.outcome} standing={store.standing_of(run)}/>
           <small class="muted end">
             if name_of(run.release, store.releases) is some(name) { "{name} · " }
             if not run.tester.is_empty() { "{run.tester}, " }

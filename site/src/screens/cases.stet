@@ -33,7 +33,8 @@ view Cases() at "/cases" in Frame {
     case_line(id, case, store.library, of_case(id, store.variations))
   })
 
-  live statuses = Status.all.map(status => FilterOption { value: status.name, label: status.label })
+  live statuses =
+    store.statuses.map(status => FilterOption { value: status.name, label: status.label })
   live columns = [
     column("title", "Case", cell_class: "wrap", also_shows: ["code", "wording"]),
     column("covers", "Covers"),

@@ -58,7 +58,7 @@ view GroupEditor(id: GroupId?, found: Group?) {
         return store.report(refusal)
       }
 
-      reworded = rewordings(before, store.library).map(change => change.id)
+      reworded = rewordings(before, store.library, store.current_release).map(change => change.id)
       @last_save = LastSave { group: edited, reworded }
     } else {
       _ = store.change(it => it.add_group(edited)) catch refusal { return store.report(refusal) }

@@ -1,7 +1,7 @@
 import test_tabs { BrowserTab, css, open_tab, wait }
 import ../gestures {
-  add_requirement, click_each, damage, kept, open_file, rename_release, start_release,
-  tick_requirement,
+  add_requirement, click_each, damage, go_to_run, kept, open_file, open_newest_result,
+  pass_open_attempt, tally, rename_release, start_release, tick_requirement,
 }
 
 with test_tabs
@@ -108,4 +108,104 @@ test "releases go with a download, and with replacing everything" {
   tab.click("Replace")
   tab.reload()
   expect ticked(tab) == ["Ticked to retest: R-2."] and names(tab) == ["2.1", "2.0"]
+}
+
+fn proofs(tab: BrowserTab) -> List<Text> {
+  tab.click("Requirements")
+  tab.texts(css(".proof"))
+}
+
+fn offers(tab: BrowserTab, count: Int) -> Bool {
+  tab.click("Requirements")
+  tab.is_visible("Gather {count} to run")
+}
+
+fn to_retest(tab: BrowserTab) -> List<Text> {
+  tab.click("Cases")
+  tab.texts(css("a.is-retest"))
+}
+
+const unproven = "Not proven yet"
+
+test "a release with everything ticked asks for every pass again, and so does the next" {
+  set_time_limit(120s)
+  tab = open_tab("/")
+  start_release(tab, "2.0")
+  expect proofs(tab) == [unproven, unproven, "Failing", "Stale", unproven, "No cases"]
+  expect tab.texts(css("h1, .current-release"))
+    == ["0 of 6 requirements proven", "Testing release 2.0"]
+  expect tab.texts(css(".legend li"))
+    == ["0 passed", "9 to retest", "3 stale", "1 failed", "1 not run"]
+  tab.click("Gather 14 to run")
+  tab.click("Run TC-3.1")
+  for _ in 0..3 { pass_open_attempt(tab) }
+  expect tab.count(css("[aria-label=Done] button")) == 3
+  expect proofs(tab)[1] == "Proven" and offers(tab, 11)
+  tab.click("Results")
+  releases = tab.texts(css("tbody tr > :nth-child(4)"))
+  expect releases.size == 16 and releases.count(name => name == "2.0") == 3
+  start_release(tab, "2.1")
+  go_to_run(tab)
+  expect tab.texts(css("[aria-label='To run'] [aria-label^='Run TC-3'] .pill")) == ["Retest"; 3]
+  expect tab.is_visible("0 of 14 done")
+}
+
+fn toggle(tab: BrowserTab, numbers: [Int]) {
+  click_each(tab, ["Releases", "Edit"])
+  for number in numbers { tick_requirement(tab, number) }
+  tab.click("Save")
+}
+
+test "only the cases of ticked requirements are retested, and those that cover nothing" {
+  set_time_limit(120s)
+  tab = open_tab("/")
+  start_release(tab, "2.0", only: [3])
+  expect to_retest(tab) == ["Three copies", "Customer"]
+    and tab.is_visible("TC-5.1 Customer: Retest")
+  expect proofs(tab)[..2] == [unproven, "Proven"] and offers(tab, 7)
+  toggle(tab, [2])
+  expect offers(tab, 10)
+  toggle(tab, [2, 3])
+  expect tally(tab) == ["9", "0", "3", "1", "1"] and offers(tab, 5)
+  click_each(tab, ["More for R-2", "Delete"])
+  expect to_retest(tab) == ["By title", "By author", "By ISBN"] and offers(tab, 8)
+  tab.click("Undo")
+  expect offers(tab, 5)
+}
+
+test "rewording makes a pass that's to be retested stale, until the wording is put back" {
+  set_time_limit(120s)
+  tab = open_tab("/")
+  start_release(tab, "2.0")
+  click_each(tab, ["Shared steps", "Edit Sign in"])
+  tab.type("Step 1", "Open the shop and choose Log in")
+  expect tab.count(css(".impact .variation-line")) == 6
+  expect tab.texts(css(".impact h2")) == ["3 passes will go stale"]
+  tab.click("Save")
+  expect tally(tab) == ["0", "6", "6", "1", "1"]
+  click_each(tab, ["Shared steps", "Edit Sign in"])
+  tab.type("Step 1", "Open the shop and choose Sign in")
+  expect tab.texts(css(".impact .is-retest")) == ["Back to retest"; 3]
+  tab.click("Save")
+  expect tally(tab) == ["0", "9", "3", "1", "1"]
+  click_each(tab, ["Shared steps", "Edit Sign in", "Delete group", "Delete"])
+  expect tally(tab) == ["0", "9", "3", "1", "1"]
+}
+
+test "Retest is a pass's standing, and a filter for cases once there's a release" {
+  set_time_limit(120s)
+  tab = open_tab("/cases")
+  (status, retest) =
+    (css(":not(th) > button", text: "Status"), css("label:has([type=checkbox])", showing: "Retest"))
+  tab.click(status)
+  expect tab.count(retest) == 0
+  tab.press("escape")
+  start_release(tab, "2.0", only: [2, 5])
+  click_each(tab, ["Cases", status, retest])
+  tab.press("escape")
+  expect tab.texts(css("tbody .code")) == ["TC-3"]
+  open_newest_result(tab)
+  expect tab.texts(css(".today h2")) == ["Retest"]
+  tab.click("Open the case")
+  expect tab.texts(css(".standing, .past-run .pill")) == ["Retest", "Passed, to retest"]
 }

@@ -6,7 +6,7 @@ import ../parts/frame { Frame, Missing }
 import ../parts/status { OutcomeBadge }
 import ../parts/wording { StepText, StepsDiff }
 import ../rules/releases { Release, name_of }
-import ../rules/runs { Run, Standing, latest_runs }
+import ../rules/runs { Run, Standing }
 import ../store
 
 data ResultLine {
@@ -22,8 +22,6 @@ data ResultLine {
 }
 
 pub ResultLine is fields.Fields
-
-live latest = latest_runs(store.runs)
 
 fn result_line(run: Run, standing: Standing, releases: [Release]) -> ResultLine {
   ResultLine {
@@ -56,8 +54,7 @@ fn columns_for(has_releases: Bool) -> List<Column> {
 }
 
 view Results() at "/results" in Frame {
-  live lines =
-    store.runs.map(run => result_line(run, run.standing(store.library, @latest), store.releases))
+  live lines = store.runs.map(run => result_line(run, store.standing_of(run), store.releases))
   live columns = columns_for(not store.releases.is_empty())
   live table = data_table.table(@lines, line => line.id, @columns, default_sort: "-number")
 
@@ -75,7 +72,7 @@ view Results() at "/results" in Frame {
         "title" => <a class="row-link" href="/results/{run.id}">
           {run.title}" "<span class="code">{line.label}</span>
         </a>
-        "outcome" => <OutcomeBadge outcome={run.outcome} is_stale={run.is_stale(store.library)}/>
+        "outcome" => <OutcomeBadge outcome={run.outcome} standing={store.standing_of(run)}/>
         "number" => "{locale.date_time(run.at)}"
         else => "{@table.cell_text(line, field)}"
       }
@@ -112,7 +109,7 @@ view FollowedSteps(run: Run) {
   <div class="panel">
     <h2>"The steps that were followed"</h2>
     <div class="row">
-      <OutcomeBadge outcome={run.outcome} is_stale={false}/>
+      <OutcomeBadge outcome={run.outcome}/>
       <span class="muted signature">
         if not run.tester.is_empty() { "{run.tester}, " }
         {locale.date_time(run.at)}
@@ -136,9 +133,13 @@ view FollowedSteps(run: Run) {
 }
 
 view StandingToday(run: Run) {
-  live standing = run.standing(store.library, @latest)
+  live standing = store.standing_of(run)
 
-  <div class="panel today" class.is-stale={@standing == :stale}>
+  <div
+    class="panel today"
+    class.is-stale={@standing == :stale}
+    class.is-retest={@standing == :retest}
+  >
     <h2>{@standing.label}</h2>
     <p class="muted">{@standing.reason}</p>
     if @standing == :stale and store.library.wording(run.variation) is some(wording) {

@@ -110,6 +110,7 @@ view NothingOpen() {
     } else {
       <p class="muted">
         "Gathering picks every variation that's stale, has failed or has never been run."
+        if store.current_release is not none { " It picks those to retest too." }
       </p>
     }
     <div class="row">

@@ -1,7 +1,7 @@
 import test_tabs { BrowserTab, css, open_tab, wait }
 import ../gestures {
-  click_each, kept, open_newest_result, pass_open_attempt, shown_wording, start_release, tally,
-  tick,
+  click_each, go_to_run, kept, open_newest_result, pass_open_attempt, shown_wording, start_release,
+  tally, tick,
 }
 
 with test_tabs
@@ -292,8 +292,6 @@ fn reword_sign_in(tab: BrowserTab) {
   tab.click("Save")
 }
 
-fn go_to_run(tab: BrowserTab) { tab.click(css("nav a[href='/run']")) }
-
 // The open sheet's first step, and whether it warns that today's wording is different.
 fn sheet(tab: BrowserTab) -> (Text, Bool) {
   (tab.texts(css(".instruction"))[0], tab.is_visible("Start over with the new steps"))
@@ -502,7 +500,10 @@ test "a sheet stays in its release, and warns, until the tester starts over in t
   }
 
   pass_open_attempt(tab)
-  expect newest_results(tab, 1)[1] == if starts_over { "2.1" } else { "2.0" }
+  queue = if starts_over { "Done" } else { "To run" }
+  expect tab.texts(css("[aria-label='{queue}'] .pill"))
+    == [if starts_over { "Passed" } else { "Retest" }]
+  expect newest_results(tab, 1) == if starts_over { ["Counts", "2.1"] } else { ["Retest", "2.0"] }
 }
 
 test "a sheet from an earlier release doesn't take the place of a later one's result" {
