@@ -6,7 +6,9 @@ import ./ledger
 import ./rules/backup { Backup }
 import ./rules/ids { ReleaseId, RequirementId }
 import ./rules/library { Library, Refusal }
-import ./rules/releases as release_rules { Objection, current_of, releases_of }
+import ./rules/releases as release_rules {
+  Objection, current_of, newest_first, releases_of, with_stand_ins,
+}
 import ./rules/rounds { Attempt }
 import ./rules/runs { Outcome, Run, Standing, belonging_to, latest_runs, oldest_first }
 import ./rules/sample
@@ -19,7 +21,11 @@ pub live is_damaged = ledger.is_damaged
 pub live is_unsaved = shelf.has_failed or ledger.has_failed
 pub live library = shelf.library
 pub live runs = oldest_first(belonging_to(@library, ledger.runs))
-pub live releases = releases_of(@library, ledger.releases)
+live named_releases = @runs.filter_map(run => run.release)
+
+pub live releases =
+  newest_first(with_stand_ins(releases_of(@library, ledger.releases), @named_releases, @library))
+
 pub live current_release = current_of(@releases)
 pub live variations = survey(@library, @runs, @current_release)
 live latest = latest_runs(@runs)

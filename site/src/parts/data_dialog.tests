@@ -1,6 +1,7 @@
 import test_tabs { BrowserTab, css, open_blank_tab, open_tab, wait }
 import ../gestures {
-  click_each, kept, open_edited_sample, open_file, pass_open_attempt, tally, tick,
+  click_each, damage, kept, pass_case, start_release, open_edited_sample, open_file,
+  pass_open_attempt, tally, tick,
 }
 
 with test_tabs
@@ -183,4 +184,56 @@ test "the browser asks before a tab goes with an edit that it wouldn't save" {
   click_each(tab, ["More for R-1", "Delete"])
   tab.reload()
   expect tab.browser_messages().has("Leave site?") == is_full
+}
+
+fn tested_on_release() -> BrowserTab {
+  tab = open_tab("/")
+  start_release(tab, "2.0", only: [2, 5])
+  pass_case(tab, 3)
+  tab
+}
+
+test "a file is refused if a result names a release that it lacks" {
+  tab = tested_on_release()
+  whole = kept(tab)
+  open_file(tab, json.encode(Backup { ..whole, releases: [] }))
+  expect tab.is_visible("That isn't a Stillgreen library, so nothing was changed.")
+  expect kept(tab) == whole
+}
+
+test "a download from while the library can't be read opens, with its releases, once it's repaired" {
+  set_time_limit(120s)
+  tab = tested_on_release()
+  text = damage(tab)
+  goes_on = each(false, true)
+  if goes_on {
+    start_release(tab, "2.1")
+    write_case(tab)
+    pass_case(tab, 9)
+  }
+
+  taken = kept(tab)
+  open_file(tab, json.encode(taken).replace(json.encode(taken.library), text + "}"))
+  tab.click("Replace")
+  expect tally(tab) == if goes_on { ["0", "9", "3", "1", "1"] } else { ["8", "1", "3", "1", "1"] }
+  expect kept(tab).releases.map(it => it.name) == taken.releases.map(it => it.name)
+}
+
+test "a release that can't be read doesn't let old passes count, or spoil a download" {
+  tab = tested_on_release()
+  release = kept(tab).releases[0]
+  tab.store_file("releases/{release.library_identity}.{Int(release.id)}", "damaged")
+  expect kept(tab).releases.map(it => (it.id, it.name)) == [(release.id, "Unreadable release")]
+  expect tab.has_text(css("main > [role=alert]"), "can't be read")
+  expect tally(tab) == ["3", "6", "3", "1", "1"]
+}
+
+test "a file from before there were releases opens with none" {
+  tab = tested_on_release()
+  earlier = json.encode(sample.bookshop(Moment.epoch())).replace(`,"releases":[]`, "")
+  expect not earlier.contains("release")
+  open_file(tab, earlier)
+  tab.click("Replace")
+  expect tab.texts(css("h1, .current-release")) == ["2 of 6 requirements proven"]
+  expect kept(tab).releases == []
 }

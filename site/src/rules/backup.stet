@@ -24,6 +24,12 @@ pub fn Backup.with_identity(self, identity: Str) -> Backup {
 
 // The file may have been written by hand, so this refuses what the page would never have saved.
 pub fn Backup.read(text: Str) -> Backup? {
+  claim if result is some(opened) {
+    every run in opened.runs {
+      run.release is none or any release in opened.releases { release.id == run.release }
+    }
+  }
+
   backup = try json.try_decode<Backup>(text)
   ids = backup.runs.map(run => run.id)
   are_runs_distinct = Set.of(ids).size == ids.size and ids.all(id => fits_in_address(id))
@@ -39,6 +45,7 @@ fn are_releases_whole(backup: Backup) -> Bool {
   ids = Set.of(backup.releases.map(release => release.id))
   ids.size == backup.releases.size
     and not backup.releases.any(release => unicode.trim(release.name).is_empty())
+    and backup.runs.filter_map(run => run.release).all(id => ids.has(id))
 }
 
 fn fits_in_address(id: Str) -> Bool {

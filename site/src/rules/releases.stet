@@ -23,7 +23,7 @@ pub table Objection | message: Str {
 
 pub fn Release.is_ticked(self, id: RequirementId) -> Bool { not @unticked.has(id) }
 
-// The library's own releases, newest first.
+// The library's own releases.
 pub fn releases_of(library: Library, saved: [Release]) -> List<Release> {
   claim every release in saved {
     if release.library_identity == library.identity { result.has(release) }
@@ -33,7 +33,33 @@ pub fn releases_of(library: Library, saved: [Release]) -> List<Release> {
     saved.has(release) and library.owns(release.library_identity)
   }
 
-  saved.filter(it => library.owns(it.library_identity)).sorted_by(it => Int(it.id)).reversed()
+  saved.filter(it => library.owns(it.library_identity))
+}
+
+// Adds a stand-in for each release that's named but can't be found, as when the browser's copy is
+// damaged. Otherwise old passes could count again, and a download would be refused.
+pub fn with_stand_ins(found: [Release], named: [ReleaseId], library: Library) -> List<Release> {
+  claim every release in found { result.has(release) }
+  claim every id in named {
+    any release in result { release.id == id }
+  }
+
+  claim every release in result { found.has(release) or release.unticked.is_empty() }
+
+  var all: List<Release> = found
+  for id in named {
+    if not all.any(release => release.id == id) {
+      all.push(Release { id, library_identity: library.identity, name: "Unreadable release" })
+    }
+  }
+
+  all
+}
+
+pub fn newest_first(releases: [Release]) -> List<Release> {
+  claim is_permutation(result, releases)
+
+  releases.sorted_by(release => Int(release.id)).reversed()
 }
 
 pub fn current_of(releases: [Release]) -> Release? {

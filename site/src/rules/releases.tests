@@ -12,8 +12,8 @@ test "a name is trimmed, and refused if it's blank or taken" {
 test "a new release is current, even if the clock has gone back" {
   earlier: List<Release> = [release(each(1, 1000, 5000), "2.0")]
   started = start(earlier, shop(), "2.1", [], now)
-  expect current_of(releases_of(shop(), [started] + earlier)) == started
-  expect releases_of(shop(), earlier + [started]) == [started] + earlier
+  expect current_of(earlier + [started]) == started
+  expect newest_first(earlier + [started]) == [started] + earlier
 }
 
 test "only the current release can be changed, and it can keep its name" {
