@@ -19,6 +19,8 @@ pub table Objection | message: Str {
   blank_name        | "Give the release a name."
   name_taken        | "Another release has that name."
   not_current       | "This is no longer the current release, so nothing was saved."
+  no_signer         | "Give your name to sign off."
+  no_comment        | "Not everything is proven and passed, so add a comment."
 }
 
 pub fn Release.is_ticked(self, id: RequirementId) -> Bool { not @unticked.has(id) }

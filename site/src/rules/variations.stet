@@ -1,4 +1,5 @@
 // Where each variation stands today, and what that means for the requirements.
+import json { Json }
 import ./cases { Case, Groups }
 import ./ids { CaseId, ReleaseId, RequirementId, VariationId }
 import ./library { Library }
@@ -15,6 +16,9 @@ pub table Status | label: Str | counted: Str {
   passed         | "Passed"   | "passed"
 }
 
+pub Status is Json
+
+// The most urgent comes first.
 pub table Proof | label: Str {
   failing       | "Failing"
   stale         | "Stale"
@@ -22,6 +26,8 @@ pub table Proof | label: Str {
   uncovered     | "No cases"
   proven        | "Proven"
 }
+
+pub Proof is Json
 
 pub data Variation {
   key id: VariationId,
