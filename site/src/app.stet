@@ -3,6 +3,7 @@ import calls { CallError }
 import widgets/dialog
 import ./ledger
 import ./parts/frame { Frame, Missing }
+import ./rules/reports { sign }
 import ./rules/rounds { Attempt }
 import ./running
 import ./screens/case_detail
@@ -11,13 +12,14 @@ import ./screens/cases
 import ./screens/group_editor
 import ./screens/groups
 import ./screens/releases
+import ./screens/report
 import ./screens/requirements
 import ./screens/results
 import ./screens/run
 import ./shelf
 import ./store
 
-// Only replacing everything erases a result, and that asks first.
+// Only replacing everything erases a result, a release or a report, and that asks first.
 claim never uses ledger.erase_all except [store.replace_everything]
 claim before store.replace_everything(_) { dialog.confirm returned true }
 
@@ -31,7 +33,14 @@ claim before ledger.add(added) {
 // A release is only saved by the rules for starting and changing one.
 claim never uses ledger.save_release except [store.start_release, store.change_release, ledger.load]
 
-// Any other results come with a whole library, on a first visit or in place of everything.
+// A report is only added by signing off, and is saved just as that made it.
+claim never uses ledger.add_report except [store.sign_off]
+
+claim before ledger.add_report(added) {
+  any sign returned made { made == added }
+}
+
+// Any others come with a whole library, on a first visit or in place of everything.
 claim never uses ledger.load except [store.open, store.replace_everything]
 
 // A library that can't be read is only discarded after asking.

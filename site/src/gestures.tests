@@ -98,3 +98,10 @@ pub fn pass_case(tab: BrowserTab, id: Int) {
   tab.click(css("header button.primary"))
   for _ in 0..count { pass_open_attempt(tab) }
 }
+
+pub fn sign_off(tab: BrowserTab, signer: Str, comment: Str) {
+  click_each(tab, ["Releases", "Sign off…"])
+  tab.type("Your name", signer)
+  tab.type("Comment", comment)
+  tab.click("Sign off")
+}

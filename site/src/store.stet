@@ -1,5 +1,5 @@
-// What the page keeps in the browser. Every change to the library, its results or its releases goes
-// through this file.
+// What the page keeps in the browser. Every change to the library, or to its results, releases or
+// reports, goes through this file.
 import page
 import widgets/toasts
 import ./ledger
@@ -9,6 +9,7 @@ import ./rules/library { Library, Refusal }
 import ./rules/releases as release_rules {
   Objection, current_of, newest_first, releases_of, with_stand_ins,
 }
+import ./rules/reports { Signature, reports_of, sign }
 import ./rules/rounds { Attempt }
 import ./rules/runs { Outcome, Run, Standing, belonging_to, latest_runs, oldest_first }
 import ./rules/sample
@@ -19,9 +20,11 @@ pub var is_loading = true
 
 pub live is_damaged = ledger.is_damaged
 pub live is_unsaved = shelf.has_failed or ledger.has_failed
+pub live has_unsaved_report = ledger.has_unsaved_report
 pub live library = shelf.library
 pub live runs = oldest_first(belonging_to(@library, ledger.runs))
-live named_releases = @runs.filter_map(run => run.release)
+pub live reports = reports_of(@library, ledger.reports)
+live named_releases = @runs.filter_map(run => run.release) + @reports.map(it => it.release)
 
 pub live releases =
   newest_first(with_stand_ins(releases_of(@library, ledger.releases), @named_releases, @library))
@@ -69,6 +72,18 @@ pub fn start_release(name: Str, unticked: [RequirementId]) fails Objection {
 pub fn change_release(id: ReleaseId, name: Str, unticked: [RequirementId]) fails Objection {
   ledger.save_release(release_rules.change(@releases, id, name, unticked))
   offer_undo.stop()
+}
+
+// Returns the report's id. `identity` is that of the library that the signer was looking at.
+pub fn sign_off(identity: Str, signature: Signature) -> Text fails Objection {
+  // Another tab may have reworded something just now.
+  shelf.read_again()
+  if is_replaced(identity) { fail Objection.not_current }
+  number = (@reports.first()?.number else 0) + 1
+  signed = sign(signature, @library, @variations, @releases, page.uuid(), number)
+  ledger.add_report(signed)
+  offer_undo.stop()
+  signed.id
 }
 
 // Makes an edit to the newest saved library.

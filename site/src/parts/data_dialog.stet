@@ -69,16 +69,28 @@ pub view DataDialog(on.close) {
 }
 
 fn download() {
-  contents = Backup { library: store.library, runs: store.runs, releases: store.releases }
+  contents = Backup {
+    library: store.library,
+    runs: store.runs,
+    releases: store.releases,
+    reports: store.reports,
+  }
+
   Files.download(File([json.encode(contents)], "stillgreen.json"))
 }
 
-fn ask_and_replace(contents: Backup, name: Str) -> Bool {
+fn contents_in_words() -> Text {
   cases = store.library.cases.size.with_noun("case", "cases")
   results = store.runs.size.with_noun("result", "results")
+  if store.releases.is_empty() { return "{cases} and {results}" }
+  releases = store.releases.size.with_noun("release", "releases")
+  "{cases}, {results}, {releases} and {store.reports.size.with_noun("report", "reports")}"
+}
+
+fn ask_and_replace(contents: Backup, name: Str) -> Bool {
   is_sure = await dialog.confirm(
     "Replace everything with {name}?",
-    detail: "This erases the library that's here, with its {cases} and {results}. It can't be undone.",
+    detail: "This erases the library that's here, with its {contents_in_words()}. It can't be undone.",
     accept: "Replace",
     is_destructive: true,
   )

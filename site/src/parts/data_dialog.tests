@@ -230,7 +230,7 @@ test "a release that can't be read doesn't let old passes count, or spoil a down
 
 test "a file from before there were releases opens with none" {
   tab = tested_on_release()
-  earlier = json.encode(sample.bookshop(Moment.epoch())).replace(`,"releases":[]`, "")
+  earlier = json.encode(sample.bookshop(Moment.epoch())).replace(`,"releases":[],"reports":[]`, "")
   expect not earlier.contains("release")
   open_file(tab, earlier)
   tab.click("Replace")

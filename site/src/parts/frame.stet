@@ -44,6 +44,7 @@ pub view Frame(children: view()) {
       if store.is_unsaved {
         <p class="alert danger" role="alert">
           "This browser wouldn't save your latest changes. Download them from Your data before you close the tab."
+          if store.has_unsaved_report { " A signed report is among them." }
         </p>
       }
       if store.is_loading {
@@ -52,7 +53,8 @@ pub view Frame(children: view()) {
         children()
       }
     </main>
-    if @shows_data { <DataDialog on.close={@shows_data = false}/> }
+    // Until all has been read, a download would be incomplete, and the question would miscount.
+    if @shows_data and not store.is_loading { <DataDialog on.close={@shows_data = false}/> }
     <dialog.ConfirmDialog/>
     <toasts.ToastList/>
     <tooltips.Tooltips/>

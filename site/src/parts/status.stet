@@ -19,10 +19,8 @@ pub view StatusBadge(status: Status, words: Str? = none) {
 }
 
 pub view OutcomeBadge(outcome: Outcome, standing: Standing = :counts) {
-  (status, words) = match outcome {
-    :passed => (Status.passed, Text("Passed"))
-    :failed(step) => (Status.failed, "Failed at step {step}")
-  }
+  status = if outcome == :passed { Status.passed } else { Status.failed }
+  words = outcome.words()
 
   match standing {
     :stale => <StatusBadge status={:stale} words="{words}, now stale"/>

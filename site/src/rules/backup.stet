@@ -1,12 +1,19 @@
-// A whole library with its results and releases, as it's kept in a file.
+// A whole library with its results, releases and reports, as it's kept in a file.
 import json { Json }
 import unicode
 import ./cases { Case }
 import ./library { Library }
 import ./releases { Release }
+import ./reports { Report }
 import ./runs { Run }
 
-pub data Backup { library: Library, runs: List<Run>, releases: List<Release> = [] }
+pub data Backup {
+  library: Library,
+  runs: List<Run>,
+  releases: List<Release> = [],
+  reports: List<Report> = [],
+}
+
 pub Backup is Json { is_saved = true }
 
 // The same library under a new identity, which all that goes with it gets too.
@@ -14,11 +21,13 @@ pub fn Backup.with_identity(self, identity: Str) -> Backup {
   claim result.library.identity == identity and result.runs.size == @runs.size
   claim every at, run in @runs { result.runs[at] == Run { ..run, library_identity: identity } }
   claim result.releases == @releases.map(it => Release { ..it, library_identity: identity })
+  claim result.reports == @reports.map(report => report.with_identity(identity))
 
   Backup {
     library: @library.with_identity(identity),
     runs: @runs.map(run => Run { ..run, library_identity: identity }),
     releases: @releases.map(it => Release { ..it, library_identity: identity }),
+    reports: @reports.map(report => report.with_identity(identity)),
   }
 }
 
@@ -31,10 +40,10 @@ pub fn Backup.read(text: Str) -> Backup? {
   }
 
   backup = try json.try_decode<Backup>(text)
-  ids = backup.runs.map(run => run.id)
-  are_runs_distinct = Set.of(ids).size == ids.size and ids.all(id => fits_in_address(id))
+  are_ids_good = are_addresses(backup.runs.map(run => run.id))
+    and are_addresses(backup.reports.map(report => report.id))
   are_cases_whole = backup.library.cases.all((_, case) => is_whole(case, backup.library))
-  if are_runs_distinct and are_cases_whole and are_releases_whole(backup) and leaves_room(backup) {
+  if are_ids_good and are_cases_whole and are_releases_whole(backup) and leaves_room(backup) {
     backup
   } else {
     none
@@ -46,6 +55,11 @@ fn are_releases_whole(backup: Backup) -> Bool {
   ids.size == backup.releases.size
     and not backup.releases.any(release => unicode.trim(release.name).is_empty())
     and backup.runs.filter_map(run => run.release).all(id => ids.has(id))
+    and backup.reports.all(report => ids.has(report.release))
+}
+
+fn are_addresses(ids: [Text]) -> Bool {
+  Set.of(ids).size == ids.size and ids.all(id => fits_in_address(id))
 }
 
 fn fits_in_address(id: Str) -> Bool {
@@ -57,7 +71,10 @@ fn leaves_room(backup: Backup) -> Bool {
   of_runs =
     backup.runs.flat_map(run => [run.number, Int(run.variation.case), Int(run.variation.row)])
   of_releases = backup.releases.flat_map(it => it.unticked.map(id => Int(id)) + [Int(it.id)])
-  (backup.library.next_ids() + of_runs + of_releases).all(number => number < Int.max_value() / 2)
+  of_reports = backup.reports.map(report => report.number)
+  (backup.library.next_ids() + of_runs + of_releases + of_reports).all(
+    number => number < Int.max_value() / 2
+  )
 }
 
 fn is_whole(case: Case, library: Library) -> Bool {

@@ -9,6 +9,13 @@ import ./steps { Step, reads_the_same }
 pub type Outcome = passed | failed(step: Int)
 pub Outcome is Json
 
+pub fn Outcome.words(self) -> Text {
+  match self {
+    :passed => "Passed"
+    :failed(step) => "Failed at step {step}"
+  }
+}
+
 // A run has its own copy of all that it shows, so nothing that happens to the library can alter it.
 pub data Run {
   key id: Text,

@@ -1,15 +1,19 @@
-// The releases, newest first.
+// The releases, newest first, with their reports.
 import icons { Icon }
+import locale
 import ../parts/frame { Frame }
 import ../parts/release_dialog { ReleaseDialog }
+import ../parts/report_body { proven_in_words }
+import ../parts/sign_off_dialog { SignOffDialog }
 import ../rules/releases { Release }
 import ../store
 
 view Releases() at "/releases" in Frame {
   var is_starting = false
 
-  // The dialog isn't in the card, which goes if another tab replaces everything.
+  // The dialogs aren't in the card, which goes if another tab replaces everything.
   var editing: Release? = none
+  var signing: Release? = none
 
   <title>"Releases · Stillgreen"</title>
   <header>
@@ -25,15 +29,18 @@ view Releases() at "/releases" in Frame {
   if @editing is some(edited) {
     <ReleaseDialog key={edited.id} release={edited} on.close={@editing = none}/>
   }
+  if @signing is some(signed) {
+    <SignOffDialog key={signed.id} release={signed} on.close={@signing = none}/>
+  }
   if store.releases.is_empty() {
     <p class="empty">"There are no releases yet. Start one when there's a new version to test."</p>
   }
   for release in store.releases {
-    <ReleaseCard release={release} on.open={@editing = release}/>
+    <ReleaseCard release={release} on.open={@editing = release} on.sign={@signing = release}/>
   }
 }
 
-view ReleaseCard(release: Release, on.open) {
+view ReleaseCard(release: Release, on.open, on.sign) {
   live is_current = store.current_release?.id == release.id
   live ticked = store.library.requirements.keys().filter(id => release.is_ticked(id))
 
@@ -43,6 +50,9 @@ view ReleaseCard(release: Release, on.open) {
       if @is_current {
         <span class="badge">"Current"</span>
         <button class="small end" on.click={on.open()}><Icon name={icons.pencil}/>"Edit"</button>
+        <button class="small" on.click={on.sign()}>
+          <Icon name={icons.signature}/>"Sign off…"
+        </button>
       }
     </div>
     // An older release can't be described by today's requirements.
@@ -56,6 +66,16 @@ view ReleaseCard(release: Release, on.open) {
           "Ticked to retest: {@ticked.map(id => id.code()).join(", ")}."
         }
       </p>
+    }
+    if not store.reports.any(report => report.release == release.id) {
+      <p class="muted">"Not signed off."</p>
+    }
+    for report in store.reports if report.release == release.id key report.id {
+      <a class="row quiet-link signed-report" href="/releases/reports/{report.id}">
+        <Icon name={icons.file_text}/>
+        <b>"Report: {proven_in_words(report)}"</b>
+        <small class="muted end">"{report.signer}, {locale.date_time(report.at)}"</small>
+      </a>
     }
   </article>
 }

@@ -3,8 +3,9 @@ import fields
 import locale
 import extra/data_table { Column, DataTable, column }
 import ../parts/frame { Frame, Missing }
+import ../parts/recorded_steps { RecordedSteps }
 import ../parts/status { OutcomeBadge }
-import ../parts/wording { StepText, StepsDiff }
+import ../parts/wording { StepsDiff }
 import ../rules/releases { Release, name_of }
 import ../rules/runs { Run, Standing }
 import ../store
@@ -115,20 +116,7 @@ view FollowedSteps(run: Run) {
         {locale.date_time(run.at)}
       </span>
     </div>
-    <div class="steps">
-      for index, step in run.steps key index {
-        is_unreached = run.outcome is :failed(number) and index >= number
-        <div
-          class="step"
-          class.is-failed={run.outcome == :failed(index + 1)}
-          class.muted={is_unreached}
-        >
-          <StepText step={step}/>
-          if is_unreached { <small>"Not reached"</small> }
-        </div>
-      }
-    </div>
-    if not run.note.is_empty() { <blockquote>{run.note}</blockquote> }
+    <RecordedSteps steps={run.steps} outcome={run.outcome} note={run.note}/>
   </div>
 }
 

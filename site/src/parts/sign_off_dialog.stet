@@ -1,0 +1,65 @@
+import router
+import widgets/dialog
+import ../rules/releases { Objection, Release, name_of }
+import ../rules/reports { Signature, needs_comment }
+import ../running
+import ../store
+import ./editing { LeavingGuard }
+import ./status { StatusBar }
+
+pub view SignOffDialog(release: Release, on.close) {
+  var opened_in = store.library.identity
+  var signer = running.tester
+  var comment = ""
+  var objection: Objection? = none
+  live heading = "Sign off {name_of(release.id, store.releases) else release.name}"
+
+  fn sign() {
+    signature = Signature {
+      release: release.id,
+      signer: @signer,
+      comment: @comment,
+      at: Clock.now(),
+    }
+
+    id = store.sign_off(@opened_in, signature) catch found {
+      @objection = found
+      return
+    }
+
+    @comment = ""
+    router.push("/releases/reports/{id}")
+  }
+
+  <dialog.AlertDialog aria-label={@heading} on.close={on.close()}>
+    <form on.submit={sign()} on.input={@objection = none}>
+      <h2>{@heading}</h2>
+      <p class="muted">
+        "This saves a report of how things stand now. Testing can go on afterward."
+      </p>
+      <div class="stack"><StatusBar variations={store.variations}/></div>
+      <label>"Your name" <input value={edit @signer} autofocus/></label>
+      <label>
+        "Comment"
+        <textarea
+          value={edit @comment}
+          placeholder={
+            if needs_comment(store.library, store.variations) {
+              "Required, since not everything is proven and passed"
+            } else {
+              "Optional"
+            }
+          }
+        ></textarea>
+      </label>
+      if @objection is some(objection) {
+        <p class="alert danger" role="alert">{objection.message}</p>
+      }
+      <footer>
+        <button type="button" on.click={on.close()}>"Cancel"</button>
+        <button class="primary">"Sign off"</button>
+      </footer>
+    </form>
+  </dialog.AlertDialog>
+  <LeavingGuard is_changed={not @comment.is_blank()}/>
+}

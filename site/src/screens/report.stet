@@ -1,0 +1,17 @@
+// One signed report.
+import icons { Icon }
+import ../parts/frame { Frame, Missing }
+import ../parts/report_body { ReportBody }
+import ../store
+
+view SignedReport(id: Text) at "/releases/reports/{id}" in Frame {
+  if store.reports.first_where(report => report.id == id) is some(report) {
+    <title>"Report on {report.release_name} · Stillgreen"</title>
+    <div class="row">
+      <a class="button ghost" href="/releases"><Icon name={icons.arrow_left}/>"All releases"</a>
+    </div>
+    <ReportBody report={report}/>
+  } else {
+    <Missing what="report"/>
+  }
+}

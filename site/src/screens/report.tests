@@ -1,0 +1,158 @@
+import test_tabs { BrowserTab, css, open_tab, wait }
+import ../gestures {
+  click_each, damage, kept, open_file, pass_case, rename_release, sign_off, start_release, tally,
+}
+
+with test_tabs
+
+// 2.0 retests only R-2, whose three variations have passed.
+fn ready_to_sign() -> BrowserTab {
+  tab = open_tab("/")
+  start_release(tab, "2.0", only: [2])
+  pass_case(tab, 3)
+  tab
+}
+
+// Opens a report from the list, in which the newest is number 1, and returns all that it says.
+fn read_report(tab: BrowserTab, number: Int) -> List<Text> {
+  click_each(tab, ["Releases", css(".signed-report:nth-of-type({number})")])
+  tab.texts(css(".report"))
+}
+
+test "signing off takes a name, and a comment while anything isn't proven" {
+  tab = ready_to_sign()
+  (signer, comment, message) = each(
+    ("Priya", " ", "Not everything is proven and passed, so add a comment."),
+    (" ", "Payments ship later", "Give your name to sign off."),
+  )
+  sign_off(tab, signer, comment)
+  expect tab.is_visible(message) and kept(tab).reports.is_empty()
+}
+
+test "a report shows what stood, with what isn't proven first, and changes no status" {
+  tab = ready_to_sign()
+  sign_off(tab, "Priya", "Payments ship later")
+  expect tab.texts(css("h1, .comment, .proven, .carried")) == [
+    "Release 2.0",
+    "Payments ship later",
+    "2 of 6 requirements proven",
+    "14 variations in all. 6 passes carried over from before this release.",
+  ]
+  expect tab.has_text(css(".signed"), "Signed off by Priya, Mar 1, 2027")
+  expect tab.texts(css(".totals li"))
+    == ["9 passed", "0 to retest", "3 stale", "1 failed", "1 not run"]
+  expect tab.texts(css("section h2")).map(text => Text(text.first_bytes(3)))
+    == ["R-3", "R-4", "R-5", "R-6", "R-1", "R-2"]
+  expect tab.texts(css(".state .pill"))
+    == ["Failing", "Stale", "Not proven yet", "No cases", "Proven", "Proven"]
+  expect tab.texts(css(".state .muted"))
+    == List.filled(5, Text("Not ticked to retest")) + ["Ticked to retest"]
+  (basket, sign_in, search) =
+    ("section:nth-of-type(1)", "section:nth-of-type(5)", "section:nth-of-type(6)")
+  expect tab.texts(css("{basket} h3 small"))
+    == ["TC-4.2 Zero copies", "TC-4.1 Three copies", "TC-5.1 Customer"]
+  expect tab.texts(css("{basket} .name .pill")) == ["Failed", "Passed", "Passed"]
+  expect tab.texts(css("{sign_in} h3 small")).has("TC-5.1 Customer")
+  expect tab.texts(css("{basket} .result"))[0]
+    .starts_with("Failed at step 3 before any release. Priya, Feb 27")
+  expect tab.texts(css(".step.is-failed .instruction, .entry blockquote"))
+    == ["Set its quantity to 0", "The line goes, but the total still says $9.00."]
+  expect tab.texts(css("{sign_in} .result b")) == ["Carried over."; 4]
+    and tab.count(css("{search} .result b")) == 0
+  expect tab.texts(css("{search} .result")).count(text => text.starts_with("Passed on 2.0.")) == 3
+  expect tab.has_text(css("section:nth-of-type(2)"), "Press Pay now")
+  expect tally(tab) == ["9", "0", "3", "1", "1"]
+}
+
+test "a report stays as it was through any change, and goes with a download of everything" {
+  set_time_limit(180s)
+  tab = ready_to_sign()
+  sign_off(tab, "Priya", "Payments ship later")
+  first = read_report(tab, 1)
+  click_each(tab, ["Shared steps", "Edit Sign in"])
+  tab.type("Step 1", "Open the shop and choose Log in")
+  tab.click("Save")
+  tab.visit("/cases/3")
+  click_each(tab, ["Run 3 variations", "Fail…", "Record the failure"])
+  tab.visit("/cases/2")
+  click_each(tab, ["More", "Delete", "Requirements", "More for R-5", "Delete"])
+  rename_release(tab, "2.0 beta")
+  tab.reload()
+  expect read_report(tab, 1) == first and tab.texts(css("h1")) == ["Release 2.0"]
+  expect tab.texts(css("section:nth-of-type(5) :is(.name .pill, .instruction)"))[..2]
+    == ["Passed", "Open the shop and choose Sign in"]
+  sign_off(tab, "Priya", "Not yet")
+  expect tab.texts(css("h1, .proven")) == ["Release 2.0 beta", "0 of 5 requirements proven"]
+  expect tab.texts(css("section:last-of-type :is(h2, h3 small)"))
+    == ["Covers nothing", "TC-8.2 Expired code", "TC-8.1 Ten percent off"]
+  second = read_report(tab, 1)
+
+  click_each(tab, ["Your data", "Download", "Start empty"])
+  expect tab.has_text(css("dialog.confirm"), "7 cases, 17 results, 1 release and 2 reports.")
+  everything = tab.downloads().last()?.body else panic("it was just downloaded")
+  tab.click("Replace")
+  emptied = kept(tab)
+  expect emptied.releases.is_empty() and emptied.reports.is_empty()
+  open_file(tab, everything)
+  click_each(tab, ["Replace", "Cases"])
+  expect tab.is_visible("TC-8.1 Ten percent off: Retest")
+  tab.visit("/releases")
+  expect tab.texts(css(".release h2, .ticked")) == ["2.0 beta", "Ticked to retest: R-2."]
+  expect read_report(tab, 1) == second and read_report(tab, 2) == first
+}
+
+test "two tabs that sign at once each add a report, which stays with its release" {
+  (tab, other) = (ready_to_sign(), open_tab("/releases"))
+  other.click("Sign off…")
+  other.type("Your name", "Mateo")
+  other.type("Comment", "Mine")
+  sign_off(tab, "Priya", "Mine")
+  other.click("Sign off")
+  start_release(other, "2.1")
+  tab.click("Releases")
+  wait(1s)
+  for each_tab in [tab, other] {
+    expect each_tab.count(css(".signed-report")) == 2
+    expect each_tab.count(css(".release:last-child .signed-report")) == 2
+  }
+}
+
+test "nothing is signed that another tab has put in place of the signer's release" {
+  set_time_limit(120s)
+  (tab, other) = (ready_to_sign(), open_tab("/"))
+  click_each(tab, ["Releases", "Sign off…"])
+  tab.type("Your name", "Priya")
+  tab.type("Comment", "Ship it")
+  if each(true, false) {
+    start_release(other, "2.1")
+  } else {
+    click_each(other, ["Your data", "Download", "Close"])
+    open_file(other, other.downloads()[0].body)
+    other.click("Replace")
+  }
+
+  wait(1s)
+  tab.click("Sign off")
+  expect tab.is_visible("This is no longer the current release, so nothing was saved.")
+  expect tab.value("Comment") == "Ship it" and kept(other).reports.is_empty()
+}
+
+test "a report has an edit that its tab hadn't heard of yet" {
+  tab = ready_to_sign()
+  saved = tab.stored(:unsent, "library") else panic("a library is saved")
+  tab.store(:unsent, "library", saved.replace("Press Enter", "Press Go"), is_heard: false)
+  sign_off(tab, "Priya", "Ship it")
+  expect tab.texts(css(".proven")) == ["1 of 6 requirements proven"]
+}
+
+test "a report that can't be saved is reported as unsaved, for as long as it is" {
+  tab = ready_to_sign()
+  tab.set_storage_full(true)
+  sign_off(tab, "Priya", "Ship it")
+  wait(1s)
+  expect tab.has_text(css("main > [role=alert]"), "A signed report is among them.")
+  tab.set_storage_full(false)
+  sign_off(tab, "Priya", "Again")
+  wait(1s)
+  expect tab.count(css("main > [role=alert]")) == 0 and kept(tab).reports.size == 2
+}
