@@ -1,7 +1,7 @@
 // The ways of showing a state. Each has an icon or a word, so that none relies on color.
 import icons { Icon }
 import ../rules/runs { Outcome, Standing }
-import ../rules/variations { Proof, Status, Variation }
+import ../rules/variations { Proof, Status, Variation, counting_order }
 import ../store
 
 pub view StatusIcon(status: Status) {
@@ -60,11 +60,9 @@ pub view VariationChips(variations: [Variation]) {
 }
 
 pub view StatusBar(variations: [Variation]) {
-  live counts = [Status.passed, :retest, :stale, :failed, :not_run]
-    .filter(status => store.statuses.has(status))
-    .map(status => {
-      (status, variations.count(variation => variation.status() == status))
-    })
+  live counts = counting_order.filter(status => store.statuses.has(status)).map(status => {
+    (status, variations.count(variation => variation.status() == status))
+  })
 
   <div class="status-bar" aria-hidden="true">
     for (status, count) in @counts if count > 0 key status {

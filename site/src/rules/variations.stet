@@ -18,6 +18,8 @@ pub table Status | label: Str | counted: Str {
 
 pub Status is Json
 
+pub const counting_order: List<Status> = [:passed, :retest, :stale, :failed, :not_run]
+
 // The most urgent comes first.
 pub table Proof | label: Str {
   failing       | "Failing"

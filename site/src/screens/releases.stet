@@ -3,7 +3,7 @@ import icons { Icon }
 import locale
 import ../parts/frame { Frame }
 import ../parts/release_dialog { ReleaseDialog }
-import ../parts/report_body { proven_in_words }
+import ../parts/report_words
 import ../parts/sign_off_dialog { SignOffDialog }
 import ../rules/releases { Release }
 import ../store
@@ -73,7 +73,7 @@ view ReleaseCard(release: Release, on.open, on.sign) {
     for report in store.reports if report.release == release.id key report.id {
       <a class="row quiet-link signed-report" href="/releases/reports/{report.id}">
         <Icon name={icons.file_text}/>
-        <b>"Report: {proven_in_words(report)}"</b>
+        <b>"Report: {report_words.proven(report)}"</b>
         <small class="muted end">"{report.signer}, {locale.date_time(report.at)}"</small>
       </a>
     }

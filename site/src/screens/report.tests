@@ -1,6 +1,8 @@
+import html
 import test_tabs { BrowserTab, css, open_tab, wait }
 import ../gestures {
-  click_each, damage, kept, open_file, pass_case, rename_release, sign_off, start_release, tally,
+  add_requirement, click_each, damage, kept, open_file, pass_case, rename_release, sign_off,
+  start_release, tally,
 }
 
 with test_tabs
@@ -13,10 +15,16 @@ fn ready_to_sign() -> BrowserTab {
   tab
 }
 
-// Opens a report from the list, in which the newest is number 1, and returns all that it says.
+// Opens a report from the list, in which the newest is number 1, and returns all that it says
+// there and in its download.
 fn read_report(tab: BrowserTab, number: Int) -> List<Text> {
   click_each(tab, ["Releases", css(".signed-report:nth-of-type({number})")])
-  tab.texts(css(".report"))
+  tab.texts(css(".report")) + [downloaded(tab)]
+}
+
+fn downloaded(tab: BrowserTab) -> Text {
+  tab.click("Download the report")
+  tab.downloads().last()?.text() else panic("nothing was downloaded")
 }
 
 test "signing off takes a name, and a comment while anything isn't proven" {
@@ -155,4 +163,60 @@ test "a report that can't be saved is reported as unsaved, for as long as it is"
   sign_off(tab, "Priya", "Again")
   wait(1s)
   expect tab.count(css("main > [role=alert]")) == 0 and kept(tab).reports.size == 2
+}
+
+// A page's words, once it's been checked that it runs nothing and loads nothing.
+fn words_in(page: Str) -> List<Text> {
+  expect not page.contains("url(") and not page.contains("@import")
+  var words = List<Text>()
+  for token in html.tokens(page) {
+    if token is :text(text) { words.push(text) }
+    if token is :start(tag) {
+      expect tag.name != "script" and ["src", "href"].all(name => tag.get(name) is none)
+    }
+  }
+
+  words
+}
+
+test "a downloaded report stands alone, shows text as it was typed, and outlasts its library" {
+  set_time_limit(120s)
+  step = "Type <b>café</b> & go"
+  tab = open_tab("/")
+  click_each(tab, ["Your data", "Start empty", "Replace"])
+  add_requirement(tab)
+  tab.click("Write a case for R-1")
+  tab.type("Title", "</title><script>")
+  tab.type("Step 1", step)
+  tab.click("Save")
+  start_release(tab, each("1.0", "</title><script>"))
+  pass_case(tab, 1)
+  sign_off(tab, "Mateo", "")
+  expect tab.texts(css(".instruction")) == [step]
+  page = downloaded(tab)
+  expect page.contains(`<meta charset="utf-8">`)
+  expect words_in(page).has(step) and words_in(page).has("1 of 1 requirement proven")
+  before = read_report(tab, 1)
+  _ = damage(tab)
+  expect tab.count(css(".unreadable")) == 1 and read_report(tab, 1) == before
+}
+
+fn without_spaces(texts: [Text]) -> Text { texts.join("").replace(" ", "").replace("\n", "") }
+
+test "a download says just what the page does" {
+  set_time_limit(120s)
+  tab = open_tab("/")
+  start_release(tab, "2.0", only: [1, 2])
+  pass_case(tab, 3)
+  tab.visit("/cases/1")
+  click_each(tab, [
+    "Run 2 variations", "Fail…", "Record the failure", "Requirements", "More for R-5", "Delete",
+  ])
+  sign_off(tab, "Priya", "Payments <i>ship</i> later")
+  (_, body) = downloaded(tab).cut_text("</head>")
+  shown = tab.texts(css(".report"))
+  expect ["Covers nothing", "Not reached", "Retest", "Carried over"].all(
+    it => shown[0].contains(it)
+  )
+  expect without_spaces(words_in(body else "")) == without_spaces(shown)
 }
