@@ -1,7 +1,10 @@
 import json
 import test_tabs { css, open_tab }
-import ./gestures { pass_open_attempt, tally }
-import ./rules/fixtures { large_backup }
+import ./gestures { open_file, pass_open_attempt, sign_off, start_release, tally }
+import ./rules/backup { Backup }
+import ./rules/fixtures { large_backup, release }
+import ./rules/reports { Report, Signature }
+import ./rules/variations { survey }
 
 with test_tabs
 
@@ -18,8 +21,21 @@ test "every screen fits a phone" {
   tab.click("Gather 5 to run")
   for address in [
     "/", "/cases", "/cases/6", "/cases/6/edit", "/groups", "/groups/1", "/run", "/results",
-    "/results/sample-10",
+    "/results/sample-10", "/releases",
   ] {
+    tab.visit(address)
+    expect not tab.overflows_horizontally(css("html"))
+  }
+}
+
+test "releases, their reports and what they add to other screens fit a phone" {
+  set_time_limit(120s)
+  tab = open_tab("/")
+  tab.resize(360, 740)
+  tab.click("Gather 5 to run")
+  start_release(tab, "long".repeat(20))
+  sign_off(tab, "long".repeat(20), "long".repeat(20))
+  for address in [tab.address(), "/releases", "/", "/run", "/results"] {
     tab.visit(address)
     expect not tab.overflows_horizontally(css("html"))
   }
@@ -27,7 +43,7 @@ test "every screen fits a phone" {
 
 test "clicking and typing at random breaks nothing" {
   set_time_limit(120s)
-  open_tab(each("/", "/cases/6/edit", "/groups/1", "/run")).run_random_steps(60)
+  open_tab(each("/", "/cases/6/edit", "/groups/1", "/run", "/releases")).run_random_steps(60)
 }
 
 test "a library of 900 variations can be opened, reworded and run" {
@@ -46,4 +62,28 @@ test "a library of 900 variations can be opened, reworded and run" {
   tab.click("Gather 600 to run")
   pass_open_attempt(tab)
   expect tally(tab) == ["301", "599", "0", "0"]
+}
+
+test "twenty reports of 900 variations fit, and take none of the library's room" {
+  set_time_limit(400s)
+  (large, current) = (large_backup(), release(1, "2.0", unticked: [1]))
+  variations = survey(large.library, large.runs, current)
+  signature = Signature { release: current.id, signer: "Ann", comment: "Soon", at: Moment.epoch() }
+  var reports = List<Report>()
+  for number in 1..=19 {
+    reports.push(sign(signature, large.library, variations, [current], "{number}", number))
+  }
+
+  tab = open_tab("/")
+  open_file(tab, json.encode(Backup { ..large, releases: [current], reports }))
+  tab.click("Replace")
+  library = tab.stored(:unsent, "library")
+  sign_off(tab, "Priya", "The twentieth")
+  expect tab.texts(css(".totals li"))[..2] == ["18 passed", "882 to retest"]
+  expect tab.count(css(".entry")) == 900 and not tab.overflows_horizontally(css("html"))
+  tab.click("Download the report")
+  expect tab.downloads()[0].text().split_text(`class="entry"`).list().size == 901
+  tab.visit("/releases")
+  expect tab.count(css(".signed-report")) == 20 and tab.count(css("main > [role=alert]")) == 0
+  expect tab.stored(:unsent, "library") == library
 }

@@ -17,3 +17,6 @@
 .step.is-next { background: var(--muted); box-shadow: inset 0 0 0 1.5px var(--muted-foreground) }
 .step:has(:checked) { color: var(--muted-foreground) }
 .step:has(:checked)::before { background: var(--passed); color: var(--background) }
+
+/* It has the name of a release, which may be long. */
+.outdated button { height: auto; white-space: normal; overflow-wrap: anywhere }
