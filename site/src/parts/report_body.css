@@ -1,4 +1,5 @@
 .report { display: grid; grid-template-columns: minmax(0, 1fr); gap: 1rem }
+section { margin: 0 }
 .comment { white-space: pre-wrap; overflow-wrap: anywhere }
 .totals { display: flex; flex-wrap: wrap; gap: 0.4rem }
 .totals li { margin: 0 }
