@@ -30,7 +30,7 @@ claim before ledger.add(added) {
   any Attempt.finish returned made { made == added }
 }
 
-// A release is only saved by the rules for starting and changing one.
+// A release is only saved by starting or changing it, or with a whole library.
 claim never uses ledger.save_release except [store.start_release, store.change_release, ledger.load]
 
 // A report is only added by signing off, and is saved just as that made it.

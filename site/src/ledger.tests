@@ -1,6 +1,6 @@
 import json
 import test_tabs { BrowserTab, css, open_tab }
-import ./gestures { click_each, kept, pass_open_attempt }
+import ./gestures { click_each, kept, pass_open_attempt, rename_release, sign_off, start_release }
 
 with test_tabs
 
@@ -29,6 +29,18 @@ test "no edit, deletion or Undo changes a result" {
   tab.visit("/cases/4/edit")
   click_each(tab, ["Remove row 1", "Save", "More", "Duplicate", "Save"])
   expect kept_runs(tab) == before
+}
+
+test "starting, changing and signing off a release leave the library and its results alone" {
+  set_time_limit(120s)
+  tab = open_tab("/")
+  before = kept(tab)
+  start_release(tab, "2.0", only: [3])
+  rename_release(tab, "2.0 beta")
+  sign_off(tab, "Priya", "Ship it")
+  start_release(tab, "2.1")
+  after = kept(tab)
+  expect after.library == before.library and after.runs == before.runs and after.reports.size == 1
 }
 
 test "running a variation again adds a result, and leaves its earlier one as it was" {

@@ -1,6 +1,7 @@
 import ./case_draft { CaseDraft }
 import ./fixtures { all_passing, group, own, release, run_of, shop, variation }
 import ./library { Requirement }
+import ./reports { Signature, sign }
 
 test "a backup is refused if its runs can't be told apart" {
   run = run_of(shop(), variation(1, 1))
@@ -42,6 +43,23 @@ test "a backup is refused if its releases can't be told apart, or nothing could 
     (release(2, "2.1", unticked: [last]), false),
   ] {
     text = json.encode(Backup { library: shop(), runs: [], releases: [whole, second] })
+    expect (Backup.read(text) is not none) == opens
+  }
+}
+
+test "a backup is refused if its reports can't be told apart, followed or placed in a release" {
+  current = release(1, "2.0")
+  signature = Signature { release: current.id, signer: "Ann", comment: "Soon", at: Moment.epoch() }
+  first = sign(signature, shop(), [], [current], "a", 1)
+  for (id, number, kept, opens) in [
+    ("b", 2, current, true),
+    ("a", 2, current, false),
+    ("b/c", 2, current, false),
+    ("b", Int.max_value(), current, false),
+    ("b", 2, release(2, "2.0"), false),
+  ] {
+    reports: List<Report> = [first, sign(signature, shop(), [], [current], id, number)]
+    text = json.encode(Backup { library: shop(), runs: [], releases: [kept], reports })
     expect (Backup.read(text) is not none) == opens
   }
 }

@@ -17,6 +17,9 @@ pub VariationId is Json
 
 // None stands for the time before the first release.
 pub fn is_later(release: ReleaseId?, than: ReleaseId?) -> Bool {
+  claim if release is none { not result } else if than is none { result }
+  claim if release is some(one) and than is some(other) { result == (Int(one) > Int(other)) }
+
   release is some(later) and not (than is some(earlier) and Int(later) <= Int(earlier))
 }
 

@@ -96,6 +96,9 @@ pub fn retest_in(id: CaseId, library: Library, current: Release?) -> ReleaseId? 
 }
 
 pub fn name_of(id: ReleaseId?, releases: [Release]) -> Text? {
+  claim (result is none) == every release in releases { release.id != id }
+  claim result is none or any release in releases { release.id == id and release.name == result }
+
   releases.first_where(release => release.id == id)?.name
 }
 

@@ -28,3 +28,8 @@ test "a release that outlasts its library isn't shown in the next" {
   expect releases_of(shop().with_identity("new"), saved) == []
   expect releases_of(shop().with_identity(each("old", "")), saved) == saved
 }
+
+test "tabs that haven't heard of each other's release give theirs different ids" {
+  earlier = [release(1, "2.0")]
+  expect start(earlier, shop(), "A", [], now).id != start(earlier, shop(), "B", [], now + 1ms).id
+}

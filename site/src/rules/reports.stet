@@ -182,6 +182,10 @@ pub fn Report.with_identity(self, identity: Str) -> Report {
 
 // The library's own reports, newest first.
 pub fn reports_of(library: Library, saved: [Report]) -> List<Report> {
+  claim every report in saved {
+    if report.library_identity == library.identity or library.identity == "" { result.has(report) }
+  }
+
   saved
     .filter(report => library.owns(report.library_identity))
     .sorted_by(report => report.number)
@@ -200,24 +204,55 @@ pub data Section { requirement: ReportedRequirement?, variations: List<ReportedV
 
 // What isn't proven comes first.
 pub fn Report.sections(self) -> List<Section> {
-  by_urgency = @variations.sorted_by(it => Int(it.status))
-  var sections = @requirements.map(requirement => {
-    Section { requirement, variations: by_urgency.filter(it => it.covers.has(requirement.id)) }
-  })
-
-  ids = Set.of(@requirements.map(requirement => requirement.id))
-  loose = by_urgency.filter(it => not it.covers.any(id => ids.has(id)))
-  if not loose.is_empty() {
-    sections.push(Section { requirement: none, variations: loose })
+  claim every requirement in @requirements { result.has(@section(requirement)) }
+  claim result.has(@section(none)) or @section(none).variations.is_empty()
+  claim every later in 0..result.size {
+    every earlier in 0..later {
+      result[later].is_all_good() or not result[earlier].is_all_good()
+    }
   }
 
-  sections.sorted_by(section => section.rank())
+  var sections = @requirements.sorted_by(it => Int(it.state)).map(it => @section(it))
+  loose = @section(none)
+  if not loose.variations.is_empty() { sections.push(loose) }
+  sections.filter(it => not it.is_all_good()) + sections.filter(it => it.is_all_good())
 }
 
-fn Section.rank(self) -> (Bool, Int) {
-  if @requirement is some(requirement) {
-    (requirement.state == :proven, Int(requirement.state))
+fn Report.section(self, heading: ReportedRequirement?) -> Section {
+  claim result.requirement == heading
+  claim every variation in result.variations {
+    @variations.has(variation) and @belongs_under(heading, variation)
+  }
+
+  claim every variation in @variations {
+    if @belongs_under(heading, variation) { result.variations.has(variation) }
+  }
+
+  listed = if heading is some(requirement) {
+    @variations.filter(it => it.covers.has(requirement.id))
   } else {
-    (@variations.all(it => it.status == :passed), Proof.all.size)
+    @variations.filter(it => not @requirements.any(requirement => it.covers.has(requirement.id)))
+  }
+
+  Section { requirement: heading, variations: listed.sorted_by(it => Int(it.status)) }
+}
+
+spec fn Report.belongs_under(
+  self,
+  heading: ReportedRequirement?,
+  variation: ReportedVariation,
+) -> Bool {
+  if heading is some(requirement) {
+    variation.covers.has(requirement.id)
+  } else {
+    every requirement in @requirements { not variation.covers.has(requirement.id) }
+  }
+}
+
+fn Section.is_all_good(self) -> Bool {
+  if @requirement is some(requirement) {
+    requirement.state == :proven
+  } else {
+    @variations.all(it => it.status == :passed)
   }
 }
