@@ -11,6 +11,9 @@ pub data Release {
   name: Text,
   // It lists what isn't ticked, so that a requirement that's added later is.
   unticked: List<RequirementId> = [],
+  // One that's taken back is kept out of sight. Other tabs may still hold its id, which therefore
+  // mustn't go to another release.
+  is_taken_back: Bool = false,
 }
 
 pub Release is Json
@@ -21,6 +24,16 @@ pub table Objection | message: Str {
   not_current       | "This is no longer the current release, so nothing was saved."
   no_signer         | "Give your name to sign off."
   no_comment        | "Not everything is proven and passed, so add a comment."
+}
+
+// Why a release can't be taken back.
+pub table Obstacle | message: Str {
+  replaced         | "Everything was replaced in another tab, so nothing was taken back."
+  gone             | "That release has already gone, so nothing was taken back."
+  newer_release    | "Another tab has started a newer release, so nothing was taken back."
+  renamed          | "Another tab has renamed that release, so nothing was taken back."
+  has_report       | "This release can't be taken back, since it has been signed off."
+  has_result       | "This release can't be taken back, since a result has been recorded on it."
 }
 
 pub fn Release.is_ticked(self, id: RequirementId) -> Bool { not @unticked.has(id) }
@@ -56,6 +69,24 @@ pub fn with_stand_ins(found: [Release], named: [ReleaseId], library: Library) ->
   }
 
   all
+}
+
+// A browser has no lock, so one tab may record a result on a release just as another takes it back.
+// The release then stays.
+pub fn keeping_named(found: [Release], named: [ReleaseId]) -> List<Release> {
+  claim result.size == found.size and every at, was in found {
+    result[at] == if named.has(was.id) { Release { ..was, is_taken_back: false } } else { was }
+  }
+
+  found.map(it => Release { ..it, is_taken_back: it.is_taken_back and not named.has(it.id) })
+}
+
+// The releases that the page shows, and that go in a download.
+pub fn listed(all: [Release]) -> List<Release> {
+  claim every release in all { release.is_taken_back or result.has(release) }
+  claim every release in result { all.has(release) and not release.is_taken_back }
+
+  all.filter(release => not release.is_taken_back)
 }
 
 pub fn newest_first(releases: [Release]) -> List<Release> {
@@ -102,28 +133,30 @@ pub fn name_of(id: ReleaseId?, releases: [Release]) -> Text? {
   releases.first_where(release => release.id == id)?.name
 }
 
-// The release to add to `releases`. Its id comes from the clock unless that's behind, so two tabs
-// that haven't heard of each other's release don't save one over the other.
+// The release to add to `all`, which includes those that were taken back. Its id comes from the
+// clock unless that's behind, so two tabs that haven't heard of each other's release don't save one
+// over the other.
 pub fn start(
-  releases: [Release],
+  all: [Release],
   library: Library,
   name: Str,
   unticked: [RequirementId],
   now: Moment,
 ) -> Release fails Objection {
-  claim succeeds == is_free(name, releases, but: none)
+  claim succeeds == is_free(name, listed(all), but: none)
   claim if succeeds {
     result.name == unicode.trim(name)
       and result.unticked == unticked
       and result.library_identity == library.identity
-      and every other in releases { Int(other.id) < Int(result.id) }
+      and not result.is_taken_back
+      and every other in all { Int(other.id) < Int(result.id) }
   }
 
-  next = if current_of(releases) is some(current) { Int(current.id) + 1 } else { 1 }
+  next = if current_of(all) is some(last) { Int(last.id) + 1 } else { 1 }
   Release {
     id: ReleaseId(max(next, now.ms())),
     library_identity: library.identity,
-    name: free_name(name, releases, but: none),
+    name: free_name(name, listed(all), but: none),
     unticked,
   }
 }
@@ -144,6 +177,39 @@ pub fn change(releases: [Release], id: ReleaseId, name: Str, unticked: [Requirem
   current = current_of(releases) else fail Objection.not_current
   if current.id != id { fail Objection.not_current }
   Release { ..current, name: free_name(name, releases, but: id), unticked }
+}
+
+// The release to save in place of `asked`, which is as it was when the question named it. `tested`
+// and `signed` are the releases that results and reports name.
+pub fn take_back(
+  asked: Release,
+  releases: [Release],
+  tested: [ReleaseId],
+  signed: [ReleaseId],
+) -> Release fails Obstacle {
+  claim succeeds
+    == (current_of(releases) is some(newest)
+      and (newest.id, newest.name) == (asked.id, asked.name)
+      and not tested.has(asked.id)
+      and not signed.has(asked.id))
+
+  claim if succeeds {
+    current_of(releases) is some(newest) and result == Release { ..newest, is_taken_back: true }
+  }
+
+  // No newer release is passed over, and no result or report loses its own.
+  claim if succeeds {
+    (every other in releases { Int(other.id) <= Int(result.id) })
+      and every id in tested + signed { id != result.id }
+  }
+
+  current = current_of(releases) else fail Obstacle.gone
+  if not releases.any(release => release.id == asked.id) { fail Obstacle.gone }
+  if current.id != asked.id { fail Obstacle.newer_release }
+  if current.name != asked.name { fail Obstacle.renamed }
+  if signed.has(current.id) { fail Obstacle.has_report }
+  if tested.has(current.id) { fail Obstacle.has_result }
+  Release { ..current, is_taken_back: true }
 }
 
 fn free_name(typed: Str, releases: [Release], but: ReleaseId?) -> Text fails Objection {

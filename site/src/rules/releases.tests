@@ -33,3 +33,31 @@ test "tabs that haven't heard of each other's release give theirs different ids"
   earlier = [release(1, "2.0")]
   expect start(earlier, shop(), "A", [], now).id != start(earlier, shop(), "B", [], now + 1ms).id
 }
+
+test "only the current release is taken back, under the name that was asked about" {
+  (older, current) = (release(1, "2.0"), release(2, "2.1", unticked: [1]))
+  all = [current, older]
+  expect take_back(release(2, "2.1"), all, [older.id], [older.id])
+    == Release { ..current, is_taken_back: true }
+  expect take_back(older, all, [], []) fails Obstacle.newer_release
+  expect take_back(release(2, "2.1 beta"), all, [], []) fails Obstacle.renamed
+  expect take_back(release(3, "2.1"), all[..each(0, 2)], [], []) fails Obstacle.gone
+}
+
+test "a release with a result or a report isn't taken back" {
+  current = release(1, "2.0")
+  expect take_back(current, [current], [current.id], []) fails Obstacle.has_result
+  expect take_back(current, [current], [], [current.id]) fails Obstacle.has_report
+}
+
+test "a release that's taken back frees its name, but not its id, even if the clock is behind" {
+  gone = Release { ..release(each(1000, 5000), "2.0"), is_taken_back: true }
+  started = start([gone], shop(), "2.0", [], now)
+  expect Int(started.id) > Int(gone.id) and listed([gone, started]) == [started]
+}
+
+test "a release that was taken back stays if something names it after all" {
+  (named, other) = (release(1, "2.0", unticked: [1]), release(2, "2.1"))
+  saved = [named, other].map(it => Release { ..it, is_taken_back: true })
+  expect listed(keeping_named(saved, [named.id])) == [named]
+}
