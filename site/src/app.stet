@@ -30,8 +30,18 @@ claim before ledger.add(added) {
   any Attempt.finish returned made { made == added }
 }
 
-// A release is only saved by starting or changing it, or with a whole library.
-claim never uses ledger.save_release except [store.start_release, store.change_release, ledger.load]
+// A release is only saved by starting it, changing it or taking it back, or with a whole library.
+claim never uses ledger.save_release except [
+  store.start_release,
+  store.change_release,
+  store.take_back_release,
+  ledger.load,
+]
+
+// It's only taken back after a yes to a question that named it.
+claim before store.take_back_release(_, asked) {
+  dialog.confirm(title: "Take back {asked.name}?") returned true
+}
 
 // A report is only added by signing off, and is saved just as that made it.
 claim never uses ledger.add_report except [store.sign_off]

@@ -74,6 +74,8 @@ pub fn rename_release(tab: BrowserTab, name: Str) {
   tab.click("Save")
 }
 
+pub fn take_back(tab: BrowserTab) { click_each(tab, ["Releases", "Take back…", "Take back"]) }
+
 pub fn add_requirement(tab: BrowserTab) {
   tab.click("New requirement")
   tab.type("Title", "Fast")

@@ -7,7 +7,8 @@ import ./rules/backup { Backup }
 import ./rules/ids { ReleaseId, RequirementId }
 import ./rules/library { Library, Refusal }
 import ./rules/releases as release_rules {
-  Objection, current_of, newest_first, releases_of, with_stand_ins,
+  Objection, Obstacle, Release, current_of, keeping_named, listed, newest_first, releases_of,
+  with_stand_ins,
 }
 import ./rules/reports { Signature, reports_of, sign }
 import ./rules/rounds { Attempt }
@@ -24,11 +25,15 @@ pub live has_unsaved_report = ledger.has_unsaved_report
 pub live library = shelf.library
 pub live runs = oldest_first(belonging_to(@library, ledger.runs))
 pub live reports = reports_of(@library, ledger.reports)
-live named_releases = @runs.filter_map(run => run.release) + @reports.map(it => it.release)
+live tested_releases = @runs.filter_map(run => run.release)
+live signed_releases = @reports.map(report => report.release)
+live named_releases = @tested_releases + @signed_releases
+live own_releases = keeping_named(releases_of(@library, ledger.releases), @named_releases)
 
-pub live releases =
-  newest_first(with_stand_ins(releases_of(@library, ledger.releases), @named_releases, @library))
+// This includes those that were taken back.
+live all_releases = with_stand_ins(@own_releases, @named_releases, @library)
 
+pub live releases = newest_first(listed(@all_releases))
 pub live current_release = current_of(@releases)
 pub live variations = survey(@library, @runs, @current_release)
 live latest = latest_runs(@runs)
@@ -65,12 +70,25 @@ pub fn record(attempt: Attempt, outcome: Outcome, tester: Str) {
 }
 
 pub fn start_release(name: Str, unticked: [RequirementId]) fails Objection {
-  ledger.save_release(release_rules.start(@releases, @library, name, unticked, Clock.now()))
+  ledger.save_release(release_rules.start(@all_releases, @library, name, unticked, Clock.now()))
   offer_undo.stop()
 }
 
 pub fn change_release(id: ReleaseId, name: Str, unticked: [RequirementId]) fails Objection {
   ledger.save_release(release_rules.change(@releases, id, name, unticked))
+  offer_undo.stop()
+}
+
+// This changes nothing, so it can be tried before asking.
+pub fn as_taken_back(asked: Release) -> Release fails Obstacle {
+  release_rules.take_back(asked, @releases, @tested_releases, @signed_releases)
+}
+
+// `identity` is that of the library in which the question was asked.
+pub fn take_back_release(identity: Str, asked: Release) fails Obstacle {
+  shelf.read_again()
+  if is_replaced(identity) { fail Obstacle.replaced }
+  ledger.save_release(as_taken_back(asked))
   offer_undo.stop()
 }
 

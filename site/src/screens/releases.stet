@@ -1,11 +1,13 @@
 // The releases, newest first, with their reports.
 import icons { Icon }
 import locale
+import widgets/dialog
+import widgets/toasts
 import ../parts/frame { Frame }
 import ../parts/release_dialog { ReleaseDialog }
 import ../parts/report_words
 import ../parts/sign_off_dialog { SignOffDialog }
-import ../rules/releases { Release }
+import ../rules/releases { Obstacle, Release }
 import ../store
 
 view Releases() at "/releases" in Frame {
@@ -40,6 +42,30 @@ view Releases() at "/releases" in Frame {
   }
 }
 
+// This isn't in the card either, so that a yes is answered even if the card has gone.
+action ask_to_take_back(release: Release) {
+  skip if running
+
+  _ = store.as_taken_back(release) catch obstacle { return explain(obstacle) }
+  asked_in = copy store.library.identity
+  afterward = if store.releases.get(1) is some(previous) {
+    "{previous.name} will be the current release again."
+  } else {
+    "There will be no release."
+  }
+
+  if await dialog.confirm(
+    "Take back {release.name}?",
+    detail: "{afterward} Your edits to the library stay. It can't be undone.",
+    accept: "Take back",
+    is_destructive: true,
+  ) {
+    store.take_back_release(asked_in, release) catch obstacle { explain(obstacle) }
+  }
+}
+
+fn explain(obstacle: Obstacle) { toasts.show(obstacle.message, kind: :error, duration: 10s) }
+
 view ReleaseCard(release: Release, on.open, on.sign) {
   live is_current = store.current_release?.id == release.id
   live ticked = store.library.requirements.keys().filter(id => release.is_ticked(id))
@@ -52,6 +78,9 @@ view ReleaseCard(release: Release, on.open, on.sign) {
         <button class="small end" on.click={on.open()}><Icon name={icons.pencil}/>"Edit"</button>
         <button class="small" on.click={on.sign()}>
           <Icon name={icons.signature}/>"Sign off…"
+        </button>
+        <button class="small" on.click={ask_to_take_back(release)}>
+          <Icon name={icons.undo_2}/>"Take back…"
         </button>
       }
     </div>

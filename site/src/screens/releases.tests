@@ -1,7 +1,7 @@
 import test_tabs { BrowserTab, css, open_tab, wait }
 import ../gestures {
-  add_requirement, click_each, damage, go_to_run, kept, open_file, open_newest_result,
-  pass_open_attempt, tally, rename_release, start_release, tick_requirement,
+  add_requirement, click_each, damage, go_to_run, kept, open_file, open_newest_result, pass_case,
+  pass_open_attempt, tally, rename_release, sign_off, start_release, take_back, tick_requirement,
 }
 
 with test_tabs
@@ -208,4 +208,125 @@ test "Retest is a pass's standing, and a filter for cases once there's a release
   expect tab.texts(css(".today h2")) == ["Retest"]
   tab.click("Open the case")
   expect tab.texts(css(".standing, .past-run .pill")) == ["Retest", "Passed, to retest"]
+}
+
+// All that's said on each screen but Releases.
+fn other_screens(tab: BrowserTab) -> List<Text> {
+  var texts = List<Text>()
+  for address in ["/", "/cases", "/groups", "/run", "/results"] {
+    tab.click(css("nav a[href='{address}']"))
+    texts.extend(tab.texts(css("main")))
+  }
+
+  texts
+}
+
+test "taking back the only release asks first, and leaves the page as it was before" {
+  set_time_limit(120s)
+  tab = open_tab("/")
+  before = other_screens(tab)
+  start_release(tab, "2.0")
+  tab.click("Take back…")
+  expect tab.is_visible("Take back 2.0?")
+    and tab.has_text(css("dialog"), "There will be no release.")
+  tab.click("Cancel")
+  expect names(tab) == ["2.0"] and tally(tab) == ["0", "9", "3", "1", "1"]
+  take_back(tab)
+  expect tab.has_text(css("main"), "There are no releases yet.")
+  for _ in 0..2 {
+    expect tally(tab) == ["9", "3", "1", "1"] and offers(tab, 5)
+    expect tab.texts(css("h1, .current-release")) == ["2 of 6 requirements proven"]
+    expect other_screens(tab) == before
+    tab.reload()
+  }
+
+  start_release(tab, "2.0")
+  expect names(tab) == ["2.0"] and tally(tab) == ["0", "9", "3", "1", "1"]
+}
+
+test "the release before is current again, with its ticks, its passes and its round" {
+  set_time_limit(120s)
+  tab = open_tab("/")
+  start_release(tab, "2.0", only: [2])
+  pass_case(tab, 3)
+  start_release(tab, "2.1")
+  expect tally(tab) == ["0", "9", "3", "1", "1"]
+  tab.click("Releases")
+  expect tab.count(css(".release:last-child button")) == 0
+  tab.click("Take back…")
+  expect tab.is_visible("Take back 2.1?")
+    and tab.has_text(css("dialog"), "2.0 will be the current release again.")
+  tab.click("Take back")
+  expect tab.texts(css(".release :is(h2, .badge, .ticked)"))
+    == ["2.0", "Current", "Ticked to retest: R-2."]
+  expect tally(tab) == ["9", "0", "3", "1", "1"]
+  go_to_run(tab)
+  expect tab.is_visible("3 of 3 done")
+  tab.click("Results")
+  expect tab.count(css("tbody tr")) == 16
+  sign_off(tab, "Priya", "Payments ship later")
+  expect tab.texts(css("h1, .proven, .carried")) == [
+    "Release 2.0",
+    "2 of 6 requirements proven",
+    "14 variations in all. 6 passes carried over from before this release.",
+  ]
+}
+
+test "edits outlast taking a release back, and can no longer be undone" {
+  set_time_limit(120s)
+  tab = open_tab("/")
+  start_release(tab, "2.0", only: [3])
+  start_release(tab, "2.1")
+  tab.click("Requirements")
+  add_requirement(tab)
+  click_each(tab, ["Shared steps", "Edit Sign in"])
+  tab.type("Step 1", "Open the shop and choose Log in")
+  click_each(tab, ["Save", "Releases", "Take back…", "Cancel"])
+  expect tab.is_visible("Undo")
+  take_back(tab)
+  expect not tab.is_visible("Undo") and ticked(tab) == ["Ticked to retest: R-3, R-7."]
+  expect tally(tab) == ["5", "1", "6", "1", "1"]
+  expect tab.texts(css("h1")) == ["1 of 7 requirements proven"]
+  expect to_retest(tab) == ["Three copies"]
+  click_each(tab, ["Shared steps", "Edit Sign in"])
+  expect tab.value("Step 1") == "Open the shop and choose Log in"
+}
+
+test "releases are taken back in turn, in every tab and in later downloads" {
+  set_time_limit(120s)
+  (tab, other) = (open_tab("/"), open_tab("/releases"))
+  for name in ["2.0", "2.1", "2.2"] { start_release(tab, name) }
+  for _ in 0..2 { take_back(tab) }
+  wait(1s)
+  expect other.texts(css(".release :is(h2, .badge)")) == ["2.0", "Current"]
+  click_each(tab, ["Your data", "Download", "Start empty", "Replace"])
+  file = tab.downloads()[0]
+  expect ["2.0", "2.1", "2.2"].map(name => file.text().contains("\"{name}\""))
+    == [true, false, false]
+  open_file(tab, file.body)
+  click_each(tab, ["Replace", "Releases"])
+  expect names(tab) == ["2.0"] and tally(tab) == ["0", "9", "3", "1", "1"]
+}
+
+test "a yes takes nothing back once another tab has started a newer release" {
+  tab = open_tab("/")
+  for name in ["2.0", "2.1"] { start_release(tab, name) }
+  tab.click("Take back…")
+  start_release(open_tab("/"), "2.2")
+  tab.click("Take back")
+  expect tab.is_visible("Another tab has started a newer release, so nothing was taken back.")
+  expect tab.texts(css(".release :is(h2, .badge)")) == ["2.2", "Current", "2.1", "2.0"]
+}
+
+test "a release with a result or a report says why it can't be taken back, and doesn't ask" {
+  set_time_limit(120s)
+  tab = open_tab("/")
+  start_release(tab, "2.0")
+  is_signed = each(false, true)
+  if is_signed { sign_off(tab, "Priya", "Ship it") } else { pass_case(tab, 2) }
+  before = kept(tab)
+  click_each(tab, ["Releases", "Take back…"])
+  reason = if is_signed { "it has been signed off" } else { "a result has been recorded on it" }
+  expect tab.is_visible("This release can't be taken back, since {reason}.")
+  expect not tab.is_visible("Take back 2.0?") and kept(tab) == before
 }
