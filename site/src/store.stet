@@ -108,7 +108,8 @@ pub fn sign_off(identity: Str, signature: Signature) -> Text fails Objection {
 pub fn change<R: Owned>(edit_library: pure fn(edit Library) -> R fails Refusal) -> R fails Refusal {
   offer_undo.stop()
   recorded = @runs.map(run => run.variation)
-  unticked = @current_release?.unticked else []
+  // Any earlier release may be current again, once those after it are taken back.
+  unticked = @releases.flat_map(release => release.unticked)
   shelf.change((edit it) => {
     it.reserve(recorded)
     it.reserve_requirements(unticked)

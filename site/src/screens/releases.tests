@@ -1,8 +1,10 @@
+import json
 import test_tabs { BrowserTab, css, open_tab, wait }
 import ../gestures {
   add_requirement, click_each, damage, go_to_run, kept, open_file, open_newest_result, pass_case,
   pass_open_attempt, tally, rename_release, sign_off, start_release, take_back, tick_requirement,
 }
+import ../rules/runs { Run }
 
 with test_tabs
 
@@ -329,4 +331,88 @@ test "a release with a result or a report says why it can't be taken back, and d
   reason = if is_signed { "it has been signed off" } else { "a result has been recorded on it" }
   expect tab.is_visible("This release can't be taken back, since {reason}.")
   expect not tab.is_visible("Take back 2.0?") and kept(tab) == before
+}
+
+table Meanwhile | message: Str {
+  replaced      | "Everything was replaced in another tab, so nothing was taken back."
+  taken_back    | "That release has already gone, so nothing was taken back."
+  started_again | "That release has already gone, so nothing was taken back."
+  renamed       | "Another tab has renamed that release, so nothing was taken back."
+  tested        | "This release can't be taken back, since a result has been recorded on it."
+  signed        | "This release can't be taken back, since it has been signed off."
+}
+
+test "a yes changes nothing, and says why, if another tab has got in the way" {
+  set_time_limit(180s)
+  (tab, other) = (open_tab("/"), open_tab("/"))
+  for name in ["2.0", "2.1"] { start_release(tab, name) }
+  tab.click("Take back…")
+  meanwhile = Meanwhile.all[each(0..6)]
+  match meanwhile {
+    // The new library has a current release with the same id and name.
+    :replaced => {
+      click_each(other, ["Your data", "Download", "Close"])
+      open_file(other, other.downloads()[0].body)
+      other.click("Replace")
+    }
+    :taken_back => take_back(other)
+    :started_again => {
+      take_back(other)
+      start_release(other, "2.1")
+    }
+    :renamed => rename_release(other, "2.2")
+    :tested => pass_case(other, 2)
+    :signed => sign_off(other, "Priya", "Ship it")
+  }
+
+  before = kept(other)
+  tab.click("Take back")
+  expect tab.is_visible(meanwhile.message) and kept(other) == before
+}
+
+test "a yes just before the tab hears of a replacement takes nothing back" {
+  tab = open_tab("/")
+  start_release(tab, "2.0")
+  tab.click("Take back…")
+  tab.store(:unsent, "library", `{"identity": "another"}`, is_heard: false)
+  tab.click("Take back")
+  expect tab.is_visible(Meanwhile.replaced.message)
+}
+
+test "a release that another tab takes back is saved as a new one, and can't be signed off" {
+  set_time_limit(120s)
+  (editor, signer) = (open_tab("/"), open_tab("/releases"))
+  start_release(editor, "2.0")
+  start_release(editor, "2.1", only: [3])
+  editor.click("Edit")
+  signer.click("Sign off…")
+  signer.type("Your name", "Priya")
+  signer.type("Comment", "Ship it")
+  take_back(open_tab("/"))
+  expect editor.has_text(css("dialog"), "Saving will add it as a new one.")
+  editor.click("Save")
+  signer.click("Sign off")
+  expect signer.is_visible("This is no longer the current release, so nothing was saved.")
+  expect ticked(editor) == ["Ticked to retest: R-3."] and names(editor) == ["2.1", "2.0"]
+}
+
+test "a release stays, as it was, if a result on it was saved just as it was taken back" {
+  tab = open_tab("/")
+  start_release(tab, "2.0", only: [2])
+  before = kept(tab)
+  take_back(tab)
+  late = Run { ..before.runs[2], id: "late", number: 14, release: before.releases[0].id }
+  tab.store_file("runs/late", json.encode(late))
+  expect kept(tab).releases == before.releases
+}
+
+test "a requirement that's added in place of a lost library is ticked in an earlier release too" {
+  tab = open_tab("/")
+  start_release(tab, "2.0", only: [3])
+  start_release(tab, "2.1")
+  _ = damage(tab)
+  tab.click("Requirements")
+  add_requirement(tab)
+  take_back(tab)
+  expect names(tab) == ["2.0"] and ticked(tab) == ["Every requirement is ticked to retest."]
 }
