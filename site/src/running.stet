@@ -17,6 +17,7 @@ live saved_desk = storage.slot("desk", Desk(), area: :session)
 pub live round = @saved_round.value
 pub live tester = @saved_tester.value
 pub live attempt = @saved_desk.value.open_in(store.library)
+pub live can_record = @attempt is some(open) and not open.is_stranded(store.all_releases)
 pub live ended = @saved_desk.value.ended_in(store.library)
 pub live members = @round.members(store.variations)
 pub live waiting = @members.filter(member => not @round.is_done(member))
@@ -76,7 +77,7 @@ pub fn set_note(note: Str) { @saved_desk.change(it => it.set_note(note)) }
 pub fn finish(outcome: Outcome) {
   // Another tab may have ended this run just now.
   shelf.read_again()
-  if @attempt is none { return }
+  if not @can_record { return }
   finished = @saved_desk.change(it => it.hand_in()) else return
   store.record(finished, outcome, @tester)
   move_on_from(finished.variation)

@@ -31,7 +31,7 @@ live named_releases = @tested_releases + @signed_releases
 live own_releases = keeping_named(releases_of(@library, ledger.releases), @named_releases)
 
 // This includes those that were taken back.
-live all_releases = with_stand_ins(@own_releases, @named_releases, @library)
+pub live all_releases = with_stand_ins(@own_releases, @named_releases, @library)
 
 pub live releases = newest_first(listed(@all_releases))
 pub live current_release = current_of(@releases)
@@ -65,7 +65,8 @@ task open {
 pub fn record(attempt: Attempt, outcome: Outcome, tester: Str) {
   // An Undo from before the run could take away the very row that was run.
   offer_undo.stop()
-  run = attempt.finish(@library, outcome, page.uuid(), tester, Clock.now(), @runs) else return
+  run = attempt.finish(@library, outcome, page.uuid(), tester, Clock.now(), @runs, @all_releases)
+    else return
   ledger.add(run)
 }
 

@@ -37,14 +37,20 @@ pub view RunSheet(attempt: Attempt, on.fail) {
       // Waiting for the ticks also stops a double click from passing the next variation.
       <button
         class="primary"
-        disabled={not attempt.is_complete()}
+        disabled={not attempt.is_complete() or not running.can_record}
         on.click={running.finish(:passed)}
       >
         <Icon name={icons.check}/>"Pass"
       </button>
-      <button on.click={on.fail()}><Icon name={icons.x}/>"Fail…"</button>
-      if not attempt.is_complete() { <small class="muted">"Tick the last step to pass."</small> }
-      if running.waiting.any(other => other.id != attempt.variation) {
+      <button disabled={not running.can_record} on.click={on.fail()}>
+        <Icon name={icons.x}/>"Fail…"
+      </button>
+      if running.can_record and not attempt.is_complete() {
+        <small class="muted">"Tick the last step to pass."</small>
+      }
+      // A sheet that can't be recorded can be left, even if there's nothing to go on to.
+      if running.waiting.any(other => other.id != attempt.variation)
+          or (running.waiting.is_empty() and not running.can_record) {
         <button class="ghost end" on.click={running.skip()}>"Skip"</button>
       }
     </div>
@@ -52,15 +58,24 @@ pub view RunSheet(attempt: Attempt, on.fail) {
 }
 
 view Warnings(attempt: Attempt) {
+  live is_stranded = attempt.is_stranded(store.all_releases)
+  live has_variation = store.library.has(attempt.variation)
+
   if store.current_release is some(current)
       and attempt.release != current.id
-      and store.library.has(attempt.variation) {
-    own = name_of(attempt.release, store.releases) else "no release"
+      and (@has_variation or @is_stranded) {
+    own = name_of(attempt.release, store.all_releases) else "no release"
     <div class="panel is-retest outdated" role="alert">
       <p>
-        "{current.name} has started since you began. This sheet belongs to {own}, and so will its result."
+        if @is_stranded {
+          "This sheet belongs to {own}, which has been taken back, so it can't be passed or failed."
+        } else {
+          "{current.name} has started since you began. This sheet belongs to {own}, and so will its result."
+        }
       </p>
-      <div><button on.click={running.start_over()}>"Start over in {current.name}"</button></div>
+      if @has_variation {
+        <div><button on.click={running.start_over()}>"Start over in {current.name}"</button></div>
+      }
     </div>
   }
   match store.variations.first_where(variation => variation.id == attempt.variation) {

@@ -5,6 +5,7 @@ import ./cases { own_steps_stay }
 import ./ids { GroupId, ReleaseId, RequirementId, VariationId }
 import ./library { Library }
 import ./outline { GroupDraft, saved_parts }
+import ./releases { Release, was_taken_back }
 import ./rounds { Attempt }
 import ./runs { Outcome, Run }
 
@@ -61,6 +62,7 @@ pub fn edit_case_around(edit library: Library, variation: VariationId, edits: [C
 }
 
 // The library is `begun_in` as the tester starts, and may be anything by the time that they finish.
+// So may the releases.
 pub fn run_variation(
   id: VariationId,
   begun_in: Library,
@@ -68,16 +70,22 @@ pub fn run_variation(
   ticks: [Int],
   outcome: Outcome,
   finished_in: Library,
+  all_releases: [Release],
 ) -> Run? {
-  claim (result is not none) == (begun_in.has(id) and finished_in.identity == begun_in.identity)
+  spec has_gone = was_taken_back(begun_on, all_releases)
+  claim (result is not none)
+    == (begun_in.has(id)
+      and finished_in.identity == begun_in.identity
+      and (not has_gone or every release in all_releases { release.is_taken_back }))
+
   claim if result is some(run) {
     run.variation == id
       and run.outcome == outcome
       and begun_in.wording(id) == run.steps
-      and run.release == begun_on
+      and run.release == if has_gone { none } else { begun_on }
   }
 
   var attempt = try Attempt.begin(begun_in, id, begun_on)
   for count in ticks { attempt.tick_first(count) }
-  attempt.finish(finished_in, outcome, "", "", Moment.epoch(), [])
+  attempt.finish(finished_in, outcome, "", "", Moment.epoch(), [], all_releases)
 }

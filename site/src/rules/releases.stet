@@ -89,6 +89,12 @@ pub fn listed(all: [Release]) -> List<Release> {
   all.filter(release => not release.is_taken_back)
 }
 
+pub fn was_taken_back(id: ReleaseId?, all: [Release]) -> Bool {
+  claim result == any release in all { release.id == id and release.is_taken_back }
+
+  all.any(release => release.id == id and release.is_taken_back)
+}
+
 pub fn newest_first(releases: [Release]) -> List<Release> {
   claim is_permutation(result, releases)
 

@@ -2,6 +2,7 @@
 import json { Json }
 import ./ids { ReleaseId, VariationId, is_later }
 import ./library { Library }
+import ./releases { Release, listed, was_taken_back }
 import ./runs { Outcome, Run, latest_of, latest_runs, next_number }
 import ./steps { Step, reads_the_same }
 import ./variations { Variation }
@@ -106,7 +107,18 @@ pub fn Attempt.tick_first(edit self, count: Int) { @ticked = count.clamp(0, @ste
 pub fn Attempt.is_complete(self) -> Bool { @ticked == @steps.size }
 pub fn Attempt.is_begun(self) -> Bool { @ticked > 0 or not @note.is_empty() }
 
+// Its release has been taken back, and it mustn't pass for a sheet of the one that's current. With
+// no release left, there's none that it could pass for.
+pub fn Attempt.is_stranded(self, all_releases: [Release]) -> Bool {
+  claim result
+    == (was_taken_back(@release, all_releases)
+      and any release in all_releases { not release.is_taken_back })
+
+  was_taken_back(@release, all_releases) and not listed(all_releases).is_empty()
+}
+
 // There's no result if the library has been replaced, since its id would mean another variation.
+// Nor is there for a sheet that's stranded.
 pub fn Attempt.finish(
   self,
   library: Library,
@@ -115,8 +127,9 @@ pub fn Attempt.finish(
   tester: Str,
   at: Moment,
   earlier: [Run],
+  all_releases: [Release],
 ) -> Run? {
-  claim (result is none) == (@library_identity != library.identity)
+  claim (result is none) == (@library_identity != library.identity or @is_stranded(all_releases))
   claim if result is some(run) {
     run.variation == @variation and run.steps == @steps and run.outcome == outcome
   }
@@ -126,7 +139,14 @@ pub fn Attempt.finish(
   }
 
   claim if result is some(run) {
-    run.library_identity == library.identity and run.release == @release
+    run.library_identity == library.identity
+      and run.release == if was_taken_back(@release, all_releases) { none } else { @release }
+  }
+
+  // No result brings back a release that has gone, or counts for one that its sheet wasn't in.
+  claim if result is some(run) {
+    not was_taken_back(run.release, all_releases)
+      and (run.release == @release or listed(all_releases).is_empty())
   }
 
   claim if result is some(run) {
@@ -158,7 +178,7 @@ pub fn Attempt.finish(
     latest_of(@variation, earlier + [run]) == run
   }
 
-  if not @is_from(library) { return none }
+  if not @is_from(library) or @is_stranded(all_releases) { return none }
   today = library.wording(@variation)
   has_current_result =
     latest_runs(earlier).get(@variation) is some(latest) and today == latest.steps
@@ -168,7 +188,7 @@ pub fn Attempt.finish(
     id,
     number: next_number(earlier),
     library_identity: @library_identity,
-    release: @release,
+    release: if was_taken_back(@release, all_releases) { none } else { @release },
     variation: @variation,
     title: @title,
     label: @label,

@@ -1,4 +1,4 @@
-import ./fixtures { all_passing, group, run_of, shop, shop_expecting, variation }
+import ./fixtures { all_passing, group, release, run_of, shop, shop_expecting, variation }
 import ./ids { CaseId, GroupId }
 import ./variations { Status, survey }
 
@@ -33,13 +33,14 @@ test "an attempt that was overtaken by an edit is stale as soon as it's recorded
   var library = shop()
   attempt = Attempt.begin(library, variation(1, 1), none)
   library.change_group(GroupId(1), group("Sign in", ["Knock"]))
-  expect attempt?.finish(library, :passed, "a", "Ann", Moment.epoch(), [])?.is_stale(library)
+  expect attempt?.finish(library, :passed, "a", "Ann", Moment.epoch(), [], [])?.is_stale(library)
     == true
 }
 
 test "an attempt has no result in a library that has replaced its own" {
   attempt = Attempt.begin(shop(), variation(1, 1), none) else panic("the shop has it")
-  expect attempt.finish(shop().with_identity("new"), :passed, "a", "", Moment.epoch(), []) is none
+  expect attempt.finish(shop().with_identity("new"), :passed, "a", "", Moment.epoch(), [], [])
+    is none
 }
 
 test "an overtaken run hides no result, and doesn't revive an old pass if its wording comes back" {
@@ -54,6 +55,7 @@ test "an overtaken run hides no result, and doesn't revive an old pass if its wo
     "",
     Moment.epoch(),
     runs,
+    [],
   ) else panic("it's the same library")
   expect survey(reworded, runs + [late], none)[0].status() == status
   expect survey(shop(), runs + [late], none)[0].status() == :stale
@@ -70,7 +72,16 @@ test "a run is overtaken by any result of its variation from a later release, an
     was_overtaken: each(false, true),
   }
 
-  run = attempt.finish(shop(), :passed, "a", "", Moment.epoch(), [other])
+  run = attempt.finish(shop(), :passed, "a", "", Moment.epoch(), [other], [])
     else panic("it's the same library")
   expect run.release == releases[mine] and run.was_overtaken == (row == 1 and theirs > mine)
+}
+
+test "an attempt whose release was taken back only has a result if no release is left" {
+  gone = Release { ..release(2, "2.1"), is_taken_back: true }
+  attempt = Attempt.begin(shop(), variation(1, 1), gone.id) else panic("the shop has it")
+  other = release(each(1, 3), "2.1")
+  expect attempt.finish(shop(), :passed, "a", "", Moment.epoch(), [], [gone, other]) is none
+  expect attempt.finish(shop(), :passed, "a", "", Moment.epoch(), [], [gone]) is some(run)
+    and run.release is none
 }

@@ -23,7 +23,7 @@ pub data Run {
   number: Int,
   // It's blank in a result from before they had one.
   library_identity: Text = "",
-  // The release that was current when its sheet opened, if any.
+  // The release that was current when its sheet opened, if any, unless that was taken back.
   release: ReleaseId? = none,
   variation: VariationId,
   title: Text,

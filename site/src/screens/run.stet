@@ -26,9 +26,9 @@ view RunScreen() at "/run" in Frame {
 
   task pick_up { running.resume() }
 
-  // An attempt ends by itself if another tab replaces everything.
+  // Another tab may replace everything, or take the sheet's release back.
   task close_dialog {
-    run while running.attempt is none
+    run while not running.can_record
 
     @is_failing = false
   }
@@ -39,7 +39,7 @@ view RunScreen() at "/run" in Frame {
       :tick => running.tick_first(attempt.ticked + 1)
       :untick => running.tick_first(attempt.ticked - 1)
       :pass => if attempt.is_complete() and not is_repeat { running.finish(:passed) }
-      :report_failure => @is_failing = true
+      :report_failure => @is_failing = running.can_record
       :skip => running.skip()
     }
   }
