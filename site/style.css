@@ -95,6 +95,16 @@ mark.lacks-value { color: var(--failed); outline: 1px dashed }
 .panel:is(.is-stale, .is-retest) { border-color: var(--state-fill) }
 .panel:is(.is-stale, .is-retest) > h2 { color: var(--state) }
 
+/* A report's comment and its notes, set apart as they are in its download. */
+.report blockquote {
+  padding: 0.4rem 0.8rem;
+  border-inline-start: 3px solid var(--muted-foreground);
+  background: var(--muted);
+  color: var(--foreground);
+}
+
+.report .entry blockquote { margin: 0.7rem 0 0.2rem }
+
 .cards {
   display: grid;
   grid-template-columns: repeat(auto-fill, minmax(min(24rem, 100%), 1fr));

@@ -220,3 +220,10 @@ test "a download says just what the page does" {
   )
   expect without_spaces(words_in(body else "")) == without_spaces(shown)
 }
+
+test "a note has room between it and the last step" {
+  tab = ready_to_sign()
+  sign_off(tab, "Priya", "Payments ship later")
+  step = tab.bounding_box(css(".step.is-failed"))
+  expect tab.bounding_box(css(".entry blockquote")).y >= step.y + step.height + 8
+}
