@@ -56,7 +56,7 @@ action ask_to_take_back(release: Release) {
 
   if await dialog.confirm(
     "Take back {release.name}?",
-    detail: "{afterward} Your edits to the library stay. It can't be undone.",
+    detail: "{afterward} Your edits to the library stay. Taking back has no Undo.",
     accept: "Take back",
     is_destructive: true,
   ) {
