@@ -1,6 +1,6 @@
 import json
 import test_tabs { css, open_tab }
-import ./gestures { open_file, pass_open_attempt, sign_off, start_release, tally }
+import ./gestures { open_file, pass_open_attempt, sign_off, start_release, take_back, tally }
 import ./rules/backup { Backup }
 import ./rules/fixtures { large_backup, release }
 import ./rules/reports { Report, Signature }
@@ -46,13 +46,17 @@ test "clicking and typing at random breaks nothing" {
   open_tab(each("/", "/cases/6/edit", "/groups/1", "/run", "/releases")).run_random_steps(60)
 }
 
-test "a library of 900 variations can be opened, reworded and run" {
+test "a library of 900 variations can be opened, have a release taken back, be reworded and run" {
   set_time_limit(180s)
   tab = open_tab("/")
   tab.click("Your data")
   tab.add_file("large.json", "application/json", json.encode(large_backup()))
   tab.type(css("input[type=file]"), "large.json")
   tab.click("Replace")
+  expect tally(tab) == ["900", "0", "0", "0"]
+  start_release(tab, "2.0")
+  expect tally(tab) == ["0", "900", "0", "0", "0"]
+  take_back(tab)
   expect tally(tab) == ["900", "0", "0", "0"]
   tab.click("Shared steps")
   tab.click("Edit Sign in")

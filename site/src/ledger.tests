@@ -1,6 +1,8 @@
 import json
 import test_tabs { BrowserTab, css, open_tab }
-import ./gestures { click_each, kept, pass_open_attempt, rename_release, sign_off, start_release }
+import ./gestures {
+  click_each, kept, pass_open_attempt, rename_release, sign_off, start_release, take_back,
+}
 
 with test_tabs
 
@@ -41,6 +43,20 @@ test "starting, changing and signing off a release leave the library and its res
   start_release(tab, "2.1")
   after = kept(tab)
   expect after.library == before.library and after.runs == before.runs and after.reports.size == 1
+}
+
+test "starting a release and taking it straight back leaves all that's downloaded as it was" {
+  set_time_limit(120s)
+  tab = open_tab("/")
+  if each(false, true) {
+    start_release(tab, "2.0", only: [3])
+    sign_off(tab, "Priya", "Ship it")
+  }
+
+  before = kept(tab)
+  start_release(tab, "2.1", only: [2])
+  take_back(tab)
+  expect kept(tab) == before
 }
 
 test "running a variation again adds a result, and leaves its earlier one as it was" {

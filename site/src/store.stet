@@ -109,6 +109,7 @@ pub fn sign_off(identity: Str, signature: Signature) -> Text fails Objection {
 pub fn change<R: Owned>(edit_library: pure fn(edit Library) -> R fails Refusal) -> R fails Refusal {
   offer_undo.stop()
   recorded = @runs.map(run => run.variation)
+
   // Any earlier release may be current again, once those after it are taken back.
   unticked = @releases.flat_map(release => release.unticked)
   shelf.change((edit it) => {

@@ -5,7 +5,7 @@ import ./cases { own_steps_stay }
 import ./ids { GroupId, ReleaseId, RequirementId, VariationId }
 import ./library { Library }
 import ./outline { GroupDraft, saved_parts }
-import ./releases { Release, was_taken_back }
+import ./releases { Release, listed, newest_first, start, take_back, was_taken_back }
 import ./rounds { Attempt }
 import ./runs { Outcome, Run }
 
@@ -88,4 +88,23 @@ pub fn run_variation(
   var attempt = try Attempt.begin(begun_in, id, begun_on)
   for count in ticks { attempt.tick_first(count) }
   attempt.finish(finished_in, outcome, "", "", Moment.epoch(), [], all_releases)
+}
+
+// Returns the releases that are listed afterward. Statuses and counts are worked out from those,
+// the library and its results, and this can't change the last two.
+pub fn start_and_take_back(
+  all: [Release],
+  library: Library,
+  name: Str,
+  unticked: [RequirementId],
+  now: Moment,
+  tested: [ReleaseId],
+  signed: [ReleaseId],
+) -> List<Release> {
+  require every id in tested + signed { all.any(release => release.id == id) }
+  claim succeeds and result == listed(all)
+
+  started = start(all, library, name, unticked, now) catch _ { return listed(all) }
+  gone = take_back(started, newest_first(listed(all + [started])), tested, signed)
+  listed(all + [gone])
 }
