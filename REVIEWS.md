@@ -78,3 +78,75 @@ I saw each of these. README.md gives or allows them, but they could hurt.
 - **A set-aside note goes without a word if its row is deleted.** Write a note on TC-3.1, skip it, and remove
   that row in another tab. Run no longer shows the note, and the browser doesn't ask before a reload.
 - **Taking back ends the offer of Undo only in its own tab.** Another tab's Undo still works.
+
+## 2027-01-08, of abdb48e
+
+A second review of the same code, in Chromium, which looked where the first didn't. It found one bug that
+gives wrong answers, and two small ones. They're numbered on from bugs 1 and 2, which I didn't try again.
+
+These were right:
+- Every status and requirement's state in 25 random libraries, with ties, overtaken runs and releases out
+  of order, against a separate model. I compared the first screen and a signed report.
+- Saved data, a half-finished sheet and a download from each of three earlier builds.
+- Broken surrogates, invisible characters, `$&` and `{1}`, typed into steps and values, through a run, a
+  reload, Undo and a download. Typing with an input method, and dragging a step.
+- A double click on Pass or Record the failure with 3,000 variations, and on Sign off with 900.
+- A result that didn't fit on the disk. It was reported as unsaved, and saved once there was room.
+- Files with a repeated case or row, which are refused, and with dates in the years 1 and 9999.
+- Going offline, filtering by releases with similar names, and 199 requirements and 59 groups on a phone.
+
+### Bug 3: repairing a library gives results and ticks from meanwhile to the wrong cases and requirements
+
+**Input.** Each of these starts from the sample. To *damage* it, take the last `}` off the library in
+localStorage, and reload. To *repair* it, do as README.md says: download the text, put the `}` back, put
+that in place of the `"library"` in a fresh download from Your data, and open that.
+
+1. Damage it. Add the requirements "Gift cards" and "Wish lists". Start "2.0" with only "Wish lists"
+   unticked. Repair it.
+   - **Right:** R-2, "Any book can be found", is ticked and not proven yet. Nobody unticked it, and none
+     of its passes is from 2.0.
+   - **Seen:** it's unticked, its three old passes carry over, and it reads Proven, with no warning.
+2. Write "Return a book" for R-6, which becomes TC-9, and don't run it. Damage the library. Write "Gift
+   card", with the step "Pay with a gift card", and fail it with the note "Card refused". Repair the
+   library, start a release, and sign it off.
+   - **Right:** "Return a book" is Not run, and the failure is Retired. README.md says that a result never
+     comes to belong to another variation. It excepts the empty stand-in, but not the repaired library.
+   - **Seen:** "Return a book" and R-6 read Stale. The report says, for good, that "Return a book" failed
+     at step 1, "Pay with a gift card", with the note "Card refused". A pass goes astray in the same way.
+
+### Bug 4: in a long table, Add a variation seems to do nothing, and typing then adds more rows
+
+**Input.** Edit a case with 100 rows, and click Add a variation. Type the name "a b c", and save.
+
+- **Right:** one row is added, and it has the focus and gets that name, as happens with 82 rows or fewer.
+- **Seen:** the table stays at its top, and the focus stays on the button, so each space presses it again.
+  The case is saved with three new rows, all nameless copies of row 100. The focus is lost with 85 rows too.
+
+### Bug 5: a jump through the history shows another new case's draft
+
+**Input.** In the sample, click Write a case for R-6. Go to Cases, open TC-4, and choose Duplicate. Go back
+three pages in one jump, as from the Back button's menu.
+
+- **Right:** an empty case that covers R-6, as the address, /cases/new?covers=6, gives at any other time.
+- **Seen:** the editor still has "Copy of Change a quantity", covering R-3.
+
+### For the owner to decide
+
+I saw each of these. README.md allows them or is silent, but they could hurt.
+
+- **An edit can turn a failing requirement Proven without a word.** Take R-3 off TC-4, or remove its failed
+  row. The editor says "No pass will go stale", and R-3 is then Proven. It only warns of a proof that's lost.
+- **Opening a file can be left half done.** With 18,000 results, the cases are saved about three seconds
+  before the results. Kill the browser then, and it comes back with the new cases, all Not run, no results
+  old or new, and no warning. A full disk ends the same way, with a warning only until the next reload.
+- **An edit can cost the last good copy of a damaged library.** Tab A still shows it whole, and B shows the
+  empty stand-in. Add a requirement in B, and A's copy is gone too, leaving only the damaged text.
+- **Filtering Cases by Stale misses some.** Change TC-4.1's total. Four variations are stale, but the filter
+  leaves TC-4 out, since its other row has failed.
+- **Escape drops what's typed, without asking,** in a new requirement or a sign-off's comment.
+- **A value can't be empty or end in a space,** though those are common things to test. A search for " " is
+  saved as no value, and its step reads "Type {query} in the search box".
+- **Typing in a group lags near the 5 MB limit.** With 3,500 cases that use it and 1,000 requirements
+  (3.4 MB), 30 characters typed in 6 seconds took 33 to appear. With 1,000 cases it nearly kept up.
+- **Two first visits at once can leave the sample with no results.** With two tabs opened within 50 ms, it
+  had 14 Not run in 5 tries of 12, also after a reload.
