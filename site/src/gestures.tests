@@ -47,6 +47,11 @@ pub fn open_edited_sample(tab: BrowserTab, from: Str, to: Str) {
 // Every field of the library and its results, as the browser has kept them.
 pub fn kept(tab: BrowserTab) -> Backup {
   tab.reload()
+  download(tab)
+}
+
+// The same, as this tab has them now.
+pub fn download(tab: BrowserTab) -> Backup {
   click_each(tab, ["Your data", "Download", "Close"])
   file = tab.downloads().last() else panic("nothing was downloaded")
   Backup.read(file.text()) else panic("the download can't be opened")
@@ -79,6 +84,19 @@ pub fn take_back(tab: BrowserTab) { click_each(tab, ["Releases", "Take back…",
 pub fn add_requirement(tab: BrowserTab) {
   tab.click("New requirement")
   tab.type("Title", "Fast")
+  tab.click("Save")
+}
+
+// `covering` is a requirement that has no case yet.
+pub fn write_case(tab: BrowserTab, title: Str, step: Str, covering: Str? = none) {
+  if covering is some(code) {
+    click_each(tab, ["Requirements", "Write a case for {code}"])
+  } else {
+    click_each(tab, ["Cases", "New case"])
+  }
+
+  tab.type("Title", title)
+  tab.paste("Step 1", step)
   tab.click("Save")
 }
 

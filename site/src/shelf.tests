@@ -1,8 +1,12 @@
 import json
 import test_tabs { BrowserTab, css, open_tab, wait }
 import ./gestures {
-  add_requirement, click_each, damage, kept, open_edited_sample, open_file, tally,
+  add_requirement, click_each, damage, download, kept, open_edited_sample, open_file,
+  pass_open_attempt, sign_off, start_release, tally, write_case,
 }
+import ./rules/cases { Case }
+import ./rules/fixtures { own }
+import ./rules/sample
 
 with test_tabs
 
@@ -185,4 +189,73 @@ test "a tab that was open when the text went bad warns, and keeps the library th
   if each(true, false) { add_requirement(tab) } else { click_each(tab, ["Discard it…", "Discard"]) }
   expect kept(tab).library.cases == before.library.cases
   expect warned_of == ["damaged"]
+}
+
+const no_room = "That change wasn't made, since this browser has no room for it."
+
+// Two tabs on a library that leaves about 8,000 characters free.
+fn open_full() -> (BrowserTab, BrowserTab) {
+  var full = sample.bookshop(Moment.epoch())
+  _ = full.library.add_case(Case("Filler", [own("word ".repeat(1_046_000))]))
+  tab = open_tab("/")
+  open_file(tab, json.encode(full))
+  tab.click("Replace")
+  (tab, open_tab("/"))
+}
+
+fn pass_shown_case(tab: BrowserTab) {
+  tab.click("Run this case")
+  pass_open_attempt(tab)
+}
+
+test "a case that doesn't fit is refused, and takes no id from another tab's case" {
+  set_time_limit(400s)
+  (tab, other) = open_full()
+  long = "word".repeat(5000)
+  write_case(tab, "Long", long)
+  expect tab.is_visible(no_room) and tab.value("Step 1") == long
+  write_case(other, "Return a book", "Return it", covering: "R-6")
+  expect other.address() == "/cases/10"
+  pass_shown_case(other)
+  tab.type("Step 1", "Go")
+  tab.click("Save")
+  expect tab.address() == "/cases/11"
+  pass_shown_case(tab)
+  for is_reloaded in [false, true] {
+    for each_tab in [tab, other] {
+      if is_reloaded { each_tab.reload() }
+      expect tally(each_tab) == ["11", "3", "1", "2"]
+      expect each_tab.texts(css("[aria-label=R-6] .proof")) == ["Proven"]
+      for title in ["Return a book TC-10", "Long TC-11"] {
+        click_each(each_tab, ["Cases", title])
+        expect each_tab.texts(css(".standing, .past-run .pill")) == ["Passed", "Passed"]
+      }
+    }
+  }
+}
+
+test "after an edit that doesn't fit, a tab signs what's saved, and hears of a replacement" {
+  set_time_limit(400s)
+  (tab, other) = open_full()
+  start_release(tab, "2.0", only: [])
+  click_each(tab, ["Requirements", "New requirement"])
+  tab.type("Title", "Long")
+  tab.paste("Detail", "word".repeat(5000))
+  tab.click("Save")
+  expect tab.is_visible(no_room)
+  tab.click("Cancel")
+  click_each(other, ["Shared steps", "Edit Sign in"])
+  other.type("Step 1", "Choose Log in")
+  other.click("Save")
+  sign_off(tab, "Priya", "Ship it")
+  expect tab.texts(css(".proven")) == ["1 of 6 requirements proven"]
+  expect tab.texts(css(".totals li"))[..5]
+    == ["6 passed", "0 to retest", "6 stale", "1 failed", "2 not run"]
+  expect download(tab).reports[0].requirements[0].state == :stale
+  click_each(tab, ["Requirements", "Gather 9 to run"])
+  tab.type("Note", "Slow to load")
+  load_sample(other)
+  wait(1s)
+  expect tab.has_text(css(".ended"), "The library was replaced in another tab")
+  expect tab.has_text(css(".ended"), "Slow to load")
 }
