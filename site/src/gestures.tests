@@ -1,11 +1,18 @@
 // What a person does again and again in the page tests.
 import json
-import test_tabs { BrowserTab, css }
+import test_tabs { BrowserTab, css, open_blank_tab }
 import ./rules/backup { Backup }
 import ./rules/sample
 
 pub fn click_each(tab: BrowserTab, labels: [Str]) {
   for label in labels { tab.click(label) }
+}
+
+pub fn open_storing_nothing(address: Str) -> BrowserTab {
+  tab = open_blank_tab()
+  tab.set_storage_full(true)
+  tab.visit(address)
+  tab
 }
 
 pub fn tick(tab: BrowserTab, number: Int) { tab.click(css("label.step:nth-child({number}) input")) }

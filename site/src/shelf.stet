@@ -32,17 +32,26 @@ pub fn read_again() {
   }
 }
 
+// This tab has a library that it couldn't save, and so hasn't taken in the one that's saved now.
+pub fn is_outdated() -> Bool { @has_failed and text_at(library_key) is not none }
+
 pub fn change<R: Owned>(edit_library: pure fn(edit Library) -> R fails Refusal) -> R fails Refusal {
-  if not make_way() { fail Refusal.no_room }
-  @saved.change((edit it) => edit_library(edit it))
+  if is_outdated() { fail Refusal.outdated }
+  if not make_way() { fail Refusal.crowded_out }
+  var next = copy @library
+  answer = edit_library(edit next)
+  if not save(next) { fail Refusal.no_room }
+  answer
 }
 
 // Returns false, and changes nothing, if the browser won't keep the new library in place of the
 // old.
-pub fn replace_with(next: Library) -> Bool {
-  if not make_way() { return false }
+pub fn replace_with(next: Library) -> Bool { make_way() and save(next) }
 
-  // This is tried outside the slot, which would take the new value even if it couldn't save it.
+// Only a browser that has stored no library may go on with one that it can't save.
+fn save(next: Library) -> Bool {
+  // This is tried outside the slot, which would take the new value even if it couldn't save it, and
+  // would then stop following other tabs.
   if not put(library_key, json.encode(next)) and text_at(library_key) is not none { return false }
   @saved.set(next)
   true

@@ -10,6 +10,8 @@ import ./rules/sample
 
 with test_tabs
 
+const no_room = "That change wasn't made, since this browser has no room for it."
+
 // What each warning gives as its download.
 fn offered(tab: BrowserTab) -> List<Text> {
   List.filled_by(tab.count(css(".unreadable")), at => {
@@ -149,26 +151,29 @@ test "a text that won't fit twice is kept beside a small library, and outlasts o
   expect tab.is_visible("This browser has no room for this file, so nothing was changed.")
   tab.click("Close")
   add_requirement(tab)
-  expect not tab.has_text(css("main"), "wouldn't save your latest changes")
+  expect not tab.is_visible(no_room)
   tab.click("New requirement")
   tab.paste("Title", long)
   tab.click("Save")
-  expect tab.has_text(css("main"), "wouldn't save your latest changes")
+  expect tab.is_visible(no_room)
   after = kept(tab)
   expect after.library.requirements.size == 1 and after.runs.size == 13
   expect offered(tab) == [text]
 }
 
-test "edits that the browser wouldn't save add up, and outlast a discard" {
+test "with no library stored, edits that the browser wouldn't save add up, and outlast a discard" {
   tab = open_tab("/")
-  _ = damage(tab)
-  load_sample(tab)
+  tab.store(:unsent, "library.unread", "damaged")
+  tab.store(:unsent, "library", none)
+  tab.reload()
   tab.set_storage_full(true)
   for _ in 0..2 { add_requirement(tab) }
+  expect tab.has_text(css("main"), "wouldn't save your latest changes")
   click_each(tab, ["Discard it…", "Discard"])
   tab.set_storage_full(false)
   add_requirement(tab)
-  expect kept(tab).library.requirements.size == 9
+  expect not tab.has_text(css("main"), "wouldn't save your latest changes")
+  expect kept(tab).library.requirements.size == 3
 }
 
 test "a repaired text opens as the library in a download, with its results" {
@@ -190,8 +195,6 @@ test "a tab that was open when the text went bad warns, and keeps the library th
   expect kept(tab).library.cases == before.library.cases
   expect warned_of == ["damaged"]
 }
-
-const no_room = "That change wasn't made, since this browser has no room for it."
 
 // Two tabs on a library that leaves about 8,000 characters free.
 fn open_full() -> (BrowserTab, BrowserTab) {

@@ -98,6 +98,7 @@ pub fn sign_off(identity: Str, signature: Signature) -> Text fails Objection {
   // Another tab may have reworded something just now.
   shelf.read_again()
   if is_replaced(identity) { fail Objection.not_current }
+  if shelf.is_outdated() { fail Objection.outdated }
   number = (@reports.first()?.number else 0) + 1
   signed = sign(signature, @library, @variations, @releases, page.uuid(), number)
   ledger.add_report(signed)

@@ -1,7 +1,7 @@
-import test_tabs { BrowserTab, css, open_blank_tab, open_tab, wait }
+import test_tabs { BrowserTab, css, open_tab, wait }
 import ../gestures {
   click_each, damage, kept, pass_case, start_release, open_edited_sample, open_file,
-  pass_open_attempt, tally, tick,
+  open_storing_nothing, pass_open_attempt, tally, tick,
 }
 
 with test_tabs
@@ -55,12 +55,14 @@ test "a saved library that can't be read is reported, and isn't replaced by the 
 }
 
 test "a save that the browser refuses isn't called saved" {
-  tab = open_tab("/groups/3")
+  has_library = each(true, false)
+  tab = if has_library { open_tab("/groups/3") } else { open_storing_nothing("/groups/3") }
   for is_full in [true, false] {
     tab.set_storage_full(is_full)
     tab.type("Step 3", "Press {is_full}")
+    wait(10s)
     tab.click("Save")
-    expect tab.has_text(css("main"), "wouldn't save your latest changes") == is_full
+    expect tab.has_text(css("body"), "has no room for it") == (is_full and has_library)
     expect tab.is_visible("Saved “Check out”.") != is_full
   }
 }
@@ -153,9 +155,7 @@ test "however a replacement goes wrong, no library is left with another's result
 }
 
 test "a browser that keeps nothing can still show a file" {
-  tab = open_blank_tab()
-  tab.set_storage_full(true)
-  tab.visit("/")
+  tab = open_storing_nothing("/")
   open_edited_sample(tab, "Press Place order", "Press Pay now")
   expect tally(tab) == ["12", "0", "1", "1"]
   expect tab.has_text(css("main"), "wouldn't save your latest changes")
@@ -178,9 +178,8 @@ test "a file is refused if no case could ever be added to it" {
 }
 
 test "the browser asks before a tab goes with an edit that it wouldn't save" {
-  tab = open_tab("/")
   is_full = each(true, false)
-  tab.set_storage_full(is_full)
+  tab = if is_full { open_storing_nothing("/") } else { open_tab("/") }
   click_each(tab, ["More for R-1", "Delete"])
   tab.reload()
   expect tab.browser_messages().has("Leave site?") == is_full

@@ -1,5 +1,7 @@
-import test_tabs { BrowserTab, css, open_blank_tab, open_tab, wait }
-import ../gestures { add_requirement, click_each, download, kept, sign_off, start_release }
+import test_tabs { BrowserTab, css, open_tab, wait }
+import ../gestures {
+  add_requirement, click_each, download, kept, open_storing_nothing, sign_off, start_release,
+}
 import ../rules/library { Library }
 
 with test_tabs
@@ -150,9 +152,7 @@ test "whatever change the browser has no room for, its tab goes on showing what'
 
 test "a tab that could store nothing edits by itself, but only until another tab saves a library" {
   set_time_limit(120s)
-  tab = open_blank_tab()
-  tab.set_storage_full(true)
-  tab.visit("/")
+  tab = open_storing_nothing("/")
   for _ in 0..2 { add_requirement(tab) }
   start_release(tab, "2.0")
   tab.set_storage_full(false)

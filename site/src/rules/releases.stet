@@ -24,6 +24,7 @@ pub table Objection | message: Str {
   not_current       | "This is no longer the current release, so nothing was saved."
   no_signer         | "Give your name to sign off."
   no_comment        | "Not everything is proven and passed, so add a comment."
+  outdated          | "Another tab has saved a library, so this one can't be signed off. Download it from Your data, and then reload."
 }
 
 // Why a release can't be taken back.
