@@ -88,9 +88,9 @@ pub fn rename_release(tab: BrowserTab, name: Str) {
 
 pub fn take_back(tab: BrowserTab) { click_each(tab, ["Releases", "Take back…", "Take back"]) }
 
-pub fn add_requirement(tab: BrowserTab) {
+pub fn add_requirement(tab: BrowserTab, title: Str = "Fast") {
   tab.click("New requirement")
-  tab.type("Title", "Fast")
+  tab.type("Title", title)
   tab.click("Save")
 }
 
@@ -114,6 +114,13 @@ pub fn damage(tab: BrowserTab) -> Text {
   tab.store(:unsent, "library", shortened)
   tab.reload()
   shortened
+}
+
+// Mends what `damage` left, and opens it in place of the library in a fresh download.
+pub fn repair(tab: BrowserTab, text: Str) {
+  taken = download(tab)
+  open_file(tab, json.encode(taken).replace(json.encode(taken.library), "{text}}"))
+  tab.click("Replace")
 }
 
 pub fn go_to_run(tab: BrowserTab) { tab.click(css("nav a[href='/run']")) }

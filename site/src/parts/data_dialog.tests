@@ -1,7 +1,7 @@
 import test_tabs { BrowserTab, css, open_tab, wait }
 import ../gestures {
   click_each, damage, kept, pass_case, start_release, open_edited_sample, open_file,
-  open_storing_nothing, pass_open_attempt, tally, tick,
+  open_storing_nothing, pass_open_attempt, repair, tally, tick,
 }
 
 with test_tabs
@@ -212,8 +212,7 @@ test "a download from while the library can't be read opens, with its releases, 
   }
 
   taken = kept(tab)
-  open_file(tab, json.encode(taken).replace(json.encode(taken.library), text + "}"))
-  tab.click("Replace")
+  repair(tab, text)
   expect tally(tab) == if goes_on { ["0", "9", "3", "1", "1"] } else { ["8", "1", "3", "1", "1"] }
   expect kept(tab).releases.map(it => it.name) == taken.releases.map(it => it.name)
 }
