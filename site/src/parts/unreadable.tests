@@ -1,8 +1,8 @@
 import json
-import test_tabs { BrowserTab, css, open_tab }
+import test_tabs { BrowserTab, css, open_tab, wait }
 import ../gestures {
-  add_requirement, click_each, damage, kept, open_file, open_newest_result, repair, shown_wording,
-  start_release, tally, write_case,
+  add_requirement, click_each, damage, go_to_run, kept, open_file, open_newest_result, pass_case,
+  repair, shown_wording, start_release, tally, tick, write_case,
 }
 import ../rules/backup { Backup }
 
@@ -66,4 +66,69 @@ test "an untick from before the library was damaged outlasts its repair" {
   start_release(tab, "2.0", only: [3])
   repair(tab, damage(tab))
   expect tally(tab) == ["7", "2", "3", "1", "1"] and ticked(tab) == ["Ticked to retest: R-3."]
+}
+
+// Adds R-7 and TC-9, and TC-3.4 if there's a TC-3. Each library that does so gives out those ids.
+fn add_twins(tab: BrowserTab, has_sample: Bool) {
+  tab.click("Requirements")
+  add_requirement(tab)
+  write_case(tab, "Twin", "Look", covering: "R-7")
+  if has_sample {
+    tab.visit("/cases/3/edit")
+    click_each(tab, ["Add a variation", "Save"])
+  }
+}
+
+type Meanwhile = stand_in | second_stand_in | reopened_stand_in | earlier_backup
+
+test "wherever work was done meanwhile, a repair leaves each status and tick as it was" {
+  set_time_limit(400s)
+  tab = open_tab("/")
+  start_release(tab, "2.0", only: [3])
+  backup = kept(tab)
+  add_twins(tab, has_sample: true)
+  before = (tally(tab), ticked(tab))
+  text = damage(tab)
+  meanwhile = Meanwhile.all[each(0..4)]
+  if meanwhile == :earlier_backup { reopen(tab, backup) }
+  add_twins(tab, has_sample: meanwhile == :earlier_backup)
+  pass_case(tab, 9)
+  if meanwhile == :earlier_backup { pass_case(tab, 3) }
+  click_each(tab, ["Releases", "Edit", css(".ticks label:last-child input"), "Save"])
+  if meanwhile == :second_stand_in { _ = damage(tab) }
+  if meanwhile == :reopened_stand_in { reopen(tab, kept(tab)) }
+  count = kept(tab).runs.size
+  repair(tab, text)
+  expect (tally(tab), ticked(tab)) == before and kept(tab).runs.size == count
+}
+
+test "a sheet from one stand-in gives no result to the next one's case" {
+  set_time_limit(120s)
+  tab = open_tab("/")
+  _ = damage(tab)
+  write_case(tab, "Gift card", "Pay with a gift card")
+  tab.click("Run this case")
+  tick(tab, 1)
+  _ = damage(tab)
+  write_case(tab, "Wish list", "Add to a wish list")
+  go_to_run(tab)
+  expect not tab.is_visible("Pass")
+  expect tab.texts(css(".ended p"))
+    == ["The saved library couldn't be read, so the run of “Gift card” wasn't recorded."]
+}
+
+test "two tabs that can't store their libraries don't share a result between their new cases" {
+  set_time_limit(120s)
+  (tab, other) = (open_tab("/"), open_tab("/"))
+  tab.store(:unsent, "library", none)
+  tab.set_storage_full(true)
+  for each_tab in [tab, other] {
+    each_tab.reload()
+    write_case(each_tab, "New", "Look")
+  }
+
+  tab.set_storage_full(false)
+  fail_shown_case(tab, "")
+  wait(1s)
+  expect tally(tab) == ["0", "0", "1", "0"] and tally(other) == ["0", "0", "0", "1"]
 }
