@@ -5,7 +5,7 @@ import widgets/toasts
 import ./ledger
 import ./rules/backup { Backup }
 import ./rules/ids { ReleaseId, RequirementId }
-import ./rules/library { Library, Refusal }
+import ./rules/library { Library, Refusal, stand_in_prefix }
 import ./rules/releases as release_rules {
   Objection, Obstacle, Release, current_of, keeping_named, listed, newest_first, releases_of,
   with_stand_ins,
@@ -28,7 +28,8 @@ pub live reports = reports_of(@library, ledger.reports)
 live tested_releases = @runs.filter_map(run => run.release)
 live signed_releases = @reports.map(report => report.release)
 live named_releases = @tested_releases + @signed_releases
-live own_releases = keeping_named(releases_of(@library, ledger.releases), @named_releases)
+live found_releases = releases_of(@library, ledger.releases).map(it => it.settled_in(@library))
+live own_releases = keeping_named(@found_releases, @named_releases)
 
 // This includes those that were taken back.
 pub live all_releases = with_stand_ins(@own_releases, @named_releases, @library)
@@ -44,7 +45,10 @@ pub live statuses = Status.all.filter(status => status != :retest or @current_re
 pub fn standing_of(run: Run) -> Standing { run.standing(@library, @latest, @current_release) }
 
 // Whatever holds on to an id has to ask this, since the id means something else in another library.
-pub fn is_replaced(identity: Str) -> Bool { identity != @library.identity }
+// A stand-in that gains its identity is still the same one.
+pub fn is_replaced(identity: Str) -> Bool {
+  if identity.is_empty() { not @library.is_stand_in() } else { identity != @library.identity }
+}
 
 pub fn find_run(id: Str) -> Run? {
   run = try ledger.find(id)
@@ -71,12 +75,14 @@ pub fn record(attempt: Attempt, outcome: Outcome, tester: Str) {
 }
 
 pub fn start_release(name: Str, unticked: [RequirementId]) fails Objection {
-  ledger.save_release(release_rules.start(@all_releases, @library, name, unticked, Clock.now()))
+  started = release_rules.start(@all_releases, @library, name, unticked, Clock.now())
+  ledger.save_release(started.with_origins_from(@library))
   offer_undo.stop()
 }
 
 pub fn change_release(id: ReleaseId, name: Str, unticked: [RequirementId]) fails Objection {
-  ledger.save_release(release_rules.change(@releases, id, name, unticked))
+  changed = release_rules.change(@releases, id, name, unticked)
+  ledger.save_release(changed.with_origins_from(@library))
   offer_undo.stop()
 }
 
@@ -113,10 +119,15 @@ pub fn change<R: Owned>(edit_library: pure fn(edit Library) -> R fails Refusal) 
 
   // Any earlier release may be current again, once those after it are taken back.
   unticked = @releases.flat_map(release => release.unticked)
+  stand_in = "{stand_in_prefix}{page.uuid()}"
   shelf.change((edit it) => {
+    if it == Library() { it = Library().with_identity(stand_in) }
     it.reserve(recorded)
     it.reserve_requirements(unticked)
-    edit_library(edit it)
+    before = copy it
+    answer = edit_library(edit it)
+    it.note_origins(before)
+    answer
   })
 }
 
@@ -154,7 +165,7 @@ action offer_undo(notice: Text, before: Library, after: Library) {
 // Returns false, and changes nothing, if the browser won't keep the new library in place of the
 // old.
 pub fn replace_everything(backup: Backup) -> Bool {
-  contents = backup.with_identity(page.uuid())
+  contents = backup.settled().with_identity(page.uuid())
   if not shelf.replace_with(contents.library) { return false }
   offer_undo.stop()
   ledger.erase_all()

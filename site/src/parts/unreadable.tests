@@ -112,7 +112,7 @@ test "a sheet from one stand-in gives no result to the next one's case" {
   _ = damage(tab)
   write_case(tab, "Wish list", "Add to a wish list")
   go_to_run(tab)
-  expect not tab.is_visible("Pass")
+  expect shown_wording(tab) == ["Add to a wish list"]
   expect tab.texts(css(".ended p"))
     == ["The saved library couldn't be read, so the run of “Gift card” wasn't recorded."]
 }

@@ -71,8 +71,7 @@ pub fn Desk.ended_in(self, library: Library) -> List<EndedRun> {
     result == @ended
   }
 
-  // The empty library that stands in for a lost one has no identity.
-  cause = if library.identity.is_empty() { Cause.lost } else { Cause.replaced }
+  cause = if library.is_stand_in() { Cause.lost } else { Cause.replaced }
   var sheets = @set_aside.values().filter(aside => not aside.note.is_blank())
   if @open is some(open) { sheets.insert(0, open) }
   @ended

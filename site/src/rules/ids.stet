@@ -1,6 +1,6 @@
 // An id is never given out twice, so a result can't come to belong to another variation. The claims
-// that say so are on Library, `Library.undone_to`, `Library.reserve`, `Attempt.finish` and
-// `belonging_to`.
+// that say so are on Library, `Library.undone_to`, `Library.reserve`, `Attempt.finish`,
+// `belonging_to` and `Backup.settled`.
 import json { Json }
 
 pub type RequirementId = distinct Int

@@ -17,6 +17,21 @@ pub table Refusal | message: Str {
   crowded_out     | "That change wasn't made, since this browser has no room for it beside the library that can't be read."
 }
 
+// Two libraries can give out the same id, as a lost one and its stand-in do, and a repair puts
+// their results in one file. So each variation and requirement has an origin, which is the identity
+// of the library that gave out its id. Results and unticks record it, and opening a file doesn't
+// change it.
+data Origins {
+  // The origin of all that isn't listed. It's blank while that's the library itself.
+  first: Text = "",
+  variations: Map<VariationId, Text> = Map(),
+  requirements: Map<RequirementId, Text> = Map(),
+}
+
+Origins is Json
+
+pub const stand_in_prefix = "stand-in-"
+
 pub type Library {
   // Every library counts its ids from 1, so this tells it from one that it has replaced.
   pub readonly identity: Text = "",
@@ -25,7 +40,8 @@ pub type Library {
   pub readonly cases: Map<CaseId, Case> = Map(),
   next_requirement: Int = 1,
   next_group: Int = 1,
-  next_case: Int = 1,
+  pub readonly next_case: Int = 1,
+  origins: Origins = Origins {},
 }
   // No case is ever left pointing at a group that has gone.
   // allow(slow-guard): it looks at each part of each case just once.
@@ -34,6 +50,7 @@ pub type Library {
   claim every id, _ in @groups { Int(id) < @next_group }
   claim every id, _ in @cases { Int(id) < @next_case }
   claim every method { @identity == old @identity }
+  claim every method except [note_origins] { identical(@origins, old @origins) }
   // No edit frees a variation's id, or gives a new variation one that was given out before.
   claim every method {
     every id: VariationId {
@@ -45,12 +62,61 @@ pub Library is Json
 
 pub fn Library.new() -> Library { Library {} }
 
-pub fn Library.with_identity(self, identity: Str) -> Library { Library { ..self, identity } }
+pub fn Library.with_identity(self, identity: Str) -> Library {
+  claim if @identity != "" {
+    (every id: VariationId { result.variation_origin(id) == @variation_origin(id) })
+      and every id: RequirementId { result.requirement_origin(id) == @requirement_origin(id) }
+  }
 
-// Whether something that's saved apart, under this identity, is the library's own. A library has no
-// identity if the saved one was lost. It then takes all, so that they aren't lost with it.
+  Library { ..self, identity, origins: Origins { ..@origins, first: @first_origin() } }
+}
+
+// It stands in for a saved library that was lost, and has no identity until it's first edited.
+pub fn Library.is_stand_in(self) -> Bool {
+  @identity.is_empty() or @identity.starts_with(stand_in_prefix)
+}
+
+// Whether something that's saved apart, under this identity, is the library's own. A stand-in takes
+// all, so that they aren't lost with their library.
 pub fn Library.owns(self, identity: Str) -> Bool {
-  identity == @identity or identity.is_empty() or @identity.is_empty()
+  identity == @identity or identity.is_empty() or @is_stand_in()
+}
+
+fn Library.first_origin(self) -> Text {
+  if @origins.first.is_empty() { @identity } else { @origins.first }
+}
+
+pub fn Library.variation_origin(self, id: VariationId) -> Text {
+  @origins.variations.get(id) else @first_origin()
+}
+
+pub fn Library.requirement_origin(self, id: RequirementId) -> Text {
+  @origins.requirements.get(id) else @first_origin()
+}
+
+// Makes this library the origin of whatever an edit has added since `before`.
+pub fn Library.note_origins(edit self, before: Library) {
+  claim identical(self, Library { ..old self, origins: @origins })
+
+  if @origins.first.is_empty() { return }
+  for id, _ in @requirements {
+    if not before.requirements.has(id) { @origins.requirements[id] = @identity }
+  }
+
+  for case_id, case in @cases {
+    for row, _ in case.rows {
+      id = VariationId { case: case_id, row }
+      if not before.has(id) { @origins.variations[id] = @identity }
+    }
+  }
+}
+
+// All that it holds is the same, wherever that came from.
+pub fn Library.has_contents_of(self, other: Library) -> Bool {
+  @requirements == other.requirements
+    and @groups == other.groups
+    and @cases == other.cases
+    and @next_ids() == other.next_ids()
 }
 
 pub fn Library.next_ids(self) -> List<Int> {
@@ -309,7 +375,7 @@ pub fn Library.reserve_requirements(edit self, ids: [RequirementId]) {
 
 // The library as it was `before` an edit, but with the ids that the edit gave out still taken.
 pub fn Library.undone_to(self, before: Library) -> Library {
-  claim result.identity == @identity
+  claim result.identity == @identity and identical(result.origins, @origins)
   claim result.requirements == before.requirements and result.groups == before.groups
   claim result.keeps_cases(before, but: none)
   claim every variation: VariationId { result.wording(variation) == before.wording(variation) }
@@ -328,6 +394,7 @@ pub fn Library.undone_to(self, before: Library) -> Library {
     next_requirement: max(@next_requirement, before.next_requirement),
     next_group: max(@next_group, before.next_group),
     next_case: max(@next_case, before.next_case),
+    origins: @origins,
   }
 }
 

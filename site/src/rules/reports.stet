@@ -183,7 +183,7 @@ pub fn Report.with_identity(self, identity: Str) -> Report {
 // The library's own reports, newest first.
 pub fn reports_of(library: Library, saved: [Report]) -> List<Report> {
   claim every report in saved {
-    if report.library_identity == library.identity or library.identity == "" { result.has(report) }
+    if report.library_identity == library.identity or library.is_stand_in() { result.has(report) }
   }
 
   saved

@@ -140,6 +140,7 @@ pub fn Attempt.finish(
 
   claim if result is some(run) {
     run.library_identity == library.identity
+      and run.origin == library.variation_origin(@variation)
       and run.release == if was_taken_back(@release, all_releases) { none } else { @release }
   }
 
@@ -190,6 +191,7 @@ pub fn Attempt.finish(
     library_identity: @library_identity,
     release: if was_taken_back(@release, all_releases) { none } else { @release },
     variation: @variation,
+    origin: library.variation_origin(@variation),
     title: @title,
     label: @label,
     steps: @steps,

@@ -49,7 +49,7 @@ view Requirements() at "/" in Frame {
   if not store.variations.is_empty() {
     <div class="stack summary"><StatusBar variations={store.variations}/></div>
   }
-  if store.library == sample_library.with_identity(store.library.identity) {
+  if store.library.has_contents_of(sample_library) {
     <p class="welcome">
       "This is a sample, for a bookshop. " <a href="/groups/1">"Reword its “Sign in” steps"</a>
       " to see which passes stop counting, or start your own from Your data."
