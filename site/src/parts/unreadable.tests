@@ -1,8 +1,8 @@
 import json
 import test_tabs { BrowserTab, css, open_tab, wait }
 import ../gestures {
-  add_requirement, click_each, damage, go_to_run, kept, open_file, open_newest_result, pass_case,
-  repair, shown_wording, start_release, tally, tick, write_case,
+  add_requirement, click_each, damage, download, go_to_run, kept, open_file, open_newest_result,
+  pass_case, repair, shown_wording, sign_off, start_release, tally, tick, write_case,
 }
 import ../rules/backup { Backup }
 
@@ -131,4 +131,43 @@ test "two tabs that can't store their libraries don't share a result between the
   fail_shown_case(tab, "")
   wait(1s)
   expect tally(tab) == ["0", "0", "1", "0"] and tally(other) == ["0", "0", "0", "1"]
+}
+
+const in_stand_in = "The saved library can't be read, so this can't be signed off. Replace everything, or discard its text, first."
+const incomplete = "What's shown is incomplete, so it can't be signed off."
+
+fn expect_no_signing(tab: BrowserTab, reason: Str) {
+  before = download(tab).reports
+  sign_off(tab, "Priya", "Ship it")
+  expect tab.is_visible(reason) and tab.value("Comment") == "Ship it"
+  tab.click("Cancel")
+  expect kept(tab).reports == before
+}
+
+test "a stand-in can't be signed off, but the library that's repaired can" {
+  set_time_limit(120s)
+  tab = open_tab("/")
+  start_release(tab, "2.0")
+  text = damage(tab)
+  expect_no_signing(tab, in_stand_in)
+  tab.click("Requirements")
+  add_requirement(tab)
+  tab.reload()
+  expect_no_signing(tab, in_stand_in)
+  repair(tab, text)
+  sign_off(tab, "Priya", "Ship it")
+  expect tab.texts(css(".proven")) == ["0 of 6 requirements proven"]
+  expect tab.texts(css(".totals li"))[1] == "9 to retest"
+  expect kept(tab).reports.size == 1 and tab.count(css(".unreadable")) == 1
+}
+
+test "a failure that can't be read stops a signing" {
+  set_time_limit(120s)
+  tab = open_tab("/")
+  start_release(tab, "2.0", only: [])
+  tab.visit("/cases/2")
+  fail_shown_case(tab, "")
+  tab.store_file("runs/{kept(tab).runs[13].id}", "damaged")
+  tab.reload()
+  expect_no_signing(tab, incomplete)
 }
