@@ -171,3 +171,36 @@ test "a failure that can't be read stops a signing" {
   tab.reload()
   expect_no_signing(tab, incomplete)
 }
+
+type Loss = a_result | a_release | a_report | the_library | the_library_twice
+
+test "whatever can't be read, signing waits until that's been dealt with" {
+  set_time_limit(300s)
+  tab = open_tab("/")
+  start_release(tab, "2.0")
+  start_release(tab, "2.1")
+  sign_off(tab, "Priya", "The first")
+  whole = kept(tab)
+  loss = Loss.all[each(0..5)]
+  match loss {
+    :a_result => tab.store_file("runs/sample-8", "damaged")
+    :a_release => {
+      tab.store_file("releases/{whole.library.identity}.{Int(whole.releases[1].id)}", "damaged")
+    }
+    :a_report => tab.store_file("reports/{whole.reports[0].id}", "damaged")
+    :the_library => _ = damage(tab)
+    :the_library_twice => {
+      _ = damage(tab)
+      write_case(tab, "Gift card", "Pay with a gift card")
+      _ = damage(tab)
+      click_each(tab, [css(".unreadable:nth-child(2) button", text: "Discard it…"), "Discard"])
+    }
+  }
+
+  tab.reload()
+  is_stand_in = loss is :the_library | :the_library_twice
+  expect_no_signing(tab, if is_stand_in { in_stand_in } else { incomplete })
+  if is_stand_in { click_each(tab, ["Discard it…", "Discard"]) } else { reopen(tab, whole) }
+  sign_off(tab, "Priya", "The second")
+  expect kept(tab).reports.map(report => report.comment) == ["The second", "The first"]
+}
