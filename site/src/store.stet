@@ -99,12 +99,19 @@ pub fn take_back_release(identity: Str, asked: Release) fails Obstacle {
   offer_undo.stop()
 }
 
-// Returns the report's id. `identity` is that of the library that the signer was looking at.
-pub fn sign_off(identity: Str, signature: Signature) -> Text fails Objection {
+// Fails unless this tab has all of the newest library, and it's the one that the signer looked at.
+pub fn check_signable(identity: Str) fails Objection {
   // Another tab may have reworded something just now.
   shelf.read_again()
+  if @library.is_stand_in() and not shelf.unreadable.is_empty() { fail Objection.stand_in }
   if is_replaced(identity) { fail Objection.not_current }
   if shelf.is_outdated() { fail Objection.outdated }
+  if @is_damaged { fail Objection.incomplete }
+}
+
+// Returns the report's id. `identity` is that of the library that the signer was looking at.
+pub fn sign_off(identity: Str, signature: Signature) -> Text fails Objection {
+  check_signable(identity)
   number = (@reports.first()?.number else 0) + 1
   signed = sign(signature, @library, @variations, @releases, page.uuid(), number)
   ledger.add_report(signed)
