@@ -1,7 +1,8 @@
 import json
 import test_tabs { BrowserTab, css, open_tab }
 import ./gestures {
-  click_each, kept, pass_open_attempt, rename_release, sign_off, start_release, take_back,
+  click_each, kept, open_edited_sample, pass_open_attempt, rename_release, sign_off, start_release,
+  take_back, tally,
 }
 
 with test_tabs
@@ -87,4 +88,23 @@ test "a result that was saved before results named their library is still shown"
   earliest = Run { ..kept_runs(tab)[0], library_identity: "" }
   tab.store_file("runs/sample-1", json.encode(earliest).replace(`"library_identity":"",`, ""))
   expect kept_runs(tab)[0] == earliest
+}
+
+const half_opened = "Part of the file that was last opened wasn't kept, so what's shown is incomplete. Open the file again from Your data."
+
+// slow/large.mjs does this by closing a real tab, and by filling the disk.
+test "a file whose results never reached the disk leaves a warning, until it's opened again" {
+  set_time_limit(120s)
+  tab = open_tab("/")
+  before = kept_runs(tab)
+  open_edited_sample(tab, "Press Place order", "Press Pay now")
+  for run in before { tab.store_file("runs/{run.id}", json.encode(run)) }
+  for address in ["/", "/cases/2/edit", "/groups", "/run", "/results", "/releases", "/nowhere"] {
+    tab.visit(address)
+    expect tab.texts(css("main > [role=alert]")) == [half_opened]
+  }
+
+  open_edited_sample(tab, "Press Place order", "Press Pay now")
+  tab.reload()
+  expect tab.count(css("main > [role=alert]")) == 0 and tally(tab) == ["12", "0", "1", "1"]
 }
