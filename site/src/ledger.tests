@@ -1,8 +1,8 @@
 import json
-import test_tabs { BrowserTab, css, open_tab }
+import test_tabs { BrowserTab, css, open_tab, wait }
 import ./gestures {
-  click_each, kept, open_edited_sample, pass_open_attempt, rename_release, sign_off, start_release,
-  take_back, tally,
+  add_requirement, click_each, damage, kept, open_edited_sample, open_file, pass_case,
+  pass_open_attempt, rename_release, sign_off, start_release, take_back, tally,
 }
 
 with test_tabs
@@ -107,4 +107,47 @@ test "a file whose results never reached the disk leaves a warning, until it's o
   open_edited_sample(tab, "Press Place order", "Press Pay now")
   tab.reload()
   expect tab.count(css("main > [role=alert]")) == 0 and tally(tab) == ["12", "0", "1", "1"]
+}
+
+// The keys that each part of a file is saved under, once it's been opened.
+fn keys_of(opened: Backup) -> List<List<Text>> {
+  results = opened.runs.map(run => "runs/{run.id}")
+  [
+    results,
+    results[..1],
+    results[results.size - 1..],
+    opened.releases.map(it => "releases/{it.library_identity}.{Int(it.id)}"),
+    opened.reports.map(it => "reports/{it.id}"),
+  ]
+}
+
+test "whichever part of a file is lost, every tab warns until everything is replaced" {
+  set_time_limit(400s)
+  (tab, other) = (open_tab("/"), open_tab("/"))
+  start_release(tab, "2.0")
+  sign_off(tab, "Priya", "Ship it")
+  open_file(tab, json.encode(kept(tab)))
+  tab.click("Replace")
+  parts = keys_of(kept(tab))
+  expect [tab, other].all(it => not it.is_visible(half_opened))
+  for key in parts[each(0..5)] { tab.store_file(key, none) }
+
+  // New results, releases and reports are no substitute, and nor is a replacement that's refused.
+  tab.reload()
+  start_release(tab, "2.1")
+  pass_case(tab, 2)
+  sign_off(tab, "Priya", "Ship it")
+  expect tab.is_visible("What's shown is incomplete, so it can't be signed off.")
+  click_each(tab, ["Cancel", "Requirements"])
+  add_requirement(tab)
+  tab.set_storage_full(true)
+  click_each(tab, ["Your data", "Start empty", "Replace", "Close"])
+  tab.set_storage_full(false)
+  _ = damage(tab)
+  click_each(tab, ["Discard it…", "Discard"])
+  other.reload()
+  expect [tab, other].all(it => it.is_visible(half_opened))
+  click_each(tab, ["Your data", "Load the sample", "Replace"])
+  wait(1s)
+  expect [tab, other].all(it => it.count(css("main > [role=alert]")) == 0)
 }
