@@ -31,6 +31,20 @@ pub live is_damaged = @saved.is_unavailable
 pub live has_unsaved_report = @saved_reports.has_failed
 pub live has_failed = @saved.has_failed or @saved_releases.has_failed or @has_unsaved_report
 
+// Whether this tab has yet to save some of what it last loaded.
+var is_saving_load = false
+
+pub live has_failed_load = @is_saving_load and @has_failed
+
+task note_saved_load {
+  run while @is_saving_load
+    and @saved.is_saved
+    and @saved_releases.is_saved
+    and @saved_reports.is_saved
+
+  @is_saving_load = false
+}
+
 pub fn find(id: Str) -> Run? {
   claim never uses Storage.set_file
 
@@ -51,6 +65,7 @@ pub fn load(contents: Backup) {
   for release in contents.releases { save_release(release) }
   for run in contents.runs { save_new(run) }
   for report in contents.reports { save_new_report(report) }
+  @is_saving_load = true
 }
 
 pub fn erase_all() {

@@ -4,8 +4,10 @@ import json
 import page
 import storage
 import ./rules/library { Library, Refusal }
+import ./rules/manifest { Manifest }
 
 const library_key = "library"
+const manifest_key = "manifest"
 
 // Each text that's moved aside has its own key, which starts with this. Left to itself, the slot
 // would copy one to this very key, over the one before, and only if there were room for it twice.
@@ -13,11 +15,13 @@ const aside_prefix = "library.unread"
 
 // While its text can't be read, this has the last library that the tab read, or else an empty one.
 live saved = storage.slot(library_key, Library(), area: :unsent)
+live saved_manifest = storage.slot(manifest_key, Manifest(), area: :unsent)
 live other_tabs = storage.watch(library_key, on.outside_change: read_again())
 
 pub var unreadable: List<Text> = []
 
 pub live library = @saved.value
+pub live manifest = @saved_manifest.value
 pub live is_empty = @saved.found is none and not @saved.is_unreadable
 pub live has_failed = @saved.has_failed
 
@@ -26,6 +30,7 @@ task open { read_again() }
 // Takes in what's saved now, even if word of another tab's save hasn't come.
 pub fn read_again() {
   @saved.read_again()
+  @saved_manifest.read_again()
   @unreadable = []
   for text in unreadable_keys().filter_map(key => text_at(key)) {
     if not @unreadable.has(text) { @unreadable.push(text) }
@@ -40,19 +45,29 @@ pub fn change<R: Owned>(edit_library: pure fn(edit Library) -> R fails Refusal) 
   if not make_way() { fail Refusal.crowded_out }
   var next = copy @library
   answer = edit_library(edit next)
-  if not save(next) { fail Refusal.no_room }
+  if not save(next, none) { fail Refusal.no_room }
   answer
 }
 
 // Returns false, and changes nothing, if the browser won't keep the new library in place of the
 // old.
-pub fn replace_with(next: Library) -> Bool { make_way() and save(next) }
+pub fn replace_with(next: Library, its_manifest: Manifest) -> Bool {
+  make_way() and save(next, its_manifest)
+}
 
 // Only a browser that has stored no library may go on with one that it can't save.
-fn save(next: Library) -> Bool {
+fn save(next: Library, its_manifest: Manifest?) -> Bool {
   // This is tried outside the slot, which would take the new value even if it couldn't save it, and
   // would then stop following other tabs.
-  if not put(library_key, json.encode(next)) and text_at(library_key) is not none { return false }
+  was = text_at(library_key)
+  is_saved = put(library_key, json.encode(next))
+    and (its_manifest is not some(it) or put(manifest_key, json.encode(it)))
+  if not is_saved and was is not none {
+    _ = put(library_key, was)
+    return false
+  }
+
+  @saved_manifest.read_again()
   @saved.set(next)
   true
 }

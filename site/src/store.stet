@@ -6,6 +6,7 @@ import ./ledger
 import ./rules/backup { Backup }
 import ./rules/ids { ReleaseId, RequirementId }
 import ./rules/library { Library, Refusal, stand_in_prefix }
+import ./rules/manifest { Manifest }
 import ./rules/releases as release_rules {
   Objection, Obstacle, Release, current_of, keeping_named, listed, newest_first, releases_of,
   with_stand_ins,
@@ -39,6 +40,13 @@ pub live current_release = current_of(@releases)
 pub live variations = survey(@library, @runs, @current_release)
 live latest = latest_runs(@runs)
 
+// This goes by what has arrived, so that it's also true while another tab is still saving a file.
+pub live is_half_opened = not @is_loading
+  and shelf.manifest.identity != ""
+  and @library.owns(shelf.manifest.identity)
+  and (ledger.has_failed_load
+    or not shelf.manifest.is_met_by(ledger.runs, ledger.releases, ledger.reports))
+
 // Retest isn't counted or offered until there's a release.
 pub live statuses = Status.all.filter(status => status != :retest or @current_release is not none)
 
@@ -60,7 +68,7 @@ task open {
 
   if shelf.is_empty and ledger.is_empty {
     contents = sample.bookshop(Clock.now()).with_identity(page.uuid())
-    if shelf.replace_with(contents.library) { ledger.load(contents) }
+    if shelf.replace_with(contents.library, Manifest()) { ledger.load(contents) }
   }
 
   @is_loading = false
@@ -106,7 +114,7 @@ pub fn check_signable(identity: Str) fails Objection {
   if @library.is_stand_in() and not shelf.unreadable.is_empty() { fail Objection.stand_in }
   if is_replaced(identity) { fail Objection.not_current }
   if shelf.is_outdated() { fail Objection.outdated }
-  if @is_damaged { fail Objection.incomplete }
+  if @is_damaged or @is_half_opened { fail Objection.incomplete }
 }
 
 // Returns the report's id. `identity` is that of the library that the signer was looking at.
@@ -173,7 +181,7 @@ action offer_undo(notice: Text, before: Library, after: Library) {
 // old.
 pub fn replace_everything(backup: Backup) -> Bool {
   contents = backup.settled().with_identity(page.uuid())
-  if not shelf.replace_with(contents.library) { return false }
+  if not shelf.replace_with(contents.library, Manifest.of(contents)) { return false }
   offer_undo.stop()
   ledger.erase_all()
   ledger.load(contents)

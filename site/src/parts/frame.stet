@@ -41,6 +41,11 @@ pub view Frame(children: view()) {
           "Some of what's saved in this browser can't be read, so what's shown is incomplete. You can open a backup from Your data."
         </p>
       }
+      if store.is_half_opened {
+        <p class="alert danger" role="alert">
+          "Part of the file that was last opened wasn't kept, so what's shown is incomplete. Open the file again from Your data."
+        </p>
+      }
       if store.is_unsaved {
         <p class="alert danger" role="alert">
           "This browser wouldn't save your latest changes. Download them from Your data before you close the tab."
