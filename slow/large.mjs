@@ -3,7 +3,7 @@
 import assert from "node:assert/strict"
 import { test } from "node:test"
 import { setTimeout as sleep } from "node:timers/promises"
-import { withBrowser } from "./chromium.mjs"
+import { withBrowser } from "../test/support/chromium.mjs"
 
 const site = process.env.SITE ?? "site/tmp/site"
 const upTo = count => Array.from({ length: count }, (_, at) => at + 1)
@@ -77,3 +77,30 @@ for (const fault of ["closed tab", "full disk"]) {
       await other.until(`!document.body.innerText.includes("${warning}")`)
     }))
 }
+
+const saved = async tab => JSON.parse(await tab.evaluate(
+  `Object.entries(localStorage).find(([key]) => key.endsWith("/library"))[1]`,
+))
+
+for (const waits of [false, true]) test("a double click on Save saves once", () =>
+  withBrowser(site, async openTab => {
+    const first = await openTab("/")
+    await openLarge(first)
+    await finishSaving(first)
+    await first.close()
+
+    const tab = await openTab("/cases/new")
+    await tab.type("Title", "Look around")
+    await tab.type("Step 1", "Look")
+    await tab.doubleClick("Save", waits)
+    await tab.shows("Run this case")
+    assert.equal((await saved(tab)).cases.length, 1001)
+
+    await tab.visit("/cases/1/edit")
+    await tab.type("Step 1", "Do something else")
+    await tab.doubleClick("Save", waits)
+    await tab.shows("Reworded since its last run")
+    await tab.click("Undo")
+    await tab.click("Requirements")
+    await tab.shows("3000 passed")
+  }))

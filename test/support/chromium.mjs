@@ -59,7 +59,7 @@ export async function withBrowser(site, work) {
   try {
     await work(openTab, setRoom)
   } finally {
-    chromium.kill()
+    send("Browser.close")
     await once(chromium, "exit")
     server.close()
     rmSync(folder, { recursive: true, force: true, maxRetries: 10 })
@@ -107,6 +107,21 @@ class Tab {
   }
 
   async click(label) { await this.press(await this.find(label), 1) }
+
+  // As with a real mouse, the second click doesn't wait for the page to deal with the first.
+  async doubleClick(label, waits) {
+    const point = await this.find(label)
+    const first = this.press(point, 1)
+    if (waits) await first
+    await sleep(100)
+    await Promise.all([first, this.press(point, 2)])
+  }
+
+  async type(label, text) {
+    await this.click(label)
+    await this.evaluate("document.activeElement.select()")
+    await this.send("Input.insertText", { text })
+  }
 
   async openFile(contents) {
     const path = join(this.folder, "library.json")
