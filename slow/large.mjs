@@ -42,9 +42,6 @@ async function openLarge(tab) {
   await tab.shows("3000 passed")
 }
 
-// The page asks before it's closed for as long as anything is unsaved.
-const finishSaving = tab => tab.until(`dispatchEvent(new Event("beforeunload", { cancelable: true }))`)
-
 // How many results a new tab has, and whether it warns.
 async function found(openTab) {
   const tab = await openTab("/results")
@@ -59,7 +56,7 @@ for (const fault of ["closed tab", "full disk"]) {
     withBrowser(site, async (openTab, setRoom) => {
       if (fault == "full disk") await setRoom(4_000_000)
       const other = await openTab("/")
-      await finishSaving(other)
+      await other.finishSaving()
       const tab = await openTab("/")
       await openLarge(tab)
       if (fault == "full disk") for (const each of [tab, other]) await each.shows(warning)
@@ -72,7 +69,7 @@ for (const fault of ["closed tab", "full disk"]) {
       await setRoom(undefined)
       const again = await openTab("/")
       await openLarge(again)
-      await finishSaving(again)
+      await again.finishSaving()
       assert.deepEqual(await found(openTab), { results: 18_000, warns: false })
       await other.until(`!document.body.innerText.includes("${warning}")`)
     }))
@@ -86,7 +83,7 @@ for (const waits of [false, true]) test("a double click on Save saves once", () 
   withBrowser(site, async openTab => {
     const first = await openTab("/")
     await openLarge(first)
-    await finishSaving(first)
+    await first.finishSaving()
     await first.close()
 
     const tab = await openTab("/cases/new")

@@ -93,7 +93,7 @@ class Tab {
   // The middle of the control with this label, once it shows.
   find(label) {
     return this.until(`{
-      const control = [...document.querySelectorAll("a, button, input, textarea")].findLast(it =>
+      const control = [...document.querySelectorAll("a, button, input, textarea, [role=menuitem]")].findLast(it =>
         it.checkVisibility() && (it.ariaLabel ?? it.labels?.[0]?.innerText ?? it.innerText).trim() == ${JSON.stringify(label)})
       control?.scrollIntoView({ block: "center", behavior: "instant" })
       const box = control?.getBoundingClientRect()
@@ -116,6 +116,18 @@ class Tab {
     await sleep(100)
     await Promise.all([first, this.press(point, 2)])
   }
+
+  // The worst that a busy page can get: it has no chance to draw between the clicks.
+  async clickAtOnce(label, count) {
+    const { x, y } = await this.find(label)
+    await this.evaluate(`{
+      const button = document.elementFromPoint(${x}, ${y}).closest("button")
+      for (let done = 0; done < ${count}; done++) button.click()
+    }`)
+  }
+
+  // The page asks before it's closed for as long as anything is unsaved.
+  finishSaving() { return this.until(`dispatchEvent(new Event("beforeunload", { cancelable: true }))`) }
 
   async type(label, text) {
     await this.click(label)
