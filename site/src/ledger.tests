@@ -92,7 +92,7 @@ test "a result that was saved before results named their library is still shown"
 
 const half_opened = "Part of the file that was last opened wasn't kept, so what's shown is incomplete. Open the file again from Your data."
 
-// slow/large.mjs does this by closing a real tab, and by filling the disk.
+// test/large.mjs does this by closing a real tab, and by filling the disk.
 test "a file whose results never reached the disk leaves a warning, until it's opened again" {
   set_time_limit(120s)
   tab = open_tab("/")

@@ -158,7 +158,13 @@ pub fn change_with_undo(notice: Str, edit_library: pure fn(edit Library) fails R
   if not shelf.has_failed { offer_undo(notice, before, @library) }
 }
 
-pub fn report(refusal: Refusal) { toasts.show(refusal.message, kind: :error) }
+// The wait lets the second half of a double click go by.
+pub action report(refusal: Refusal) {
+  skip if running
+
+  toasts.show(refusal.message, kind: :error)
+  await sleep(500ms)
+}
 
 action offer_undo(notice: Text, before: Library, after: Library) {
   restart if running

@@ -108,7 +108,7 @@ class Tab {
 
   async click(label) { await this.press(await this.find(label), 1) }
 
-  // As with a real mouse, the second click doesn't wait for the page to deal with the first.
+  // The second click comes 100 ms after the first, or if it `waits`, after the page has dealt with that.
   async doubleClick(label, waits) {
     const point = await this.find(label)
     const first = this.press(point, 1)

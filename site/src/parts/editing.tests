@@ -171,3 +171,10 @@ test "a tab that could store nothing edits by itself, but only until another tab
   expect own.library.requirements.size == 8 and own.reports.is_empty()
   expect kept(other).library == before
 }
+
+test "a double click on a Save that's refused gives the reason once" {
+  tab = Editor.group.open("Mine")
+  tab.set_storage_full(true)
+  tab.double_click("Save")
+  expect tab.count(css("[data-kind=error]")) == 1
+}

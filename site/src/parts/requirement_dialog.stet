@@ -16,6 +16,9 @@ pub view RequirementDialog(id: RequirementId? = none, on.close) {
 
   var opened = @saved else Requirement { title: "" }
   var draft = @opened
+
+  // A second click can come before this has left the screen.
+  var has_saved = false
   live heading = if id is some(known) { "Edit {known.code()}" } else { "New requirement" }
 
   fn reopen() {
@@ -24,6 +27,7 @@ pub view RequirementDialog(id: RequirementId? = none, on.close) {
   }
 
   fn save() {
+    if @has_saved { return }
     requirement = Requirement {
       title: unicode.trim(@draft.title),
       detail: unicode.trim(@draft.detail),
@@ -39,6 +43,7 @@ pub view RequirementDialog(id: RequirementId? = none, on.close) {
       }
     }
 
+    @has_saved = true
     on.close()
   }
 

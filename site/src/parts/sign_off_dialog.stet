@@ -12,9 +12,13 @@ pub view SignOffDialog(release: Release, on.close) {
   var signer = running.tester
   var comment = ""
   var objection: Objection? = none
+
+  // A second click can come before this has left the screen.
+  var has_signed = false
   live heading = "Sign off {name_of(release.id, store.releases) else release.name}"
 
   fn sign() {
+    if @has_signed { return }
     signature = Signature {
       release: release.id,
       signer: @signer,
@@ -27,6 +31,7 @@ pub view SignOffDialog(release: Release, on.close) {
       return
     }
 
+    @has_signed = true
     @comment = ""
     router.push("/releases/reports/{id}")
   }

@@ -51,6 +51,9 @@ view CaseEditor(id: CaseId?, saved: Case?, start: Case) {
   var draft = CaseDraft(start)
   var has_tried_saving = false
   var library_seen = store.library
+
+  // A second click can come before this has left the screen.
+  var has_saved = false
   live is_changed = @draft.case() != CaseDraft(@opened).case()
   live heading = if id is some(known) { "Edit {known.code()}" } else { "New case" }
 
@@ -68,9 +71,12 @@ view CaseEditor(id: CaseId?, saved: Case?, start: Case) {
 
   fn submit() {
     @has_tried_saving = true
-    if @draft.problem(store.library.groups) is none {
-      save(if saved is none { none } else { id }, @draft) catch refusal { store.report(refusal) }
+    if @has_saved or @draft.problem(store.library.groups) is not none { return }
+    save(if saved is none { none } else { id }, @draft) catch refusal {
+      return store.report(refusal)
     }
+
+    @has_saved = true
   }
 
   <title>"{@heading} · Stillgreen"</title>

@@ -28,6 +28,9 @@ view GroupEditor(id: GroupId?, found: Group?) {
   var draft = GroupDraft(found)
   var has_tried_saving = false
   var last_save: LastSave? = none
+
+  // A second click can come before this has left the screen.
+  var has_added = false
   live saved: Group? = if store.is_replaced(@opened_in) { none } else { found }
   live group = @draft.group()
   live is_changed = @group != GroupDraft(@opened).group()
@@ -47,9 +50,11 @@ view GroupEditor(id: GroupId?, found: Group?) {
 
   fn save() {
     @has_tried_saving = true
-    if @draft.problem() is not none { return }
+    if @has_added or @draft.problem() is not none { return }
     edited = copy @group
     if id is some(known) and @saved is not none {
+      // Saving it again would leave an Undo that does nothing.
+      if store.library.groups.get(known) == edited { return }
       before = copy store.variations
       store.change_with_undo(
         "Saved “{edited.name}”.",
@@ -62,6 +67,7 @@ view GroupEditor(id: GroupId?, found: Group?) {
       @last_save = LastSave { group: edited, reworded }
     } else {
       _ = store.change(it => it.add_group(edited)) catch refusal { return store.report(refusal) }
+      @has_added = true
       router.replace("/groups")
     }
   }

@@ -1,9 +1,9 @@
 #!/usr/bin/env node
-// What only shows in a large library, on the real clock and disk. Run `stet build` first.
+// What only shows in a large library, on the real clock and disk.
 import assert from "node:assert/strict"
 import { test } from "node:test"
 import { setTimeout as sleep } from "node:timers/promises"
-import { withBrowser } from "../test/support/chromium.mjs"
+import { withBrowser } from "./support/chromium.mjs"
 
 const site = process.env.SITE ?? "site/tmp/site"
 const upTo = count => Array.from({ length: count }, (_, at) => at + 1)
@@ -79,7 +79,7 @@ const saved = async tab => JSON.parse(await tab.evaluate(
   `Object.entries(localStorage).find(([key]) => key.endsWith("/library"))[1]`,
 ))
 
-for (const waits of [false, true]) test("a double click on Save saves once", () =>
+for (const waits of [false, true]) test(`a double click on Save saves once, on ${waits ? "an idle" : "a busy"} page`, () =>
   withBrowser(site, async openTab => {
     const first = await openTab("/")
     await openLarge(first)
