@@ -1,4 +1,5 @@
-import test_tabs { css, open_tab, wait }
+import test_tabs { BrowserTab, css, open_tab, wait }
+import ../gestures { click_each, open_edited_sample, start_release }
 
 with test_tabs
 
@@ -21,4 +22,31 @@ test "a case sorts by its most urgent variation" {
   tab = open_tab("/cases")
   tab.click(css("thead th:nth-child(3) button"))
   expect tab.texts(css("tbody .code"))[..4] == ["TC-4", "TC-6", "TC-7", "TC-8"]
+}
+
+// The cases that are listed with just these statuses ticked in the filter.
+fn filtered(tab: BrowserTab, statuses: [Str]) -> List<Text> {
+  tab.visit("/cases")
+  tab.click("Filter by Status")
+  click_each(tab, statuses)
+  tab.texts(css("tbody .code"))
+}
+
+test "a filter lists each case with such a variation, but Passed only those with no other" {
+  set_time_limit(120s)
+  tab = open_tab("/")
+  open_edited_sample(tab, `"total":"$27.00"`, `"total":"$28.00"`)
+  expect filtered(tab, ["Stale"]) == ["TC-4", "TC-6", "TC-7"]
+  expect filtered(tab, ["Failed"]) == ["TC-4"]
+  expect filtered(tab, ["Stale", "Failed"]) == ["TC-4", "TC-6", "TC-7"]
+  expect filtered(tab, ["Not run"]) == ["TC-8"]
+  expect filtered(tab, ["Passed"]) == ["TC-1", "TC-2", "TC-3", "TC-5"]
+}
+
+test "Retest lists a case whose other variation is more urgent" {
+  set_time_limit(120s)
+  tab = open_tab("/")
+  start_release(tab, "2.0")
+  expect filtered(tab, ["Retest"]) == ["TC-1", "TC-2", "TC-3", "TC-4", "TC-5", "TC-8"]
+  expect filtered(tab, ["Passed"]) == []
 }
