@@ -144,6 +144,20 @@ pub fn of_case(id: CaseId, variations: [Variation]) -> List<Variation> {
   variations.filter(variation => variation.id.case == id)
 }
 
+// The statuses whose filters list a case that has these variations.
+pub fn listed_under(variations: [Variation]) -> List<Status> {
+  claim every status: Status {
+    result.has(status)
+      == if status == :passed {
+        every variation in variations { variation.status() == :passed }
+      } else {
+        any variation in variations { variation.status() == status }
+      }
+  }
+
+  [variations.map(it => it.status()).min_by(status => Int(status)) else :passed]
+}
+
 pub fn covering(id: RequirementId, variations: [Variation]) -> List<Variation> {
   variations.filter(variation => variation.covers.has(id))
 }

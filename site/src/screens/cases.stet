@@ -7,7 +7,7 @@ import ../parts/status { VariationChips }
 import ../rules/cases { Case }
 import ../rules/ids { CaseId }
 import ../rules/library { Library }
-import ../rules/variations { Status, Variation, of_case }
+import ../rules/variations { Status, Variation, listed_under, of_case }
 import ../store
 
 data CaseLine { id: Int, title: Text, code: Text, covers: Text, status: Status, wording: Text }
@@ -19,7 +19,7 @@ fn case_line(id: CaseId, case: Case, library: Library, variations: [Variation]) 
     title: case.title,
     code: id.code(),
     covers: case.covers.filter(it => library.requirements.has(it)).map(it => it.code()).join(", "),
-    status: variations.map(it => it.status()).min_by(status => Int(status)) else :not_run,
+    status: listed_under(variations).first() else :not_run,
     wording: variations.map(searchable_text).join("\n"),
   }
 }
