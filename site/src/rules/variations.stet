@@ -144,7 +144,7 @@ pub fn of_case(id: CaseId, variations: [Variation]) -> List<Variation> {
   variations.filter(variation => variation.id.case == id)
 }
 
-// The statuses whose filters list a case that has these variations.
+// The statuses whose filters list a case that has these variations, the most urgent first.
 pub fn listed_under(variations: [Variation]) -> List<Status> {
   claim every status: Status {
     result.has(status)
@@ -155,7 +155,9 @@ pub fn listed_under(variations: [Variation]) -> List<Status> {
       }
   }
 
-  [variations.map(it => it.status()).min_by(status => Int(status)) else :passed]
+  found = variations.map(it => it.status())
+  open = Status.all.filter(status => status != :passed and found.has(status))
+  if open.is_empty() { [:passed] } else { open }
 }
 
 pub fn covering(id: RequirementId, variations: [Variation]) -> List<Variation> {

@@ -10,7 +10,16 @@ import ../rules/library { Library }
 import ../rules/variations { Status, Variation, listed_under, of_case }
 import ../store
 
-data CaseLine { id: Int, title: Text, code: Text, covers: Text, status: Status, wording: Text }
+// The table filters by each status in the list, and sorts by the first.
+data CaseLine {
+  id: Int,
+  title: Text,
+  code: Text,
+  covers: Text,
+  status: List<Status>,
+  wording: Text,
+}
+
 pub CaseLine is fields.Fields
 
 fn case_line(id: CaseId, case: Case, library: Library, variations: [Variation]) -> CaseLine {
@@ -19,7 +28,7 @@ fn case_line(id: CaseId, case: Case, library: Library, variations: [Variation]) 
     title: case.title,
     code: id.code(),
     covers: case.covers.filter(it => library.requirements.has(it)).map(it => it.code()).join(", "),
-    status: listed_under(variations).first() else :not_run,
+    status: listed_under(variations),
     wording: variations.map(searchable_text).join("\n"),
   }
 }

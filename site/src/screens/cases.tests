@@ -50,3 +50,14 @@ test "Retest lists a case whose other variation is more urgent" {
   expect filtered(tab, ["Retest"]) == ["TC-1", "TC-2", "TC-3", "TC-4", "TC-5", "TC-8"]
   expect filtered(tab, ["Passed"]) == []
 }
+
+test "cases sort by their most urgent variation alone, in either direction" {
+  tab = open_tab("/")
+  start_release(tab, "2.0", only: [3, 5])
+  click_each(tab, ["Shared steps", "Edit Put a book in the basket"])
+  tab.type("Step 2", "Press Add")
+  click_each(tab, ["Save", "Cases", css("thead th:nth-child(3) button")])
+  expect tab.texts(css("tbody .code")) == [4, 5, 6, 7, 8, 1, 2, 3].map(id => "TC-{id}")
+  tab.click(css("thead th:nth-child(3) button"))
+  expect tab.texts(css("tbody .code")) == [1, 2, 3, 4, 5, 6, 7, 8].map(id => "TC-{id}")
+}
