@@ -51,7 +51,7 @@ claim before ledger.add_report(added) {
 }
 
 // None is signed without checking that the library is up to date and complete.
-claim before ledger.add_report(_) { last store.check_signable returned _ }
+claim before ledger.add_report(_) { store.check_signable returned _ }
 
 // Any others come with a whole library, on a first visit or in place of everything.
 claim never uses ledger.load except [store.open, store.replace_everything]

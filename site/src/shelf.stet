@@ -45,6 +45,7 @@ pub fn change<R: Owned>(edit_library: pure fn(edit Library) -> R fails Refusal) 
   if not make_way() { fail Refusal.crowded_out }
   var next = copy @library
   answer = edit_library(edit next)
+  next.note_origins(@library)
   if not save(next, none) { fail Refusal.no_room }
   answer
 }
@@ -57,9 +58,10 @@ pub fn replace_with(next: Library, its_manifest: Manifest) -> Bool {
 
 // Only a browser that has stored no library may go on with one that it can't save.
 fn save(next: Library, its_manifest: Manifest?) -> Bool {
+  was = text_at(library_key)
+
   // This is tried outside the slot, which would take the new value even if it couldn't save it, and
   // would then stop following other tabs.
-  was = text_at(library_key)
   is_saved = put(library_key, json.encode(next))
     and (its_manifest is not some(it) or put(manifest_key, json.encode(it)))
   if not is_saved and was is not none {

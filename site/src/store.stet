@@ -139,10 +139,7 @@ pub fn change<R: Owned>(edit_library: pure fn(edit Library) -> R fails Refusal) 
     if it == Library() { it = Library().with_identity(stand_in) }
     it.reserve(recorded)
     it.reserve_requirements(unticked)
-    before = copy it
-    answer = edit_library(edit it)
-    it.note_origins(before)
-    answer
+    edit_library(edit it)
   })
 }
 

@@ -94,19 +94,26 @@ pub fn Library.requirement_origin(self, id: RequirementId) -> Text {
   @origins.requirements.get(id) else @first_origin()
 }
 
-// Makes this library the origin of whatever an edit has added since `before`.
+// Makes this library the origin of the ids that it has given out since `before`.
 pub fn Library.note_origins(edit self, before: Library) {
   claim identical(self, Library { ..old self, origins: @origins })
+  claim every id: VariationId {
+    if before.has_given_out(id) { @variation_origin(id) == old @variation_origin(id) }
+  }
+
+  claim every id: RequirementId {
+    if Int(id) < before.next_requirement { @requirement_origin(id) == old @requirement_origin(id) }
+  }
 
   if @origins.first.is_empty() { return }
   for id, _ in @requirements {
-    if not before.requirements.has(id) { @origins.requirements[id] = @identity }
+    if Int(id) >= before.next_requirement { @origins.requirements[id] = @identity }
   }
 
   for case_id, case in @cases {
     for row, _ in case.rows {
       id = VariationId { case: case_id, row }
-      if not before.has(id) { @origins.variations[id] = @identity }
+      if not before.has_given_out(id) { @origins.variations[id] = @identity }
     }
   }
 }
