@@ -1,5 +1,8 @@
 # Reviews
 
+Bugs 1 to 3 have since been fixed, and so have signing an incomplete library, a file that's left half opened,
+and the Stale filter. The rest stands.
+
 ## 2027-01-08, of 38cf11b
 
 I drove the released site in Chromium, with real clicks, keys, tabs and storage limits, and found two
