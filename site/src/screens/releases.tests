@@ -205,7 +205,7 @@ test "Retest is a pass's standing, and a filter for cases once there's a release
   start_release(tab, "2.0", only: [2, 5])
   click_each(tab, ["Cases", status, retest])
   tab.press("escape")
-  expect tab.texts(css("tbody .code")) == ["TC-3"]
+  expect tab.texts(css("tbody .code")) == ["TC-3", "TC-8"]
   open_newest_result(tab)
   expect tab.texts(css(".today h2")) == ["Retest"]
   tab.click("Open the case")
