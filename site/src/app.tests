@@ -1,6 +1,5 @@
-import json
 import test_tabs { css, open_tab }
-import ./gestures { open_file, pass_open_attempt, sign_off, start_release, take_back, tally }
+import ./gestures { open_backup, pass_open_attempt, sign_off, start_release, take_back, tally }
 import ./rules/backup { Backup }
 import ./rules/fixtures { large_backup, release }
 import ./rules/reports { Report, Signature }
@@ -49,10 +48,7 @@ test "clicking and typing at random breaks nothing" {
 test "a library of 900 variations can be opened, have a release taken back, be reworded and run" {
   set_time_limit(180s)
   tab = open_tab("/")
-  tab.click("Your data")
-  tab.add_file("large.json", "application/json", json.encode(large_backup()))
-  tab.type(css("input[type=file]"), "large.json")
-  tab.click("Replace")
+  open_backup(tab, large_backup())
   expect tally(tab) == ["900", "0", "0", "0"]
   start_release(tab, "2.0")
   expect tally(tab) == ["0", "900", "0", "0", "0"]
@@ -79,8 +75,7 @@ test "twenty reports of 900 variations fit, and take none of the library's room"
   }
 
   tab = open_tab("/")
-  open_file(tab, json.encode(Backup { ..large, releases: [current], reports }))
-  tab.click("Replace")
+  open_backup(tab, Backup { ..large, releases: [current], reports })
   library = tab.stored(:unsent, "library")
   sign_off(tab, "Priya", "The twentieth")
   expect tab.texts(css(".totals li"))[..2] == ["18 passed", "882 to retest"]

@@ -1,8 +1,8 @@
 import json
 import test_tabs { BrowserTab, css, open_tab, wait }
 import ./gestures {
-  add_requirement, click_each, damage, kept, open_edited_sample, open_file, pass_case,
-  pass_open_attempt, rename_release, sign_off, start_release, take_back, tally,
+  add_requirement, click_each, damage, kept, load_sample, open_backup, open_edited_sample,
+  pass_case, release_key, rename_release, sign_off, start_empty, start_release, take_back, tally,
 }
 
 with test_tabs
@@ -63,8 +63,7 @@ test "starting a release and taking it straight back leaves all that's downloade
 test "running a variation again adds a result, and leaves its earlier one as it was" {
   tab = open_tab("/cases/2")
   before = kept_runs(tab)
-  tab.click("Run this case")
-  pass_open_attempt(tab)
+  pass_case(tab, 2)
   after = kept_runs(tab)
   expect after.size == 14 and after[..13] == before
   expect after[13].variation == before[2].variation and after[13].steps == before[2].steps
@@ -72,13 +71,13 @@ test "running a variation again adds a result, and leaves its earlier one as it 
 
 test "a result that can't be read is kept, until everything is replaced" {
   tab = open_tab("/")
-  click_each(tab, ["Your data", "Start empty", "Replace"])
+  start_empty(tab)
   tab.store(:unsent, "library", none)
   tab.store_file("runs/sample-1", "damaged")
   tab.reload()
   expect tab.has_text(css("main > [role=alert]"), "can't be read")
   expect tab.stored_file("runs/sample-1")?.body.utf8_lossy() == "damaged"
-  click_each(tab, ["Your data", "Start empty", "Replace"])
+  start_empty(tab)
   tab.reload()
   expect tab.stored_file("runs/sample-1") is none and tab.count(css("main > [role=alert]")) == 0
 }
@@ -116,7 +115,7 @@ fn keys_of(opened: Backup) -> List<List<Text>> {
     results,
     results[..1],
     results[results.size - 1..],
-    opened.releases.map(it => "releases/{it.library_identity}.{Int(it.id)}"),
+    opened.releases.map(release_key),
     opened.reports.map(it => "reports/{it.id}"),
   ]
 }
@@ -126,8 +125,7 @@ test "whichever part of a file is lost, every tab warns until everything is repl
   (tab, other) = (open_tab("/"), open_tab("/"))
   start_release(tab, "2.0")
   sign_off(tab, "Priya", "Ship it")
-  open_file(tab, json.encode(kept(tab)))
-  tab.click("Replace")
+  open_backup(tab, kept(tab))
   parts = keys_of(kept(tab))
   expect [tab, other].all(it => not it.is_visible(half_opened))
   for key in parts[each(0..5)] { tab.store_file(key, none) }
@@ -141,13 +139,14 @@ test "whichever part of a file is lost, every tab warns until everything is repl
   click_each(tab, ["Cancel", "Requirements"])
   add_requirement(tab)
   tab.set_storage_full(true)
-  click_each(tab, ["Your data", "Start empty", "Replace", "Close"])
+  start_empty(tab)
+  tab.click("Close")
   tab.set_storage_full(false)
   _ = damage(tab)
   click_each(tab, ["Discard it…", "Discard"])
   other.reload()
   expect [tab, other].all(it => it.is_visible(half_opened))
-  click_each(tab, ["Your data", "Load the sample", "Replace"])
+  load_sample(tab)
   wait(1s)
   expect [tab, other].all(it => it.count(css("main > [role=alert]")) == 0)
 }

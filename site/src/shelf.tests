@@ -1,8 +1,8 @@
 import json
 import test_tabs { BrowserTab, css, open_tab, wait }
 import ./gestures {
-  add_requirement, click_each, damage, download, kept, open_edited_sample, open_file,
-  pass_open_attempt, sign_off, start_release, tally, write_case,
+  add_requirement, click_each, damage, download, kept, load_sample, open_backup, open_edited_sample,
+  open_file, pass_case, retype_sign_in, sign_off, start_empty, start_release, tally, write_case,
 }
 import ./rules/cases { Case }
 import ./rules/fixtures { own }
@@ -20,17 +20,12 @@ fn offered(tab: BrowserTab) -> List<Text> {
   })
 }
 
-fn load_sample(tab: BrowserTab) { click_each(tab, ["Your data", "Load the sample", "Replace"]) }
-
 test "a library that can't be read can be downloaded until its user agrees to discard it" {
   set_time_limit(120s)
   tab = open_tab("/")
   text = damage(tab)
   expect offered(tab) == [text]
-  tab.visit("/cases/new")
-  tab.type("Title", "Look around")
-  tab.type("Step 1", "Look")
-  tab.click("Save")
+  write_case(tab, "Look around", "Look")
   expect kept(tab).library.cases.size == 1 and offered(tab) == [text]
   load_sample(tab)
   before = kept(tab)
@@ -67,10 +62,11 @@ test "after any two happenings, each tab offers every text that wasn't discarded
     wait(1s)
     match Happening.all[each(0..5)] {
       :an_edit => add_requirement(other)
-      :replacement => click_each(tab, ["Your data", "Start empty", "Replace"])
+      :replacement => start_empty(tab)
       :refused_saves => {
         tab.set_storage_full(true)
-        click_each(tab, ["Your data", "Load the sample", "Replace", "Close"])
+        load_sample(tab)
+        tab.click("Close")
         add_requirement(tab)
         tab.set_storage_full(false)
         tab.reload()
@@ -105,7 +101,7 @@ test "after any two happenings, each tab offers every text that wasn't discarded
 
 test "discarding it before any edit leaves the results, and doesn't bring in the sample" {
   tab = open_tab("/")
-  if each(true, false) { click_each(tab, ["Your data", "Start empty", "Replace"]) }
+  if each(true, false) { start_empty(tab) }
   _ = damage(tab)
   before = kept(tab)
   click_each(tab, ["Discard it…", "Discard"])
@@ -180,7 +176,6 @@ test "a repaired text opens as the library in a download, with its results" {
   tab = open_tab("/")
   text = damage(tab)
   open_file(tab, json.encode(kept(tab)).replace(json.encode(Library()), text + "}"))
-  tab.click("Replace")
   expect tally(tab) == ["9", "3", "1", "1"]
 }
 
@@ -201,14 +196,8 @@ fn open_full() -> (BrowserTab, BrowserTab) {
   var full = sample.bookshop(Moment.epoch())
   _ = full.library.add_case(Case("Filler", [own("word ".repeat(1_046_000))]))
   tab = open_tab("/")
-  open_file(tab, json.encode(full))
-  tab.click("Replace")
+  open_backup(tab, full)
   (tab, open_tab("/"))
-}
-
-fn pass_shown_case(tab: BrowserTab) {
-  tab.click("Run this case")
-  pass_open_attempt(tab)
 }
 
 test "a case that doesn't fit is refused, and takes no id from another tab's case" {
@@ -219,11 +208,11 @@ test "a case that doesn't fit is refused, and takes no id from another tab's cas
   expect tab.is_visible(no_room) and tab.value("Step 1") == long
   write_case(other, "Return a book", "Return it", covering: "R-6")
   expect other.address() == "/cases/10"
-  pass_shown_case(other)
+  pass_case(other, 10)
   tab.type("Step 1", "Go")
   tab.click("Save")
   expect tab.address() == "/cases/11"
-  pass_shown_case(tab)
+  pass_case(tab, 11)
   for is_reloaded in [false, true] {
     for each_tab in [tab, other] {
       if is_reloaded { each_tab.reload() }
@@ -247,8 +236,7 @@ test "after an edit that doesn't fit, a tab signs what's saved, and hears of a r
   tab.click("Save")
   expect tab.is_visible(no_room)
   tab.click("Cancel")
-  click_each(other, ["Shared steps", "Edit Sign in"])
-  other.type("Step 1", "Choose Log in")
+  retype_sign_in(other, step: "Choose Log in")
   other.click("Save")
   sign_off(tab, "Priya", "Ship it")
   expect tab.texts(css(".proven")) == ["1 of 6 requirements proven"]

@@ -1,7 +1,8 @@
-import test_tabs { BrowserTab, css, open_tab, wait }
+import test_tabs { css, open_tab, wait }
 import ../gestures {
-  click_each, damage, kept, pass_case, start_release, open_edited_sample, open_file,
-  open_storing_nothing, pass_open_attempt, repair, tally, tick,
+  choose_file, click_each, damage, download_text, kept, open_edited_sample, open_file,
+  open_storing_nothing, open_tested_release, pass_case, pass_open_attempt, release_key, repair,
+  start_empty, start_release, tally, tick, write_case,
 }
 
 with test_tabs
@@ -10,17 +11,14 @@ test "a download brings the library and its results to another browser" {
   tab = open_tab("/")
   tab.click("Gather 5 to run")
   pass_open_attempt(tab)
-  tab.click("Your data")
-  tab.click("Download")
   colleague = open_tab("/", browser: "colleague")
-  open_file(colleague, tab.downloads()[0].body)
-  colleague.click("Replace")
+  open_file(colleague, download_text(tab))
   expect tally(colleague) == ["10", "3", "0", "1"]
 }
 
 test "a wrong file or a change of mind leaves everything alone" {
   tab = open_tab("/")
-  open_file(tab, `{"cases": []}`)
+  choose_file(tab, `{"cases": []}`)
   expect tab.is_visible("That isn't a Stillgreen library, so nothing was changed.")
   tab.click("Start empty")
   tab.click("Cancel")
@@ -31,9 +29,7 @@ test "a wrong file or a change of mind leaves everything alone" {
 test "an emptied library stays empty, and each screen says so" {
   tab = open_tab("/")
   tab.click("Gather 5 to run")
-  tab.click("Your data")
-  tab.click("Start empty")
-  tab.click("Replace")
+  start_empty(tab)
   for (address, words) in [
     ("/", "Begin with a requirement"),
     ("/cases", "There are no cases yet."),
@@ -67,15 +63,6 @@ test "a save that the browser refuses isn't called saved" {
   }
 }
 
-fn start_over(tab: BrowserTab, button: Str) { click_each(tab, ["Your data", button, "Replace"]) }
-
-fn write_case(tab: BrowserTab) {
-  tab.visit("/cases/new")
-  tab.type("Title", "Look around")
-  tab.type("Step 1", "Look")
-  tab.click("Save")
-}
-
 test "a run that's under way in another tab doesn't get into the library that replaces its own" {
   (tab, other) = (open_tab("/cases/1"), open_tab("/"))
   tab.click("Run 2 variations")
@@ -83,8 +70,8 @@ test "a run that's under way in another tab doesn't get into the library that re
   is_set_aside = each(false, true)
   if is_set_aside { tab.click("Skip") }
   expect tab.is_visible("Pass")
-  start_over(other, "Start empty")
-  write_case(other)
+  start_empty(other)
+  write_case(other, "Look around", "Look")
   wait(1s)
   expect tab.is_visible("Nothing has been gathered") and not tab.is_visible("Pass")
   tab.visit("/cases/1")
@@ -98,7 +85,7 @@ test "a new case doesn't inherit the results of a library that can't be read" {
   tab = open_tab("/")
   tab.store(:unsent, "library", "damaged")
   tab.reload()
-  write_case(tab)
+  write_case(tab, "Look around", "Look")
   expect tab.address() == "/cases/9" and tally(tab) == ["0", "0", "0", "1"]
 }
 
@@ -135,11 +122,7 @@ test "however a replacement goes wrong, no library is left with another's result
   fault = each(Fault.library_refused, Fault.old_results_linger)
   tab.set_storage_full(fault == :library_refused)
   is_emptied = each(true, false)
-  if is_emptied {
-    start_over(tab, "Start empty")
-  } else {
-    open_edited_sample(tab, "sample-", "new-")
-  }
+  if is_emptied { start_empty(tab) } else { open_edited_sample(tab, "sample-", "new-") }
 
   tab.set_storage_full(false)
   match fault {
@@ -173,7 +156,7 @@ test "a file's empty group doesn't lead to a case with no steps, or a download t
 
 test "a file is refused if no case could ever be added to it" {
   tab = open_tab("/")
-  open_file(tab, `{"library": {"next_case": 9223372036854775807}, "runs": []}`)
+  choose_file(tab, `{"library": {"next_case": 9223372036854775807}, "runs": []}`)
   expect tab.is_visible("That isn't a Stillgreen library, so nothing was changed.")
 }
 
@@ -185,29 +168,23 @@ test "the browser asks before a tab goes with an edit that it wouldn't save" {
   expect tab.browser_messages().has("Leave site?") == is_full
 }
 
-fn tested_on_release() -> BrowserTab {
-  tab = open_tab("/")
-  start_release(tab, "2.0", only: [2, 5])
-  pass_case(tab, 3)
-  tab
-}
-
 test "a file is refused if a result names a release that it lacks" {
-  tab = tested_on_release()
+  tab = open_tested_release(only: [2, 5])
   whole = kept(tab)
-  open_file(tab, json.encode(Backup { ..whole, releases: [] }))
+  choose_file(tab, json.encode(Backup { ..whole, releases: [] }))
   expect tab.is_visible("That isn't a Stillgreen library, so nothing was changed.")
   expect kept(tab) == whole
 }
 
 test "a download from while the library can't be read opens, with its releases, once it's repaired" {
   set_time_limit(120s)
-  tab = tested_on_release()
+  tab = open_tested_release(only: [2, 5])
   text = damage(tab)
   goes_on = each(false, true)
   if goes_on {
     start_release(tab, "2.1")
-    write_case(tab)
+    write_case(tab, "Look around", "Look")
+    tab.reload()
     pass_case(tab, 9)
   }
 
@@ -218,20 +195,19 @@ test "a download from while the library can't be read opens, with its releases, 
 }
 
 test "a release that can't be read doesn't let old passes count, or spoil a download" {
-  tab = tested_on_release()
+  tab = open_tested_release(only: [2, 5])
   release = kept(tab).releases[0]
-  tab.store_file("releases/{release.library_identity}.{Int(release.id)}", "damaged")
+  tab.store_file(release_key(release), "damaged")
   expect kept(tab).releases.map(it => (it.id, it.name)) == [(release.id, "Unreadable release")]
   expect tab.has_text(css("main > [role=alert]"), "can't be read")
   expect tally(tab) == ["3", "6", "3", "1", "1"]
 }
 
 test "a file from before there were releases opens with none" {
-  tab = tested_on_release()
+  tab = open_tested_release(only: [2, 5])
   earlier = json.encode(sample.bookshop(Moment.epoch())).replace(`,"releases":[],"reports":[]`, "")
   expect not earlier.contains("release")
   open_file(tab, earlier)
-  tab.click("Replace")
   expect tab.texts(css("h1, .current-release")) == ["2 of 6 requirements proven"]
   expect kept(tab).releases == []
 }

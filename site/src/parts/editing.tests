@@ -1,8 +1,8 @@
 import test_tabs { BrowserTab, css, open_tab, wait }
 import ../gestures {
-  add_requirement, click_each, download, kept, open_storing_nothing, sign_off, start_release,
+  add_requirement, click_each, download, kept, load_sample, open_storing_nothing, sign_off,
+  start_release,
 }
-import ../rules/library { Library }
 
 with test_tabs
 
@@ -83,18 +83,14 @@ test "each editor asks before Back or a reload loses what was typed" {
   expect tab.browser_messages() == ["Leave site?"]
 }
 
-// The new library is just like the old, so that only its identity tells them apart.
-fn replace_elsewhere() -> Library {
-  other = open_tab("/")
-  click_each(other, ["Your data", "Load the sample", "Replace"])
-  wait(1s)
-  kept(other).library
-}
-
+// In these two, the new library is just like the old, so that only its identity tells them apart.
 test "an editor that was opened in one library can only add to the next" {
   set_time_limit(120s)
   tab = Editor.all[each(0..3)].open("Mine")
-  was = replace_elsewhere()
+  other = open_tab("/")
+  load_sample(other)
+  wait(1s)
+  was = kept(other).library
   tab.click("Save")
   expect tab.count(css("h1, h2", text: "Mine")) == 1
   now = kept(tab).library
@@ -106,7 +102,10 @@ test "an editor that was opened in one library can only add to the next" {
 test "a deletion that was asked about in one library isn't made in the next" {
   tab = open_tab("/groups/1")
   tab.click("Delete group")
-  was = replace_elsewhere()
+  other = open_tab("/")
+  load_sample(other)
+  wait(1s)
+  was = kept(other).library
   tab.click("Delete")
   expect kept(tab).library == was
 }

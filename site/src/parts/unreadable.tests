@@ -1,28 +1,11 @@
-import json
 import test_tabs { BrowserTab, css, open_tab, wait }
 import ../gestures {
-  add_requirement, click_each, damage, download, go_to_run, kept, open_file, open_newest_result,
-  pass_case, repair, shown_wording, sign_off, start_release, tally, tick, write_case,
+  add_requirement, click_each, damage, download, fail_case, go_to_run, kept, open_backup,
+  open_newest_result, pass_case, release_key, repair, shown_wording, sign_off, start_release, tally,
+  tick, ticked, write_case,
 }
-import ../rules/backup { Backup }
 
 with test_tabs
-
-fn reopen(tab: BrowserTab, contents: Backup) {
-  open_file(tab, json.encode(contents))
-  tab.click("Replace")
-}
-
-fn fail_shown_case(tab: BrowserTab, note: Str) {
-  tab.click("Run this case")
-  tab.type("Note", note)
-  click_each(tab, ["Fail…", "Record the failure"])
-}
-
-fn ticked(tab: BrowserTab) -> List<Text> {
-  tab.click("Releases")
-  tab.texts(css(".ticked"))
-}
 
 test "a failure from while the library couldn't be read is retired by a repair" {
   set_time_limit(180s)
@@ -30,10 +13,10 @@ test "a failure from while the library couldn't be read is retired by a repair" 
   write_case(tab, "Return a book", "Return it", covering: "R-6")
   text = damage(tab)
   write_case(tab, "Gift card", "Pay with a gift card")
-  fail_shown_case(tab, "Card refused")
+  fail_case(tab, 9, note: "Card refused")
   repair(tab, text)
   for is_reopened in [false, true] {
-    if is_reopened { reopen(tab, kept(tab)) }
+    if is_reopened { open_backup(tab, kept(tab)) }
     expect tally(tab) == ["9", "3", "1", "2"] and tab.is_visible("TC-9.1: Not run")
     expect tab.texts(css("[aria-label=R-6] .proof")) == ["Not proven yet"]
     tab.click("Results")
@@ -90,13 +73,14 @@ test "wherever work was done meanwhile, a repair leaves each status and tick as 
   before = (tally(tab), ticked(tab))
   text = damage(tab)
   meanwhile = Meanwhile.all[each(0..4)]
-  if meanwhile == :earlier_backup { reopen(tab, backup) }
+  if meanwhile == :earlier_backup { open_backup(tab, backup) }
   add_twins(tab, has_sample: meanwhile == :earlier_backup)
+  tab.reload()
   pass_case(tab, 9)
   if meanwhile == :earlier_backup { pass_case(tab, 3) }
   click_each(tab, ["Releases", "Edit", css(".ticks label:last-child input"), "Save"])
   if meanwhile == :second_stand_in { _ = damage(tab) }
-  if meanwhile == :reopened_stand_in { reopen(tab, kept(tab)) }
+  if meanwhile == :reopened_stand_in { open_backup(tab, kept(tab)) }
   count = kept(tab).runs.size
   repair(tab, text)
   expect (tally(tab), ticked(tab)) == before and kept(tab).runs.size == count
@@ -128,7 +112,7 @@ test "two tabs that can't store their libraries don't share a result between the
   }
 
   tab.set_storage_full(false)
-  fail_shown_case(tab, "")
+  fail_case(tab, 9)
   wait(1s)
   expect tally(tab) == ["0", "0", "1", "0"] and tally(other) == ["0", "0", "0", "1"]
 }
@@ -165,8 +149,7 @@ test "a failure that can't be read stops a signing" {
   set_time_limit(120s)
   tab = open_tab("/")
   start_release(tab, "2.0", only: [])
-  tab.visit("/cases/2")
-  fail_shown_case(tab, "")
+  fail_case(tab, 2)
   tab.store_file("runs/{kept(tab).runs[13].id}", "damaged")
   tab.reload()
   expect_no_signing(tab, incomplete)
@@ -184,9 +167,7 @@ test "whatever can't be read, signing waits until that's been dealt with" {
   loss = Loss.all[each(0..5)]
   match loss {
     :a_result => tab.store_file("runs/sample-8", "damaged")
-    :a_release => {
-      tab.store_file("releases/{whole.library.identity}.{Int(whole.releases[1].id)}", "damaged")
-    }
+    :a_release => tab.store_file(release_key(whole.releases[1]), "damaged")
     :a_report => tab.store_file("reports/{whole.reports[0].id}", "damaged")
     :the_library => _ = damage(tab)
     :the_library_twice => {
@@ -200,7 +181,7 @@ test "whatever can't be read, signing waits until that's been dealt with" {
   tab.reload()
   is_stand_in = loss is :the_library | :the_library_twice
   expect_no_signing(tab, if is_stand_in { in_stand_in } else { incomplete })
-  if is_stand_in { click_each(tab, ["Discard it…", "Discard"]) } else { reopen(tab, whole) }
+  if is_stand_in { click_each(tab, ["Discard it…", "Discard"]) } else { open_backup(tab, whole) }
   sign_off(tab, "Priya", "The second")
   expect kept(tab).reports.map(report => report.comment) == ["The second", "The first"]
 }

@@ -1,5 +1,5 @@
 import test_tabs { css, open_tab, wait }
-import ../gestures { click_each, kept, open_edited_sample, pass_open_attempt, tally }
+import ../gestures { click_each, open_edited_sample, pass_open_attempt, tally }
 
 with test_tabs
 

@@ -1,19 +1,16 @@
 import json
 import test_tabs { BrowserTab, css, open_tab, wait }
 import ../gestures {
-  add_requirement, click_each, damage, go_to_run, kept, open_file, open_newest_result, pass_case,
-  pass_open_attempt, tally, rename_release, sign_off, start_release, take_back, tick_requirement,
+  add_requirement, click_each, damage, download_text, go_to_run, kept, load_sample, open_file,
+  open_newest_result, open_tested_release, pass_case, pass_open_attempt, rename_release,
+  retype_sign_in, reword_sign_in, sign_off, start_empty, start_release, take_back, tally,
+  tick_requirement, ticked,
 }
 import ../rules/runs { Run }
 
 with test_tabs
 
 fn names(tab: BrowserTab) -> List<Text> { tab.texts(css(".release h2")) }
-
-fn ticked(tab: BrowserTab) -> List<Text> {
-  tab.click("Releases")
-  tab.texts(css(".ticked"))
-}
 
 test "releases are listed newest first, in every tab, and only the newest can be changed" {
   (tab, other) = (open_tab("/releases"), open_tab("/releases"))
@@ -81,7 +78,7 @@ test "ticks don't follow a release that's being edited into the library that rep
   tab = open_tab("/")
   start_release(tab, "2.0", only: [3])
   tab.click("Edit")
-  click_each(open_tab("/"), ["Your data", "Load the sample", "Replace"])
+  load_sample(open_tab("/"))
   wait(1s)
   expect tab.has_text(css("dialog"), "Saving will add it as a new one.")
   tab.click("Save")
@@ -104,10 +101,11 @@ test "releases go with a download, and with replacing everything" {
   tab = open_tab("/")
   start_release(tab, "2.0")
   start_release(tab, "2.1", only: [2])
-  click_each(tab, ["Your data", "Download", "Load the sample", "Replace", "Releases"])
+  file = download_text(tab)
+  load_sample(tab)
+  tab.click("Releases")
   expect names(tab) == []
-  open_file(tab, tab.downloads()[0].body)
-  tab.click("Replace")
+  open_file(tab, file)
   tab.reload()
   expect ticked(tab) == ["Ticked to retest: R-2."] and names(tab) == ["2.1", "2.0"]
 }
@@ -179,14 +177,12 @@ test "rewording makes a pass that's to be retested stale, until the wording is p
   set_time_limit(120s)
   tab = open_tab("/")
   start_release(tab, "2.0")
-  click_each(tab, ["Shared steps", "Edit Sign in"])
-  tab.type("Step 1", "Open the shop and choose Log in")
+  retype_sign_in(tab)
   expect tab.count(css(".impact .variation-line")) == 6
   expect tab.texts(css(".impact h2")) == ["3 passes will go stale"]
   tab.click("Save")
   expect tally(tab) == ["0", "6", "6", "1", "1"]
-  click_each(tab, ["Shared steps", "Edit Sign in"])
-  tab.type("Step 1", "Open the shop and choose Sign in")
+  retype_sign_in(tab, step: "Open the shop and choose Sign in")
   expect tab.texts(css(".impact .is-retest")) == ["Back to retest"; 3]
   tab.click("Save")
   expect tally(tab) == ["0", "9", "3", "1", "1"]
@@ -248,9 +244,7 @@ test "taking back the only release asks first, and leaves the page as it was bef
 
 test "the release before is current again, with its ticks, its passes and its round" {
   set_time_limit(120s)
-  tab = open_tab("/")
-  start_release(tab, "2.0", only: [2])
-  pass_case(tab, 3)
+  tab = open_tested_release()
   start_release(tab, "2.1")
   expect tally(tab) == ["0", "9", "3", "1", "1"]
   tab.click("Releases")
@@ -281,9 +275,8 @@ test "edits outlast taking a release back, and can no longer be undone" {
   start_release(tab, "2.1")
   tab.click("Requirements")
   add_requirement(tab)
-  click_each(tab, ["Shared steps", "Edit Sign in"])
-  tab.type("Step 1", "Open the shop and choose Log in")
-  click_each(tab, ["Save", "Releases", "Take back…", "Cancel"])
+  reword_sign_in(tab)
+  click_each(tab, ["Releases", "Take back…", "Cancel"])
   expect tab.is_visible("Undo")
   take_back(tab)
   expect not tab.is_visible("Undo") and ticked(tab) == ["Ticked to retest: R-3, R-7."]
@@ -301,12 +294,11 @@ test "releases are taken back in turn, in every tab and in later downloads" {
   for _ in 0..2 { take_back(tab) }
   wait(1s)
   expect other.texts(css(".release :is(h2, .badge)")) == ["2.0", "Current"]
-  click_each(tab, ["Your data", "Download", "Start empty", "Replace"])
-  file = tab.downloads()[0]
-  expect ["2.0", "2.1", "2.2"].map(name => file.text().contains("\"{name}\""))
-    == [true, false, false]
-  open_file(tab, file.body)
-  click_each(tab, ["Replace", "Releases"])
+  file = download_text(tab)
+  start_empty(tab)
+  expect ["2.0", "2.1", "2.2"].map(name => file.contains("\"{name}\"")) == [true, false, false]
+  open_file(tab, file)
+  tab.click("Releases")
   expect names(tab) == ["2.0"] and tally(tab) == ["0", "9", "3", "1", "1"]
 }
 
@@ -350,11 +342,7 @@ test "a yes changes nothing, and says why, if another tab has got in the way" {
   meanwhile = Meanwhile.all[each(0..6)]
   match meanwhile {
     // The new library has a current release with the same id and name.
-    :replaced => {
-      click_each(other, ["Your data", "Download", "Close"])
-      open_file(other, other.downloads()[0].body)
-      other.click("Replace")
-    }
+    :replaced => open_file(other, download_text(other))
     :taken_back => take_back(other)
     :started_again => {
       take_back(other)

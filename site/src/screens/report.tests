@@ -1,19 +1,12 @@
 import html
 import test_tabs { BrowserTab, css, open_tab, wait }
 import ../gestures {
-  add_requirement, click_each, damage, kept, open_file, pass_case, rename_release, sign_off,
+  add_requirement, click_each, damage, download_text, fail_case, kept, open_file,
+  open_tested_release, pass_case, rename_release, reword_sign_in, sign_off, start_empty,
   start_release, tally,
 }
 
 with test_tabs
-
-// 2.0 retests only R-2, whose three variations have passed.
-fn ready_to_sign() -> BrowserTab {
-  tab = open_tab("/")
-  start_release(tab, "2.0", only: [2])
-  pass_case(tab, 3)
-  tab
-}
 
 // Opens a report from the list, in which the newest is number 1, and returns all that it says
 // there and in its download.
@@ -28,7 +21,7 @@ fn downloaded(tab: BrowserTab) -> Text {
 }
 
 test "signing off takes a name, and a comment while anything isn't proven" {
-  tab = ready_to_sign()
+  tab = open_tested_release()
   (signer, comment, message) = each(
     ("Priya", " ", "Not everything is proven and passed, so add a comment."),
     (" ", "Payments ship later", "Give your name to sign off."),
@@ -38,7 +31,7 @@ test "signing off takes a name, and a comment while anything isn't proven" {
 }
 
 test "a report shows what stood, with what isn't proven first, and changes no status" {
-  tab = ready_to_sign()
+  tab = open_tested_release()
   sign_off(tab, "Priya", "Payments ship later")
   expect tab.texts(css("h1, .comment, .proven, .carried")) == [
     "Release 2.0",
@@ -74,14 +67,11 @@ test "a report shows what stood, with what isn't proven first, and changes no st
 
 test "a report stays as it was through any change, and goes with a download of everything" {
   set_time_limit(180s)
-  tab = ready_to_sign()
+  tab = open_tested_release()
   sign_off(tab, "Priya", "Payments ship later")
   first = read_report(tab, 1)
-  click_each(tab, ["Shared steps", "Edit Sign in"])
-  tab.type("Step 1", "Open the shop and choose Log in")
-  tab.click("Save")
-  tab.visit("/cases/3")
-  click_each(tab, ["Run 3 variations", "Fail…", "Record the failure"])
+  reword_sign_in(tab)
+  fail_case(tab, 3)
   tab.visit("/cases/2")
   click_each(tab, ["More", "Delete", "Requirements", "More for R-5", "Delete"])
   rename_release(tab, "2.0 beta")
@@ -102,7 +92,7 @@ test "a report stays as it was through any change, and goes with a download of e
   emptied = kept(tab)
   expect emptied.releases.is_empty() and emptied.reports.is_empty()
   open_file(tab, everything)
-  click_each(tab, ["Replace", "Cases"])
+  tab.click("Cases")
   expect tab.is_visible("TC-8.1 Ten percent off: Retest")
   tab.visit("/releases")
   expect tab.texts(css(".release h2, .ticked")) == ["2.0 beta", "Ticked to retest: R-2."]
@@ -110,7 +100,7 @@ test "a report stays as it was through any change, and goes with a download of e
 }
 
 test "two tabs that sign at once each add a report, which stays with its release" {
-  (tab, other) = (ready_to_sign(), open_tab("/releases"))
+  (tab, other) = (open_tested_release(), open_tab("/releases"))
   other.click("Sign off…")
   other.type("Your name", "Mateo")
   other.type("Comment", "Mine")
@@ -127,16 +117,14 @@ test "two tabs that sign at once each add a report, which stays with its release
 
 test "nothing is signed that another tab has put in place of the signer's release" {
   set_time_limit(120s)
-  (tab, other) = (ready_to_sign(), open_tab("/"))
+  (tab, other) = (open_tested_release(), open_tab("/"))
   click_each(tab, ["Releases", "Sign off…"])
   tab.type("Your name", "Priya")
   tab.type("Comment", "Ship it")
   if each(true, false) {
     start_release(other, "2.1")
   } else {
-    click_each(other, ["Your data", "Download", "Close"])
-    open_file(other, other.downloads()[0].body)
-    other.click("Replace")
+    open_file(other, download_text(other))
   }
 
   wait(1s)
@@ -146,7 +134,7 @@ test "nothing is signed that another tab has put in place of the signer's releas
 }
 
 test "a report has an edit that its tab hadn't heard of yet" {
-  tab = ready_to_sign()
+  tab = open_tested_release()
   saved = tab.stored(:unsent, "library") else panic("a library is saved")
   tab.store(:unsent, "library", saved.replace("Press Enter", "Press Go"), is_heard: false)
   sign_off(tab, "Priya", "Ship it")
@@ -154,7 +142,7 @@ test "a report has an edit that its tab hadn't heard of yet" {
 }
 
 test "a report that can't be saved is reported as unsaved, for as long as it is" {
-  tab = ready_to_sign()
+  tab = open_tested_release()
   tab.set_storage_full(true)
   sign_off(tab, "Priya", "Ship it")
   wait(1s)
@@ -183,7 +171,7 @@ test "a downloaded report stands alone, shows text as it was typed, and outlasts
   set_time_limit(120s)
   step = "Type <b>café</b> & go"
   tab = open_tab("/")
-  click_each(tab, ["Your data", "Start empty", "Replace"])
+  start_empty(tab)
   add_requirement(tab)
   tab.click("Write a case for R-1")
   tab.type("Title", "</title><script>")
@@ -205,13 +193,9 @@ fn without_spaces(texts: [Text]) -> Text { texts.join("").replace(" ", "").repla
 
 test "a download says just what the page does" {
   set_time_limit(120s)
-  tab = open_tab("/")
-  start_release(tab, "2.0", only: [1, 2])
-  pass_case(tab, 3)
-  tab.visit("/cases/1")
-  click_each(tab, [
-    "Run 2 variations", "Fail…", "Record the failure", "Requirements", "More for R-5", "Delete",
-  ])
+  tab = open_tested_release(only: [1, 2])
+  fail_case(tab, 1)
+  click_each(tab, ["Requirements", "More for R-5", "Delete"])
   sign_off(tab, "Priya", "Payments <i>ship</i> later")
   (_, body) = downloaded(tab).cut_text("</head>")
   shown = tab.texts(css(".report"))
@@ -222,7 +206,7 @@ test "a download says just what the page does" {
 }
 
 test "a note has room between it and the last step" {
-  tab = ready_to_sign()
+  tab = open_tested_release()
   sign_off(tab, "Priya", "Payments ship later")
   step = tab.bounding_box(css(".step.is-failed"))
   expect tab.bounding_box(css(".entry blockquote")).y >= step.y + step.height + 8

@@ -1,7 +1,5 @@
 import test_tabs { css, open_tab, wait }
-import ../gestures {
-  click_each, open_newest_result, pass_open_attempt, rename_release, start_release,
-}
+import ../gestures { open_newest_result, pass_case, rename_release, start_release }
 
 with test_tabs
 
@@ -32,9 +30,7 @@ test "results show their release's present name, and can be filtered by it" {
   tab = open_tab("/results")
   expect not tab.has_text(css("main"), "Release")
   start_release(tab, "2.0")
-  tab.visit("/cases/3")
-  tab.click("Run 3 variations")
-  for _ in 0..3 { pass_open_attempt(tab) }
+  pass_case(tab, 3)
   tab.click("Results")
   expect tab.texts(css("tbody tr > :nth-child(4)"))
     == List.filled(3, Text("2.0")) + List.filled(13, Text("No release"))

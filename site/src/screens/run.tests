@@ -1,7 +1,8 @@
 import test_tabs { BrowserTab, css, open_tab, wait }
 import ../gestures {
-  click_each, go_to_run, kept, open_newest_result, pass_open_attempt, shown_wording, start_release,
-  take_back, tally, tick,
+  click_each, fail_open_attempt, go_to_run, kept, load_sample, open_first_sheet, open_newest_result,
+  pass_open_attempt, reword_sign_in, shown_wording, start_empty, start_release, take_back, tally,
+  tick,
 }
 
 with test_tabs
@@ -27,8 +28,7 @@ test "gathering picks what failed, went stale or was never run, and passing it p
 }
 
 test "a failure is recorded with its step, its note and its tester, and outranks an earlier pass" {
-  tab = open_tab("/cases/1")
-  tab.click("Run 2 variations")
+  tab = open_first_sheet()
   tab.type("Your name", "Noor")
   tick(tab, 1)
   tab.click("Fail…")
@@ -137,12 +137,7 @@ test "a case, its sheet and its result show the same instructions and expected r
   expect shown_wording(tab) == three_copies
   tab.click("Run 2 variations")
   expect shown_wording(tab) == three_copies
-  if each(true, false) {
-    pass_open_attempt(tab)
-  } else {
-    tab.click("Fail…")
-    tab.click("Record the failure")
-  }
+  if each(true, false) { pass_open_attempt(tab) } else { fail_open_attempt(tab) }
 
   open_newest_result(tab)
   expect shown_wording(tab) == three_copies
@@ -205,7 +200,7 @@ test "a failure that was being written for a replaced library isn't offered for 
   tab = open_tab("/cases/2")
   click_each(tab, ["Run this case", "Fail…"])
   expect tab.is_visible("Record the failure")
-  click_each(open_tab("/"), ["Your data", "Load the sample", "Replace"])
+  load_sample(open_tab("/"))
   wait(1s)
   tab.click("Gather 5 to run")
   expect not tab.is_visible("Record the failure")
@@ -254,8 +249,7 @@ test "after any two detours a note reaches its result, and until then the tab as
 }
 
 test "holding P doesn't also pass a variation that was ticked and then skipped" {
-  tab = open_tab("/cases/1")
-  tab.click("Run 2 variations")
+  tab = open_first_sheet()
   tick(tab, 3)
   tab.click("Skip")
   tick(tab, 3)
@@ -266,8 +260,7 @@ test "holding P doesn't also pass a variation that was ticked and then skipped" 
 
 test "no key that's held records more than it would if it were tapped" {
   set_time_limit(120s)
-  tab = open_tab("/cases/1")
-  tab.click("Run 2 variations")
+  tab = open_first_sheet()
   for key in ["j", "j", "j", "s", "j", "j", "j"] { tab.press(key) }
   tab.focus("Pass")
   held = each("j", "k", "p", "f", "s", "enter")
@@ -279,18 +272,6 @@ test "no key that's held records more than it would if it were tapped" {
 
 const old_step = "Open the shop and choose Sign in"
 const new_step = "Open the shop and choose Log in"
-
-fn open_first_sheet() -> BrowserTab {
-  tab = open_tab("/cases/1")
-  tab.click("Run 2 variations")
-  tab
-}
-
-fn reword_sign_in(tab: BrowserTab) {
-  click_each(tab, ["Shared steps", "Edit Sign in"])
-  tab.type("Step 1", new_step)
-  tab.click("Save")
-}
 
 // The open sheet's first step, and whether it warns that today's wording is different.
 fn sheet(tab: BrowserTab) -> (Text, Bool) {
@@ -383,7 +364,7 @@ test "a run that another tab ends is named, with its note, until that's dismisse
   tab.type("Note", "Slow to load")
   other = open_tab("/run")
   other.type("Note", "Mine")
-  click_each(other, ["Your data", "Start empty", "Replace"])
+  start_empty(other)
   wait(1s)
   for _ in 0..2 {
     expect tab.texts(css(".ended p")) == [replaced_notice] and not tab.is_visible("Pass")
@@ -413,7 +394,7 @@ test "wherever the tester was, and whatever comes next, Run shows each ended she
   tab.click("Skip")
   if each(true, false) { tab.click("Cases") }
   other = open_tab("/")
-  click_each(other, ["Your data", "Load the sample", "Replace"])
+  load_sample(other)
   wait(1s)
   match Sequel.all[each(0..3)] {
     :another_run => {
@@ -421,8 +402,8 @@ test "wherever the tester was, and whatever comes next, Run shows each ended she
       expect tab.value("Note") == ""
       pass_open_attempt(tab)
     }
-    :replaced_again => click_each(other, ["Your data", "Start empty", "Replace"])
-    :replaced_here => click_each(tab, ["Your data", "Start empty", "Replace"])
+    :replaced_again => start_empty(other)
+    :replaced_here => start_empty(tab)
   }
 
   wait(1s)
@@ -449,7 +430,7 @@ test "a run whose library can't be read after a reload isn't blamed on another t
   tab = open_first_sheet()
   tab.store(:unsent, "library", "damaged")
   tab.reload()
-  if each(true, false) { click_each(tab, ["Your data", "Load the sample", "Replace"]) }
+  if each(true, false) { load_sample(tab) }
   go_to_run(tab)
   expect tab.texts(css(".ended p")) == [
     "The saved library couldn't be read, so the run of “Sign in and be greeted” wasn't recorded.",
@@ -474,11 +455,6 @@ fn overtake_sheet() -> (BrowserTab, BrowserTab) {
   start_release(other, "2.1")
   wait(1s)
   (tab, other)
-}
-
-fn finish(tab: BrowserTab, passes: Bool) {
-  if passes { pass_open_attempt(tab) } else { click_each(tab, ["Fail…", "Record the failure"]) }
-  wait(1s)
 }
 
 test "a sheet stays in its release, and warns, until the tester starts over in the new one" {
@@ -512,8 +488,11 @@ test "a sheet from an earlier release doesn't take the place of a later one's re
   other_passes = each(false, true)
   other.visit("/cases/2")
   other.click("Run this case")
-  finish(other, other_passes)
-  finish(tab, not other_passes)
+  for (each_tab, passes) in [(other, other_passes), (tab, not other_passes)] {
+    if passes { pass_open_attempt(each_tab) } else { fail_open_attempt(each_tab) }
+    wait(1s)
+  }
+
   expect newest_results(tab, 2) == ["Superseded", "2.0", "Counts", "2.1"]
   tab.visit("/cases/2")
   expect tab.texts(css(".standing")) == [if other_passes { "Passed" } else { "Failed" }]
