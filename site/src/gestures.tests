@@ -18,6 +18,8 @@ pub fn tally(tab: BrowserTab) -> List<Text> {
   tab.texts(css(".legend b"))
 }
 
+pub fn release_names(tab: BrowserTab) -> List<Text> { tab.texts(css(".release h2")) }
+
 // What Releases says of the current release's ticks.
 pub fn ticked(tab: BrowserTab) -> List<Text> {
   tab.click("Releases")
@@ -188,6 +190,8 @@ pub fn open_edited_sample(tab: BrowserTab, from: Str, to: Str) {
 }
 
 // The browser's storage
+
+pub const no_room = "That change wasn't made, since this browser has no room for it."
 
 pub fn open_storing_nothing(address: Str) -> BrowserTab {
   tab = open_blank_tab()

@@ -129,7 +129,7 @@ test "a result with no origin is retired if it names another library, or an old 
   }
 }
 
-test "so is an untick dropped" {
+test "an untick with no origin is dropped if its release names another library, or none" {
   for (identity, is_kept) in [("lost", true), ("other", false), ("", false)] {
     var file = lost_shop()
     file.releases.push(Release { ..release(1, "2.0", unticked: [2]), library_identity: identity })

@@ -170,7 +170,7 @@ test "deleting a group says that its unsaved edit will be lost, and Cancel keeps
 
 type Edit = nothing | taken_back | name | expected_result | added_step | removed_step
 
-test "the question warns exactly when there's an edit to lose, whether or not a case uses the group" {
+test "deleting a group warns exactly when there's an edit to lose, whether or not a case uses it" {
   set_time_limit(180s)
   tab = open_tab("/groups/1")
   if each(false, true) {

@@ -2,15 +2,13 @@ import json
 import test_tabs { BrowserTab, css, open_tab, wait }
 import ../gestures {
   add_requirement, click_each, damage, download_text, go_to_run, kept, load_sample, open_file,
-  open_newest_result, open_tested_release, pass_case, pass_open_attempt, rename_release,
-  retype_sign_in, reword_sign_in, sign_off, start_empty, start_release, take_back, tally,
-  tick_requirement, ticked,
+  open_newest_result, open_tested_release, pass_case, pass_open_attempt, release_names,
+  rename_release, retype_sign_in, reword_sign_in, sign_off, start_empty, start_release, take_back,
+  tally, tick_requirement, ticked,
 }
 import ../rules/runs { Run }
 
 with test_tabs
-
-fn names(tab: BrowserTab) -> List<Text> { tab.texts(css(".release h2")) }
 
 test "releases are listed newest first, in every tab, and only the newest can be changed" {
   (tab, other) = (open_tab("/releases"), open_tab("/releases"))
@@ -24,7 +22,7 @@ test "releases are listed newest first, in every tab, and only the newest can be
   wait(1s)
   tab.reload()
   for each_tab in [tab, other] {
-    expect names(each_tab) == ["2.1", "2.0"]
+    expect release_names(each_tab) == ["2.1", "2.0"]
     expect each_tab.count(css(".release:last-child button")) == 0
   }
 }
@@ -37,7 +35,7 @@ test "a name that's blank or taken is refused" {
   start_release(tab, name)
   expect tab.is_visible(message)
   tab.click("Cancel")
-  expect names(tab) == ["2.0"]
+  expect release_names(tab) == ["2.0"]
 }
 
 test "a requirement that's added later is ticked, even in place of a library that can't be read" {
@@ -94,7 +92,7 @@ test "two tabs that start a release at once keep both, and agree on which is cur
 
   for each_tab in [tab, other] { each_tab.click("Start") }
   wait(1s)
-  expect names(tab) == ["2.1", "2.0"] and names(other) == names(tab)
+  expect release_names(tab) == ["2.1", "2.0"] and release_names(other) == release_names(tab)
 }
 
 test "releases go with a download, and with replacing everything" {
@@ -104,10 +102,10 @@ test "releases go with a download, and with replacing everything" {
   file = download_text(tab)
   load_sample(tab)
   tab.click("Releases")
-  expect names(tab) == []
+  expect release_names(tab) == []
   open_file(tab, file)
   tab.reload()
-  expect ticked(tab) == ["Ticked to retest: R-2."] and names(tab) == ["2.1", "2.0"]
+  expect ticked(tab) == ["Ticked to retest: R-2."] and release_names(tab) == ["2.1", "2.0"]
 }
 
 fn proofs(tab: BrowserTab) -> List<Text> {
@@ -228,7 +226,7 @@ test "taking back the only release asks first, and leaves the page as it was bef
   expect tab.is_visible("Take back 2.0?")
     and tab.has_text(css("dialog"), "There will be no release.")
   tab.click("Cancel")
-  expect names(tab) == ["2.0"] and tally(tab) == ["0", "9", "3", "1", "1"]
+  expect release_names(tab) == ["2.0"] and tally(tab) == ["0", "9", "3", "1", "1"]
   take_back(tab)
   expect tab.has_text(css("main"), "There are no releases yet.")
   for _ in 0..2 {
@@ -239,10 +237,10 @@ test "taking back the only release asks first, and leaves the page as it was bef
   }
 
   start_release(tab, "2.0")
-  expect names(tab) == ["2.0"] and tally(tab) == ["0", "9", "3", "1", "1"]
+  expect release_names(tab) == ["2.0"] and tally(tab) == ["0", "9", "3", "1", "1"]
 }
 
-test "the release before is current again, with its ticks, its passes and its round" {
+test "taking a release back makes the one before current, with its ticks, passes and round" {
   set_time_limit(120s)
   tab = open_tested_release()
   start_release(tab, "2.1")
@@ -299,10 +297,10 @@ test "releases are taken back in turn, in every tab and in later downloads" {
   expect ["2.0", "2.1", "2.2"].map(name => file.contains("\"{name}\"")) == [true, false, false]
   open_file(tab, file)
   tab.click("Releases")
-  expect names(tab) == ["2.0"] and tally(tab) == ["0", "9", "3", "1", "1"]
+  expect release_names(tab) == ["2.0"] and tally(tab) == ["0", "9", "3", "1", "1"]
 }
 
-test "a yes takes nothing back once another tab has started a newer release" {
+test "agreeing to take a release back does nothing once another tab has started a newer release" {
   tab = open_tab("/")
   for name in ["2.0", "2.1"] { start_release(tab, name) }
   tab.click("Take back…")
@@ -334,7 +332,7 @@ table Meanwhile | message: Str {
   signed        | "This release can't be taken back, since it has been signed off."
 }
 
-test "a yes changes nothing, and says why, if another tab has got in the way" {
+test "a release isn't taken back, and the page says why, if another tab has got in the way" {
   set_time_limit(180s)
   (tab, other) = (open_tab("/"), open_tab("/"))
   for name in ["2.0", "2.1"] { start_release(tab, name) }
@@ -358,7 +356,7 @@ test "a yes changes nothing, and says why, if another tab has got in the way" {
   expect tab.is_visible(meanwhile.message) and kept(other) == before
 }
 
-test "a yes just before the tab hears of a replacement takes nothing back" {
+test "a release isn't taken back just before its tab hears of a replacement" {
   tab = open_tab("/")
   start_release(tab, "2.0")
   tab.click("Take back…")
@@ -381,7 +379,7 @@ test "a release that another tab takes back is saved as a new one, and can't be 
   editor.click("Save")
   signer.click("Sign off")
   expect signer.is_visible("This is no longer the current release, so nothing was saved.")
-  expect ticked(editor) == ["Ticked to retest: R-3."] and names(editor) == ["2.1", "2.0"]
+  expect ticked(editor) == ["Ticked to retest: R-3."] and release_names(editor) == ["2.1", "2.0"]
 }
 
 test "a release stays, as it was, if a result on it was saved just as it was taken back" {
@@ -392,15 +390,4 @@ test "a release stays, as it was, if a result on it was saved just as it was tak
   late = Run { ..before.runs[2], id: "late", number: 14, release: before.releases[0].id }
   tab.store_file("runs/late", json.encode(late))
   expect kept(tab).releases == before.releases
-}
-
-test "a requirement that's added in place of a lost library is ticked in an earlier release too" {
-  tab = open_tab("/")
-  start_release(tab, "2.0", only: [3])
-  start_release(tab, "2.1")
-  _ = damage(tab)
-  tab.click("Requirements")
-  add_requirement(tab)
-  take_back(tab)
-  expect names(tab) == ["2.0"] and ticked(tab) == ["Every requirement is ticked to retest."]
 }

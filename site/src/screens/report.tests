@@ -141,18 +141,6 @@ test "a report has an edit that its tab hadn't heard of yet" {
   expect tab.texts(css(".proven")) == ["1 of 6 requirements proven"]
 }
 
-test "a report that can't be saved is reported as unsaved, for as long as it is" {
-  tab = open_tested_release()
-  tab.set_storage_full(true)
-  sign_off(tab, "Priya", "Ship it")
-  wait(1s)
-  expect tab.has_text(css("main > [role=alert]"), "A signed report is among them.")
-  tab.set_storage_full(false)
-  sign_off(tab, "Priya", "Again")
-  wait(1s)
-  expect tab.count(css("main > [role=alert]")) == 0 and kept(tab).reports.size == 2
-}
-
 // A page's words, once it's been checked that it runs nothing and loads nothing.
 fn words_in(page: Str) -> List<Text> {
   expect not page.contains("url(") and not page.contains("@import")

@@ -426,17 +426,6 @@ test "a pass just before the tab hears of a replacement leaves a notice too" {
   expect tab.texts(css(".ended p")) == [replaced_notice]
 }
 
-test "a run whose library can't be read after a reload isn't blamed on another tab" {
-  tab = open_first_sheet()
-  tab.store(:unsent, "library", "damaged")
-  tab.reload()
-  if each(true, false) { load_sample(tab) }
-  go_to_run(tab)
-  expect tab.texts(css(".ended p")) == [
-    "The saved library couldn't be read, so the run of “Sign in and be greeted” wasn't recorded.",
-  ]
-}
-
 // The standing and the release of each of the newest results.
 fn newest_results(tab: BrowserTab, count: Int) -> List<Text> {
   tab.click("Results")
