@@ -2,11 +2,7 @@
 // signing.
 import json
 import test_tabs { BrowserTab, css, open_tab, wait }
-import ../gestures {
-  add_requirement, click_each, damage, download, fail_case, kept, load_sample, open_backup,
-  open_edited_sample, open_tested_release, pass_case, release_key, repair, sign_off, start_empty,
-  start_release, tally, write_case,
-}
+import ../gestures { add_requirement, click_each, damage, download, fail_case, kept, load_sample, open_backup, open_edited_sample, open_tested_release, pass_case, release_key, repair, sign_off, start_empty, start_release, tally, write_case }
 import ../rules/backup { Backup }
 
 with test_tabs

@@ -1,12 +1,7 @@
 // A saved library that can't be read: its text, the stand-in that's shown for it, and its repair.
 import json
 import test_tabs { BrowserTab, css, open_tab, wait }
-import ../gestures {
-  add_requirement, click_each, damage, fail_case, go_to_run, kept, load_sample, no_room,
-  open_backup, open_edited_sample, open_file, open_first_sheet, open_newest_result,
-  open_tested_release, pass_case, release_names, repair, shown_wording, start_empty, start_release,
-  take_back, tally, tick, ticked, write_case,
-}
+import ../gestures { add_requirement, click_each, damage, fail_case, go_to_run, kept, load_sample, no_room, open_backup, open_edited_sample, open_file, open_first_sheet, open_newest_result, open_tested_release, pass_case, release_names, repair, shown_wording, start_empty, start_release, take_back, tally, tick, ticked, write_case }
 import ../rules/library { Library }
 
 with test_tabs

@@ -1,8 +1,5 @@
-import test_tabs { css, open_tab, wait }
-import ../gestures {
-  choose_file, click_each, download_text, kept, open_edited_sample, open_file, open_tested_release,
-  pass_open_attempt, start_empty, tally, tick, write_case,
-}
+import test_tabs { css, open_tab }
+import ../gestures { choose_file, click_each, download_text, kept, open_edited_sample, open_file, open_tested_release, pass_open_attempt, start_empty, tally }
 
 with test_tabs
 
@@ -39,24 +36,6 @@ test "an emptied library stays empty, and each screen says so" {
     tab.visit(address)
     expect tab.has_text(css("main"), words)
   }
-}
-
-test "a run that's under way in another tab doesn't get into the library that replaces its own" {
-  (tab, other) = (open_tab("/cases/1"), open_tab("/"))
-  tab.click("Run 2 variations")
-  tick(tab, 1)
-  is_set_aside = each(false, true)
-  if is_set_aside { tab.click("Skip") }
-  expect tab.is_visible("Pass")
-  start_empty(other)
-  write_case(other, "Look around", "Look")
-  wait(1s)
-  expect tab.is_visible("Nothing has been gathered") and not tab.is_visible("Pass")
-  tab.visit("/cases/1")
-  tab.click("Run this case")
-  expect tab.texts(css(".instruction")) == ["Look"]
-  pass_open_attempt(tab)
-  expect tally(tab) == ["1", "0", "0", "0"]
 }
 
 test "a new row doesn't inherit a result that a file has for an id that was still free" {

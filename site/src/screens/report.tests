@@ -1,10 +1,6 @@
 import html
 import test_tabs { BrowserTab, css, open_tab, wait }
-import ../gestures {
-  add_requirement, click_each, damage, download_text, fail_case, kept, open_file,
-  open_tested_release, pass_case, rename_release, reword_sign_in, sign_off, start_empty,
-  start_release, tally,
-}
+import ../gestures { add_requirement, click_each, damage, download_text, fail_case, kept, open_file, open_tested_release, pass_case, rename_release, reword_sign_in, sign_off, start_empty, start_release, tally }
 
 with test_tabs
 
