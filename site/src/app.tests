@@ -1,11 +1,31 @@
 import test_tabs { css, open_tab }
-import ./gestures { open_backup, pass_open_attempt, sign_off, start_release, take_back, tally }
+import ./gestures {
+  open_backup, pass_open_attempt, retype_sign_in, sign_off, start_release, take_back, tally,
+}
 import ./rules/backup { Backup }
 import ./rules/fixtures { large_backup, release }
 import ./rules/reports { Report, Signature }
 import ./rules/variations { survey }
 
 with test_tabs
+
+test "the example in README.md runs as it's shown" {
+  tab = open_tab("/")
+  expect tally(tab) == ["9", "3", "1", "1"] and tab.is_visible("2 of 6 requirements proven")
+  retype_sign_in(tab)
+  expect tab.texts(css(".impact :is(h2, b)"))
+    == ["3 passes will go stale", "R-1 will no longer be proven:"]
+  tab.click("Save")
+  expect tab.is_visible("That reworded 6 variations")
+  expect tally(tab) == ["6", "6", "1", "1"] and tab.is_visible("1 of 6 requirements proven")
+  tab.click("Gather 8 to run")
+  expect tab.texts(css(".which")) == ["TC-1.1 Customer"]
+  for _ in 0..8 { pass_open_attempt(tab) }
+  expect tab.is_visible("That's the round finished")
+  tab.click("See what's proven")
+  expect tab.is_visible("5 of 6 requirements proven")
+  expect tab.texts(css("[aria-label=R-6] .proof")) == ["No cases"]
+}
 
 test "an unknown address leads back to the start" {
   tab = open_tab("/nowhere")

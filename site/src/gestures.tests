@@ -1,6 +1,6 @@
 // What a person does again and again in the page tests.
 import json
-import test_tabs { BrowserTab, css, open_blank_tab, open_tab }
+import test_tabs { BrowserTab, css, open_blank_tab, open_tab, wait }
 import ./rules/backup { Backup }
 import ./rules/releases { Release }
 import ./rules/sample
@@ -28,6 +28,13 @@ pub fn ticked(tab: BrowserTab) -> List<Text> {
 
 // Every instruction and expected result that's on the screen, in order.
 pub fn shown_wording(tab: BrowserTab) -> List<Text> { tab.texts(css(".instruction, .expected")) }
+
+// The code of each row that the screen's table lists for these words.
+pub fn search(tab: BrowserTab, words: Str) -> List<Text> {
+  tab.type(css("input[type=search]"), words)
+  wait(1s)
+  tab.texts(css("tbody .code"))
+}
 
 pub fn open_newest_result(tab: BrowserTab) {
   tab.click("Results")

@@ -1,6 +1,8 @@
 import json
 import test_tabs { BrowserTab, open_tab }
-import ./gestures { click_each, kept, pass_case, rename_release, sign_off, start_release, take_back }
+import ./gestures {
+  click_each, kept, pass_case, rename_release, sign_off, start_release, take_back,
+}
 
 with test_tabs
 

@@ -2,7 +2,11 @@
 // signing.
 import json
 import test_tabs { BrowserTab, css, open_tab, wait }
-import ../gestures { add_requirement, click_each, damage, download, fail_case, kept, load_sample, open_backup, open_edited_sample, open_tested_release, pass_case, release_key, repair, sign_off, start_empty, start_release, tally, write_case }
+import ../gestures {
+  add_requirement, click_each, damage, download, download_text, fail_case, kept, load_sample,
+  open_backup, open_edited_sample, open_file, open_tested_release, pass_case, release_key, repair,
+  sign_off, start_empty, start_release, take_back, tally, write_case,
+}
 import ../rules/backup { Backup }
 
 with test_tabs
@@ -158,4 +162,18 @@ test "whatever can't be read, signing waits until that's been dealt with" {
   if is_stand_in { click_each(tab, ["Discard it…", "Discard"]) } else { open_backup(tab, whole) }
   sign_off(tab, "Priya", "The second")
   expect kept(tab).reports.map(report => report.comment) == ["The second", "The first"]
+}
+
+test "taking back a release that came in a file leaves nothing incomplete" {
+  set_time_limit(120s)
+  tab = open_tab("/")
+  start_release(tab, "2.0")
+  open_file(tab, download_text(tab))
+  take_back(tab)
+  tab.reload()
+  expect tab.has_text(css("main"), "There are no releases yet.")
+  expect tab.count(css("main > [role=alert]")) == 0
+  start_release(tab, "2.1")
+  sign_off(tab, "Priya", "Ship it")
+  expect tab.texts(css("h1, .comment")) == ["Release 2.1", "Ship it"]
 }

@@ -1,6 +1,10 @@
 // A browser that has no room for a change, or that stores nothing at all.
 import test_tabs { BrowserTab, css, open_tab, wait }
-import ../gestures { add_requirement, click_each, download, fail_case, kept, load_sample, no_room, open_backup, open_edited_sample, open_storing_nothing, open_tested_release, pass_case, pass_open_attempt, retype_sign_in, sign_off, start_empty, start_release, tally, write_case }
+import ../gestures {
+  add_requirement, click_each, download, fail_case, kept, load_sample, no_room, open_backup,
+  open_edited_sample, open_storing_nothing, open_tested_release, pass_case, pass_open_attempt,
+  retype_sign_in, sign_off, start_empty, start_release, tally, write_case,
+}
 import ../editors { Editor }
 import ../rules/cases { Case }
 import ../rules/fixtures { own }

@@ -1,7 +1,12 @@
 // A saved library that can't be read: its text, the stand-in that's shown for it, and its repair.
 import json
 import test_tabs { BrowserTab, css, open_tab, wait }
-import ../gestures { add_requirement, click_each, damage, fail_case, go_to_run, kept, load_sample, no_room, open_backup, open_edited_sample, open_file, open_first_sheet, open_newest_result, open_tested_release, pass_case, release_names, repair, shown_wording, start_empty, start_release, take_back, tally, tick, ticked, write_case }
+import ../gestures {
+  add_requirement, click_each, damage, fail_case, go_to_run, kept, load_sample, no_room,
+  open_backup, open_edited_sample, open_file, open_first_sheet, open_newest_result,
+  open_tested_release, pass_case, release_names, repair, shown_wording, start_empty, start_release,
+  take_back, tally, tick, ticked, write_case,
+}
 import ../rules/library { Library }
 
 with test_tabs
@@ -218,6 +223,21 @@ test "a sheet from one stand-in gives no result to the next one's case" {
   expect shown_wording(tab) == ["Add to a wish list"]
   expect tab.texts(css(".ended p"))
     == ["The saved library couldn't be read, so the run of “Gift card” wasn't recorded."]
+}
+
+test "a release that's being edited isn't taken for replaced when its stand-in is first edited" {
+  set_time_limit(120s)
+  tab = open_tab("/")
+  start_release(tab, "2.0")
+  _ = damage(tab)
+  tab.click("Edit")
+  tab.type("Name", "2.0 beta")
+  add_requirement(open_tab("/"))
+  wait(1s)
+  expect tab.count(css(".ticks input")) == 1 and tab.count(css("dialog [role=alert]")) == 0
+  tab.click("Save")
+  expect release_names(tab) == ["2.0 beta"]
+  expect ticked(tab) == ["Every requirement is ticked to retest."]
 }
 
 // The repair

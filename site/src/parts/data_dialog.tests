@@ -1,5 +1,9 @@
 import test_tabs { css, open_tab }
-import ../gestures { choose_file, click_each, download_text, kept, open_edited_sample, open_file, open_tested_release, pass_open_attempt, start_empty, tally }
+import ../gestures {
+  add_requirement, choose_file, click_each, download_text, kept, open_edited_sample, open_file,
+  open_tested_release, pass_case, pass_open_attempt, start_empty, start_release, tally, ticked,
+  write_case,
+}
 
 with test_tabs
 
@@ -78,4 +82,26 @@ test "a file from before there were releases opens with none" {
   open_file(tab, earlier)
   expect tab.texts(css("h1, .current-release")) == ["2 of 6 requirements proven"]
   expect kept(tab).releases == []
+}
+
+test "what's added to an opened file outlasts being downloaded and opened, again and again" {
+  set_time_limit(180s)
+  tab = open_tab("/")
+  open_file(tab, download_text(tab))
+  add_requirement(tab, "Gift cards")
+  write_case(tab, "Pay by gift card", "Pay", covering: "R-7")
+  pass_case(tab, 9)
+  start_release(tab, "2.0", only: [3])
+  for turn in 0..3 {
+    if turn > 0 {
+      open_file(tab, download_text(tab))
+      tab.reload()
+    }
+
+    expect tally(tab) == ["8", "2", "3", "1", "1"]
+    expect tab.texts(css("h1, [aria-label=R-7] .proof")) == ["2 of 7 requirements proven", "Proven"]
+    tab.click("Results")
+    expect tab.count(css("tbody tr")) == 14 and ticked(tab) == ["Ticked to retest: R-3."]
+    expect tab.count(css("main > [role=alert]")) == 0
+  }
 }

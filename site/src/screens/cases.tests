@@ -1,5 +1,5 @@
-import test_tabs { BrowserTab, css, open_tab, wait }
-import ../gestures { click_each, open_edited_sample, start_release }
+import test_tabs { BrowserTab, css, open_tab }
+import ../gestures { click_each, open_edited_sample, search, start_release }
 
 with test_tabs
 
@@ -12,10 +12,7 @@ test "each case is listed with what it covers and its variations" {
 }
 
 test "the search reads the expanded wording" {
-  tab = open_tab("/cases")
-  tab.type(css("input[type=search]"), "kindred")
-  wait(1s)
-  expect tab.texts(css("tbody .code")) == ["TC-3", "TC-5"]
+  expect search(open_tab("/cases"), "kindred") == ["TC-3", "TC-5"]
 }
 
 test "a case sorts by its most urgent variation" {
@@ -60,4 +57,15 @@ test "cases sort by their most urgent variation alone, in either direction" {
   expect tab.texts(css("tbody .code")) == [4, 5, 6, 7, 8, 1, 2, 3].map(id => "TC-{id}")
   tab.click(css("thead th:nth-child(3) button"))
   expect tab.texts(css("tbody .code")) == [1, 2, 3, 4, 5, 6, 7, 8].map(id => "TC-{id}")
+}
+
+test "searching for a status word lists the cases that its filter does" {
+  set_time_limit(120s)
+  tab = open_tab("/cases/4/edit")
+  tab.type("total in row 1", "$28.00")
+  click_each(tab, ["Save", "Cases"])
+  expect search(tab, "stale") == ["TC-4", "TC-6", "TC-7"]
+  expect search(tab, "failed") == ["TC-4"]
+  expect search(tab, "not run") == ["TC-8"]
+  expect search(tab, "passed") == ["TC-1", "TC-2", "TC-3", "TC-5"]
 }

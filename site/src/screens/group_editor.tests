@@ -199,3 +199,35 @@ test "deleting a group warns exactly when there's an edit to lose, whether or no
   expect tab.has_text(css("dialog"), "unsaved edit will be lost")
     == (made is not :nothing | :taken_back)
 }
+
+test "after two saves and an Undo, the editor has the first, and Revert goes back to that" {
+  tab = open_tab("/groups/1")
+  for step in ["Knock", "Ring"] {
+    tab.type("Step 1", step)
+    tab.click("Save")
+  }
+
+  tab.click("Undo")
+  expect tab.value("Step 1") == "Knock"
+  tab.type("Step 1", "Wave")
+  tab.click("Revert")
+  expect tab.value("Step 1") == "Knock" and tab.is_disabled("Save")
+  expect tally(tab) == ["6", "6", "1", "1"]
+}
+
+test "the editor says what an unsaved edit would do to each pass, failure and stale result" {
+  tab = open_tab("/groups/2")
+  tab.type("Step 2", "Press Add")
+  expect tab.texts(css(".impact :is(h2, b)"))
+    == ["3 passes will go stale", "R-1 will no longer be proven:"]
+  expect tab.texts(css(".impact :is(small, .pill)")).chunks(2).map(pair => pair.join(": ")) == [
+    "TC-4.1 Three copies: Pass goes stale",
+    "TC-4.2 Zero copies: Failure goes stale",
+    "TC-5.1 Customer: Pass goes stale",
+    "TC-6.1 Visa: Stays stale",
+    "TC-6.2 Mastercard: Stays stale",
+    "TC-7.1 No funds: Stays stale",
+    "TC-8.1 Ten percent off: Pass goes stale",
+    "TC-8.2 Expired code: Not run",
+  ]
+}

@@ -1,6 +1,11 @@
 import json
 import test_tabs { BrowserTab, css, open_tab, wait }
-import ../gestures { add_requirement, click_each, damage, download_text, go_to_run, kept, load_sample, open_file, open_newest_result, open_tested_release, pass_case, pass_open_attempt, release_names, rename_release, retype_sign_in, reword_sign_in, sign_off, start_empty, start_release, take_back, tally, tick_requirement, ticked }
+import ../gestures {
+  add_requirement, click_each, damage, download_text, go_to_run, kept, load_sample, open_file,
+  open_newest_result, open_tested_release, pass_case, pass_open_attempt, release_names,
+  rename_release, retype_sign_in, reword_sign_in, sign_off, start_empty, start_release, take_back,
+  tally, tick_requirement, ticked,
+}
 import ../rules/runs { Run }
 
 with test_tabs

@@ -1,6 +1,10 @@
 import html
 import test_tabs { BrowserTab, css, open_tab, wait }
-import ../gestures { add_requirement, click_each, damage, download_text, fail_case, kept, open_file, open_tested_release, pass_case, rename_release, reword_sign_in, sign_off, start_empty, start_release, tally }
+import ../gestures {
+  add_requirement, click_each, damage, download_text, fail_case, kept, open_file,
+  open_tested_release, pass_case, rename_release, reword_sign_in, sign_off, start_empty,
+  start_release, tally, ticked,
+}
 
 with test_tabs
 
@@ -194,4 +198,19 @@ test "a note has room between it and the last step" {
   sign_off(tab, "Priya", "Payments ship later")
   step = tab.bounding_box(css(".step.is-failed"))
   expect tab.bounding_box(css(".entry blockquote")).y >= step.y + step.height + 8
+}
+
+test "signing starts with the name from Run, and the report's file is named for its release" {
+  tab = open_tab("/run")
+  tab.type("Your name", "Noor")
+  click_each(tab, ["Releases", "Start a release"])
+  tab.type("Name", "2.0")
+  click_each(tab, ["Untick all", "Tick all", "Start"])
+  expect ticked(tab) == ["Every requirement is ticked to retest."]
+  tab.click("Sign off…")
+  expect tab.value("Your name") == "Noor"
+  tab.type("Comment", "Ship it")
+  click_each(tab, ["Sign off", "Download the report"])
+  expect tab.has_text(css(".signed"), "Signed off by Noor")
+  expect tab.downloads().map(file => file.name) == ["stillgreen-2.0-report-1.html"]
 }

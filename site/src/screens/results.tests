@@ -1,5 +1,7 @@
 import test_tabs { css, open_tab, wait }
-import ../gestures { open_newest_result, pass_case, rename_release, start_release }
+import ../gestures {
+  click_each, open_newest_result, pass_case, rename_release, search, start_release,
+}
 
 with test_tabs
 
@@ -44,4 +46,11 @@ test "results show their release's present name, and can be filtered by it" {
   expect tab.is_visible("Release 2.0, beta")
   tab.click("Open the case")
   expect tab.has_text(css(".past-run:first-of-type"), "2.0, beta")
+}
+
+test "searching the results reads their notes" {
+  tab = open_tab("/cases/4/edit")
+  tab.type("total in row 1", "$28.00")
+  click_each(tab, ["Save", "Results"])
+  expect search(tab, "total still says") == ["TC-4.2 Zero copies"]
 }
