@@ -5,15 +5,14 @@ import widgets/toasts
 import ./ledger
 import ./rules/backup { Backup }
 import ./rules/ids { ReleaseId, RequirementId }
-import ./rules/library { Library, Refusal, stand_in_prefix }
+import ./rules/library { Library, Refusal }
 import ./rules/manifest { Manifest }
 import ./rules/releases as release_rules {
-  Objection, Obstacle, Release, current_of, keeping_named, listed, newest_first, releases_of,
-  with_stand_ins,
+  Objection, Obstacle, Release, current_of, keeping_named, listed, newest_first, with_unreadable,
 }
-import ./rules/reports { Signature, reports_of, sign }
+import ./rules/reports { Signature, sign }
 import ./rules/rounds { Attempt }
-import ./rules/runs { Outcome, Run, Standing, belonging_to, latest_runs, oldest_first }
+import ./rules/runs { Outcome, Run, Standing, latest_runs, oldest_first }
 import ./rules/sample
 import ./rules/variations { Status, survey }
 import ./shelf
@@ -24,16 +23,16 @@ pub live is_damaged = ledger.is_damaged
 pub live is_unsaved = shelf.has_failed or ledger.has_failed
 pub live has_unsaved_report = ledger.has_unsaved_report
 pub live library = shelf.library
-pub live runs = oldest_first(belonging_to(@library, ledger.runs))
-pub live reports = reports_of(@library, ledger.reports)
+pub live runs = oldest_first(@library.own_runs(ledger.runs))
+pub live reports = @library.own_reports(ledger.reports)
 live tested_releases = @runs.filter_map(run => run.release)
 live signed_releases = @reports.map(report => report.release)
 live named_releases = @tested_releases + @signed_releases
-live found_releases = releases_of(@library, ledger.releases).map(it => it.settled_in(@library))
+live found_releases = @library.own_releases(ledger.releases).map(it => @library.settled_release(it))
 live own_releases = keeping_named(@found_releases, @named_releases)
 
 // This includes those that were taken back.
-pub live all_releases = with_stand_ins(@own_releases, @named_releases, @library)
+pub live all_releases = with_unreadable(@own_releases, @named_releases, @library)
 
 pub live releases = newest_first(listed(@all_releases))
 pub live current_release = current_of(@releases)
@@ -52,15 +51,9 @@ pub live statuses = Status.all.filter(status => status != :retest or @current_re
 
 pub fn standing_of(run: Run) -> Standing { run.standing(@library, @latest, @current_release) }
 
-// Whatever holds on to an id has to ask this, since the id means something else in another library.
-// A stand-in that gains its identity is still the same one.
-pub fn is_replaced(identity: Str) -> Bool {
-  if identity.is_empty() { not @library.is_stand_in() } else { identity != @library.identity }
-}
-
 pub fn find_run(id: Str) -> Run? {
   run = try ledger.find(id)
-  if run.belongs_to(@library) { run } else { none }
+  if @library.owns_run(run) { run } else { none }
 }
 
 task open {
@@ -84,13 +77,13 @@ pub fn record(attempt: Attempt, outcome: Outcome, tester: Str) {
 
 pub fn start_release(name: Str, unticked: [RequirementId]) fails Objection {
   started = release_rules.start(@all_releases, @library, name, unticked, Clock.now())
-  ledger.save_release(started.with_origins_from(@library))
+  ledger.save_release(@library.with_untick_origins(started))
   offer_undo.stop()
 }
 
 pub fn change_release(id: ReleaseId, name: Str, unticked: [RequirementId]) fails Objection {
   changed = release_rules.change(@releases, id, name, unticked)
-  ledger.save_release(changed.with_origins_from(@library))
+  ledger.save_release(@library.with_untick_origins(changed))
   offer_undo.stop()
 }
 
@@ -102,7 +95,7 @@ pub fn as_taken_back(asked: Release) -> Release fails Obstacle {
 // `identity` is that of the library in which the question was asked.
 pub fn take_back_release(identity: Str, asked: Release) fails Obstacle {
   shelf.read_again()
-  if is_replaced(identity) { fail Obstacle.replaced }
+  if @library.has_replaced(identity) { fail Obstacle.replaced }
   ledger.save_release(as_taken_back(asked))
   offer_undo.stop()
 }
@@ -112,7 +105,7 @@ pub fn check_signable(identity: Str) fails Objection {
   // Another tab may have reworded something just now.
   shelf.read_again()
   if @library.is_stand_in() and not shelf.unreadable.is_empty() { fail Objection.stand_in }
-  if is_replaced(identity) { fail Objection.not_current }
+  if @library.has_replaced(identity) { fail Objection.not_current }
   if shelf.is_outdated() { fail Objection.outdated }
   if @is_damaged or @is_half_opened { fail Objection.incomplete }
 }
@@ -134,9 +127,9 @@ pub fn change<R: Owned>(edit_library: pure fn(edit Library) -> R fails Refusal) 
 
   // Any earlier release may be current again, once those after it are taken back.
   unticked = @releases.flat_map(release => release.unticked)
-  stand_in = "{stand_in_prefix}{page.uuid()}"
+  unique = page.uuid()
   shelf.change((edit it) => {
-    if it == Library() { it = Library().with_identity(stand_in) }
+    if it.is_unedited_stand_in() { it = Library.named_stand_in(unique) }
     it.reserve(recorded)
     it.reserve_requirements(unticked)
     edit_library(edit it)

@@ -16,7 +16,7 @@ pub view ReleaseDialog(release: Release? = none, on.close) {
   var draft = draft_of(release)
   var opened_in = store.library.identity
   var objection: Objection? = none
-  live is_replaced = store.is_replaced(@opened_in)
+  live is_replaced = store.library.has_replaced(@opened_in)
   live saved: Release? = if @is_replaced {
     none
   } else {

@@ -8,7 +8,7 @@ import ./editing { ChangedElsewhere, LeavingGuard }
 // Edits a requirement, or adds one if there's no id.
 pub view RequirementDialog(id: RequirementId? = none, on.close) {
   var opened_in = store.library.identity
-  live saved: Requirement? = if id is some(known) and not store.is_replaced(@opened_in) {
+  live saved: Requirement? = if id is some(known) and not store.library.has_replaced(@opened_in) {
     store.library.requirements.get(known)
   } else {
     none

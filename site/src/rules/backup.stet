@@ -2,8 +2,8 @@
 import json { Json }
 import unicode
 import ./cases { Case }
-import ./ids { CaseId }
-import ./library { Library, stand_in_prefix }
+import ./library { Library }
+import ./ownership_spec { is_settled }
 import ./releases { Release }
 import ./reports { Report }
 import ./runs { Run }
@@ -32,73 +32,17 @@ pub fn Backup.with_identity(self, identity: Str) -> Backup {
   }
 }
 
-// A repaired file has results and unticks that were made for other libraries. Those results are
-// retired, by moving them to cases that don't exist, and those unticks are dropped.
+// The file with nothing left that would apply to the wrong variation or requirement. This has to
+// come before `with_identity`, after which every result is the library's own.
 pub fn Backup.settled(self) -> Backup {
   claim result.library == @library and result.reports == @reports
   claim result.runs.size == @runs.size
   claim every at, was in @runs { is_settled(result.runs[at], was, @library) }
 
-  named = @naming_old_stand_in()
-  last_case = @runs.map(run => Int(run.variation.case)).max() else 0
-  first_free = max(@library.next_case, last_case + 1)
-  var moved = Map<CaseId, CaseId>(), runs = List<Run>()
-  for at, was in named.runs {
-    invariant every _, id in moved { Int(id) >= first_free }
-    invariant runs.size == at
-      and every done in 0..at { is_settled(runs[done], @runs[done], @library) }
-
-    var run = copy was
-    if run.origin.is_empty() { run.origin = run.library_identity }
-    if was.is_stray(@library) {
-      run.variation.case = moved.get_or_insert(was.variation.case, CaseId(first_free + moved.size))
-    } else if @library.cases.has(was.variation.case) {
-      run.origin = @library.variation_origin(was.variation)
-    }
-
-    runs.push(run)
-  }
-
-  Backup { ..self, runs, releases: named.releases.map(release => release.settled_in(@library)) }
-}
-
-// A result shows all that it did, and applies to a variation just if it was made for that one.
-spec fn is_settled(now: Run, was: Run, library: Library) -> Bool {
-  is_own = was.library_identity == library.identity
-  is_same = was.origin == library.variation_origin(was.variation) and was.origin != ""
-  was == Run {
-    ..now,
-    library_identity: was.library_identity,
-    origin: was.origin,
-    variation: was.variation,
-  }
-    and (now.variation == was.variation or not (is_own or is_same))
-    and if library.has(now.variation) {
-      now.variation == was.variation
-        and (is_own or is_same or (was.origin == "" and library.owns(was.library_identity)))
-    }
-}
-
-// A stand-in used to have no identity, and so nor did its releases and results. A result from
-// before there were identities has none either, but it comes before every one that names its
-// library.
-fn Backup.naming_old_stand_in(self) -> Backup {
-  if @library.is_stand_in() { return self }
-  own = @runs.filter(run => run.library_identity == @library.identity)
-  first = own.map(run => run.number).min() else return self
   Backup {
     ..self,
-    runs: @runs.map(run => {
-      is_late = run.library_identity.is_empty() and run.number > first
-      if is_late { Run { ..run, library_identity: stand_in_prefix } } else { run }
-    }),
-    releases: @releases.map(it => {
-      if it.library_identity.is_empty() {
-        Release { ..it, library_identity: stand_in_prefix }
-      } else {
-        it
-      }
-    }),
+    runs: @library.settled_runs(@runs),
+    releases: @library.settled_releases(@releases, @runs),
   }
 }
 

@@ -1,6 +1,5 @@
 import ./case_draft { CaseDraft }
 import ./fixtures { all_passing, group, own, release, run_of, shop, variation }
-import ./ids { RequirementId }
 import ./library { Requirement }
 import ./reports { Signature, sign }
 
@@ -107,51 +106,4 @@ test "any file that opens can be added to, downloaded and opened again" {
     edited = Backup { library, runs: backup.runs }
     expect Backup.read(json.encode(edited)) == edited
   }
-}
-
-// The shop as the library "lost", with a pass of TC-1.1 by an earlier version, which gave no
-// origins.
-fn lost_shop() -> Backup {
-  Backup { library: shop(), runs: [run_of(shop(), variation(1, 1), number: 5)] }.with_identity(
-    "lost"
-  )
-}
-
-test "a result with no origin is retired if it names another library, or an old stand-in's none" {
-  for (identity, number, is_kept) in [
-    ("lost", 6, true), ("other", 4, false), ("", 4, true), ("", 6, false),
-  ] {
-    var file = lost_shop()
-    run = Run { ..run_of(shop(), variation(3, 1), number: number), library_identity: identity }
-    file.runs.push(run)
-    expect file.settled().runs.map(it => it.variation)
-      == [variation(1, 1), variation(if is_kept { 3 } else { 4 }, 1)]
-  }
-}
-
-test "an untick with no origin is dropped if its release names another library, or none" {
-  for (identity, is_kept) in [("lost", true), ("other", false), ("", false)] {
-    var file = lost_shop()
-    file.releases.push(Release { ..release(1, "2.0", unticked: [2]), library_identity: identity })
-    expect file.settled().releases[0].is_ticked(RequirementId(2)) != is_kept
-  }
-}
-
-test "a file that names no library keeps all that it has, however often it's opened" {
-  var file = Backup { library: shop(), runs: all_passing(), releases: [release(1, "2.0", [2])] }
-  if each(true, false) { file.library = shop().with_identity("by hand") }
-  for identity in ["first", "second", "third"] {
-    file = file.settled().with_identity(identity)
-    expect file.runs.map(run => run.variation) == all_passing().map(run => run.variation)
-    expect file.releases[0].unticked == [RequirementId(2)]
-  }
-}
-
-test "what was recorded in a copy counts for the original, if both have that variation" {
-  original = lost_shop()
-  var copied = original.settled().with_identity("copy")
-  run = Run { ..run_of(shop(), variation(3, 1), :failed(1), 6), library_identity: "copy" }
-  copied.runs.push(Run { ..run, origin: copied.library.variation_origin(run.variation) })
-  expect Backup { ..copied, library: original.library }.settled().runs.map(it => it.variation)
-    == [variation(1, 1), variation(3, 1)]
 }

@@ -133,7 +133,7 @@ fn DraftRow.to_save(self) -> Row {
 // A group that has gone from the library is copied into the draft, as it is into the saved cases.
 // If the whole library has been replaced, then all its groups and requirements have gone.
 pub fn CaseDraft.follow(edit self, before: Library, now: Library) {
-  if now.identity == before.identity {
+  if now.is_exactly(before.identity) {
     @outline.copy_in_deleted(before.groups, now.groups)
   } else {
     @outline.copy_in_deleted(before.groups, Map())

@@ -1,6 +1,6 @@
-// An id is never given out twice, so a result can't come to belong to another variation. The claims
-// that say so are on Library, `Library.undone_to`, `Library.reserve`, `Attempt.finish`,
-// `belonging_to` and `Backup.settled`.
+// One library never gives out an id twice. The claims that say so are on Library,
+// `Library.undone_to` and `Library.reserve`. Two libraries can give out the same id, and
+// ownership.stet keeps those apart.
 import json { Json }
 
 pub type RequirementId = distinct Int

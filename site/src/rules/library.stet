@@ -2,8 +2,14 @@
 import json { Json }
 import ./cases { Case, Group, Groups, has_own_copy, ignores_other_groups }
 import ./ids { CaseId, GroupId, RequirementId, VariationId }
+import ./ownership_spec { is_settled }
+import ./releases { Release }
+import ./reports { Report }
+import ./runs { Run }
 import ./steps { Step }
 import ./wording_spec { is_wording_of, written_out }
+
+part ownership
 
 pub data Requirement { title: Text, detail: Text = "" }
 pub Requirement is Json
@@ -17,23 +23,8 @@ pub table Refusal | message: Str {
   crowded_out     | "That change wasn't made, since this browser has no room for it beside the library that can't be read."
 }
 
-// Two libraries can give out the same id, as a lost one and its stand-in do, and a repair puts
-// their results in one file. So each variation and requirement has an origin, which is the identity
-// of the library that gave out its id. Results and unticks record it, and opening a file doesn't
-// change it.
-data Origins {
-  // The origin of all that isn't listed. It's blank while that's the library itself.
-  first: Text = "",
-  variations: Map<VariationId, Text> = Map(),
-  requirements: Map<RequirementId, Text> = Map(),
-}
-
-Origins is Json
-
-pub const stand_in_prefix = "stand-in-"
-
 pub type Library {
-  // Every library counts its ids from 1, so this tells it from one that it has replaced.
+  // ownership.stet explains this and `origins`.
   pub readonly identity: Text = "",
   pub readonly requirements: Map<RequirementId, Requirement> = Map(),
   pub readonly groups: Groups = Map(),
@@ -61,62 +52,6 @@ pub type Library {
 pub Library is Json
 
 pub fn Library.new() -> Library { Library {} }
-
-pub fn Library.with_identity(self, identity: Str) -> Library {
-  claim if @identity != "" {
-    (every id: VariationId { result.variation_origin(id) == @variation_origin(id) })
-      and every id: RequirementId { result.requirement_origin(id) == @requirement_origin(id) }
-  }
-
-  Library { ..self, identity, origins: Origins { ..@origins, first: @first_origin() } }
-}
-
-// It stands in for a saved library that was lost, and has no identity until it's first edited.
-pub fn Library.is_stand_in(self) -> Bool {
-  @identity.is_empty() or @identity.starts_with(stand_in_prefix)
-}
-
-// Whether something that's saved apart, under this identity, is the library's own. A stand-in takes
-// all, so that they aren't lost with their library.
-pub fn Library.owns(self, identity: Str) -> Bool {
-  identity == @identity or identity.is_empty() or @is_stand_in()
-}
-
-fn Library.first_origin(self) -> Text {
-  if @origins.first.is_empty() { @identity } else { @origins.first }
-}
-
-pub fn Library.variation_origin(self, id: VariationId) -> Text {
-  @origins.variations.get(id) else @first_origin()
-}
-
-pub fn Library.requirement_origin(self, id: RequirementId) -> Text {
-  @origins.requirements.get(id) else @first_origin()
-}
-
-// Makes this library the origin of the ids that it has given out since `before`.
-pub fn Library.note_origins(edit self, before: Library) {
-  claim identical(self, Library { ..old self, origins: @origins })
-  claim every id: VariationId {
-    if before.has_given_out(id) { @variation_origin(id) == old @variation_origin(id) }
-  }
-
-  claim every id: RequirementId {
-    if Int(id) < before.next_requirement { @requirement_origin(id) == old @requirement_origin(id) }
-  }
-
-  if @origins.first.is_empty() { return }
-  for id, _ in @requirements {
-    if Int(id) >= before.next_requirement { @origins.requirements[id] = @identity }
-  }
-
-  for case_id, case in @cases {
-    for row, _ in case.rows {
-      id = VariationId { case: case_id, row }
-      if not before.has_given_out(id) { @origins.variations[id] = @identity }
-    }
-  }
-}
 
 // All that it holds is the same, wherever that came from.
 pub fn Library.has_contents_of(self, other: Library) -> Bool {

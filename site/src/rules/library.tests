@@ -50,23 +50,3 @@ test "saved text reads back, unless a case has lost its group" {
   expect json.try_decode<Library>(saved) == shop()
   expect json.try_decode<Library>(saved.replace(`"shared":1`, `"shared":9`)) is none
 }
-
-test "what an edit adds has this library as its origin, and what Undo brings back keeps its own" {
-  opened = shop().with_identity("first").with_identity("second")
-  var library = copy opened, paying = copy shop().cases[CaseId(1)]
-  paying.add_row(Row {})
-  library.change_case(CaseId(1), paying)
-  _ = library.add_case(paying)
-  _ = library.add_requirement(Requirement { title: "New" })
-  library.note_origins(opened)
-  edited = copy library
-  library.delete_case(CaseId(1))
-  library.delete_requirement(RequirementId(1))
-  var undone = library.undone_to(edited)
-  undone.note_origins(library)
-  reopened = undone.with_identity("third")
-  expect [variation(1, 2), variation(1, 3), variation(4, 1)].map(
-    id => reopened.variation_origin(id)
-  ) == ["first", "second", "second"]
-  expect [1, 3].map(id => reopened.requirement_origin(RequirementId(id))) == ["first", "second"]
-}

@@ -11,7 +11,7 @@ pub data Release {
   name: Text,
   // It lists what isn't ticked, so that a requirement that's added later is.
   unticked: List<RequirementId> = [],
-  // Those requirements' origins. They can differ, since a release outlasts its library.
+  // The origin of each of those, as ownership.stet explains.
   origins: Map<RequirementId, Text> = Map(),
   // One that's taken back is kept out of sight. Other tabs may still hold its id, which therefore
   // mustn't go to another release.
@@ -43,62 +43,9 @@ pub table Obstacle | message: Str {
 
 pub fn Release.is_ticked(self, id: RequirementId) -> Bool { not @unticked.has(id) }
 
-// The id is that of a requirement in this library, but another library's was unticked.
-fn Release.is_stray(self, id: RequirementId, library: Library) -> Bool {
-  if not library.requirements.has(id) { return false }
-  origin = @origins.get(id) else ""
-  if origin.is_empty() { return not library.owns(@library_identity) }
-  origin != library.requirement_origin(id)
-}
-
-// The release as it applies to this library, with an origin for each untick that's left.
-pub fn Release.settled_in(self, library: Library) -> Release {
-  claim result == Release { ..self, unticked: result.unticked, origins: result.origins }
-  claim every id: RequirementId {
-    result.unticked.has(id) == (@unticked.has(id) and not @is_stray(id, library))
-  }
-
-  // Nothing is let off a retest because something else, with the same id, was unticked.
-  claim every id, origin in @origins {
-    if library.requirements.has(id) and origin != "" and origin != library.requirement_origin(id) {
-      result.is_ticked(id)
-    }
-  }
-
-  unticked = @unticked.filter(id => not @is_stray(id, library))
-  origins = Map.of(unticked, id => {
-    if library.requirements.has(id) {
-      (id, library.requirement_origin(id))
-    } else {
-      (id, @origins.get(id) else @library_identity)
-    }
-  })
-
-  Release { ..self, unticked, origins }
-}
-
-// Whatever has no origin yet has just been unticked, in this library.
-pub fn Release.with_origins_from(self, library: Library) -> Release {
-  origins = Map.of(@unticked, id => (id, @origins.get(id) else library.requirement_origin(id)))
-  Release { ..self, origins }
-}
-
-// The library's own releases.
-pub fn releases_of(library: Library, saved: [Release]) -> List<Release> {
-  claim every release in saved {
-    if release.library_identity == library.identity { result.has(release) }
-  }
-
-  claim every release in result {
-    saved.has(release) and library.owns(release.library_identity)
-  }
-
-  saved.filter(it => library.owns(it.library_identity))
-}
-
-// Adds a stand-in for each release that's named but can't be found, as when the browser's copy is
-// damaged. Otherwise old passes could count again, and a download would be refused.
-pub fn with_stand_ins(found: [Release], named: [ReleaseId], library: Library) -> List<Release> {
+// Adds an "Unreadable release" for each that's named but can't be found, as when the browser's copy
+// is damaged. Otherwise old passes could count again, and a download would be refused.
+pub fn with_unreadable(found: [Release], named: [ReleaseId], library: Library) -> List<Release> {
   claim every release in found { result.has(release) }
   claim every id in named {
     any release in result { release.id == id }

@@ -23,12 +23,6 @@ test "only the current release can be changed, and it can keep its name" {
   expect change(all, ReleaseId(each(1, 3)), "3.0", []) fails Objection.not_current
 }
 
-test "a release that outlasts its library isn't shown in the next" {
-  saved = [Release { ..release(1, "2.0"), library_identity: "old" }]
-  expect releases_of(shop().with_identity("new"), saved) == []
-  expect releases_of(shop().with_identity(each("old", "")), saved) == saved
-}
-
 test "tabs that haven't heard of each other's release give theirs different ids" {
   earlier = [release(1, "2.0")]
   expect start(earlier, shop(), "A", [], now).id != start(earlier, shop(), "B", [], now + 1ms).id

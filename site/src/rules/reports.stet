@@ -180,18 +180,6 @@ pub fn Report.with_identity(self, identity: Str) -> Report {
   Report { ..self, library_identity: identity }
 }
 
-// The library's own reports, newest first.
-pub fn reports_of(library: Library, saved: [Report]) -> List<Report> {
-  claim every report in saved {
-    if report.library_identity == library.identity or library.is_stand_in() { result.has(report) }
-  }
-
-  saved
-    .filter(report => library.owns(report.library_identity))
-    .sorted_by(report => report.number)
-    .reversed()
-}
-
 pub fn Report.count(self, status: Status) -> Int { @variations.count(it => it.status == status) }
 pub fn Report.count_proven(self) -> Int { @requirements.count(it => it.state == :proven) }
 

@@ -99,7 +99,7 @@ pub fn Attempt.begin(library: Library, id: VariationId, release: ReleaseId?) -> 
   }
 }
 
-pub fn Attempt.is_from(self, library: Library) -> Bool { @library_identity == library.identity }
+pub fn Attempt.is_from(self, library: Library) -> Bool { library.is_exactly(@library_identity) }
 
 // Steps are followed in order, so the ticked ones are always the first `count`.
 pub fn Attempt.tick_first(edit self, count: Int) { @ticked = count.clamp(0, @steps.size) }

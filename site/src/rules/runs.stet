@@ -21,12 +21,11 @@ pub data Run {
   key id: Text,
   // Runs are ordered by this, and not by the clock, which may have been wrong.
   number: Int,
-  // It's blank in a result from before they had one.
+  // ownership.stet explains this and `origin`.
   library_identity: Text = "",
   // The release that was current when its sheet opened, if any, unless that was taken back.
   release: ReleaseId? = none,
   variation: VariationId,
-  // Its variation's origin. If it's blank, the library's identity is all there is to go by.
   origin: Text = "",
   title: Text,
   label: Text,
@@ -41,37 +40,6 @@ pub data Run {
 }
 
 pub Run is Json
-
-// Its id is that of a case in this library, but it was recorded for another library's variation.
-pub fn Run.is_stray(self, library: Library) -> Bool {
-  if @library_identity == library.identity or not library.cases.has(@variation.case) {
-    return false
-  }
-
-  if @origin.is_empty() { return not library.owns(@library_identity) }
-  @origin != library.variation_origin(@variation)
-}
-
-pub fn Run.belongs_to(self, library: Library) -> Bool {
-  library.owns(@library_identity) and not @is_stray(library)
-}
-
-// Results are saved apart from their library, so some may outlast its being replaced.
-pub fn belonging_to(library: Library, runs: [Run]) -> List<Run> {
-  claim every run in runs {
-    if run.library_identity == library.identity { result.has(run) }
-  }
-
-  claim every run in result {
-    runs.has(run)
-      and not run.is_stray(library)
-      and (library.is_stand_in()
-        or run.library_identity == ""
-        or run.library_identity == library.identity)
-  }
-
-  runs.filter(run => run.belongs_to(library))
-}
 
 // Staleness is never stored. So a run counts again if its wording is put back.
 pub fn Run.is_stale(self, library: Library) -> Bool {

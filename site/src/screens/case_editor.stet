@@ -33,7 +33,7 @@ view EditCase(id: Int) at "/cases/{id}/edit" in Frame {
   // The editor stays open if the case is deleted elsewhere, so that what's typed isn't lost.
   var opened: Case? = store.library.cases.get(CaseId(id))
   var opened_in = store.library.identity
-  live saved: Case? = if store.is_replaced(@opened_in) {
+  live saved: Case? = if store.library.has_replaced(@opened_in) {
     none
   } else {
     store.library.cases.get(CaseId(id))

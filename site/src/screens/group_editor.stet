@@ -31,7 +31,7 @@ view GroupEditor(id: GroupId?, found: Group?) {
 
   // A second click can come before this has left the screen.
   var has_added = false
-  live saved: Group? = if store.is_replaced(@opened_in) { none } else { found }
+  live saved: Group? = if store.library.has_replaced(@opened_in) { none } else { found }
   live group = @draft.group()
   live is_changed = @group != GroupDraft(@opened).group()
 
@@ -149,7 +149,7 @@ action delete(id: GroupId, name: Text, has_unsaved_edit: Bool) {
     accept: "Delete",
     is_destructive: true,
   ) {
-    if store.is_replaced(asked_in) { return store.report(:deleted) }
+    if store.library.has_replaced(asked_in) { return store.report(:deleted) }
     store.change_with_undo("Deleted “{name}”.", it => it.delete_group(id)) catch refusal {
       return store.report(refusal)
     }
