@@ -10,7 +10,8 @@ limits site
   // It offers only these, so that a new way to change results can't go round the claims in app.stet.
   nobody may use site/src/ledger.stet except site/src/ledger.add, site/src/ledger.add_report, site/src/ledger.save_release, site/src/ledger.load, site/src/ledger.erase_all, site/src/ledger.find, site/src/ledger.runs, site/src/ledger.releases, site/src/ledger.reports, site/src/ledger.is_loading, site/src/ledger.is_empty, site/src/ledger.is_damaged, site/src/ledger.has_failed, site/src/ledger.has_failed_load, site/src/ledger.has_unsaved_report
 
-  // The library is only saved through the store, which keeps it in step with its results.
-  only site/src/store may use site/src/shelf.change, site/src/shelf.replace_with
+  // The library is only saved by these, which keep it in step with its results.
+  only site/src/edits may use site/src/shelf.change
+  only site/src/store may use site/src/shelf.replace_with
 
 ui site/

@@ -13,6 +13,12 @@ const manifest_key = "manifest"
 // would copy one to this very key, over the one before, and only if there were room for it twice.
 const aside_prefix = "library.unread"
 
+pub table StorageRefusal | message: Str {
+  no_room                | "That change wasn't made, since this browser has no room for it."
+  outdated               | "Another tab has saved a library, so that change wasn't made. Download this tab's from Your data, and then reload."
+  crowded_out            | "That change wasn't made, since this browser has no room for it beside the library that can't be read."
+}
+
 // While its text can't be read, this has the last library that the tab read, or else an empty one.
 live saved = storage.slot(library_key, Library(), area: :unsent)
 live saved_manifest = storage.slot(manifest_key, Manifest(), area: :unsent)
@@ -40,13 +46,14 @@ pub fn read_again() {
 // This tab has a library that it couldn't save, and so hasn't taken in the one that's saved now.
 pub fn is_outdated() -> Bool { @has_failed and text_at(library_key) is not none }
 
-pub fn change<R: Owned>(edit_library: pure fn(edit Library) -> R fails Refusal) -> R fails Refusal {
-  if is_outdated() { fail Refusal.outdated }
-  if not make_way() { fail Refusal.crowded_out }
+pub fn change<R: Owned>(edit_library: pure fn(edit Library) -> R fails Refusal) -> R
+    fails Refusal | StorageRefusal {
+  if is_outdated() { fail StorageRefusal.outdated }
+  if not make_way() { fail StorageRefusal.crowded_out }
   var next = copy @library
   answer = edit_library(edit next)
   next.note_origins(@library)
-  if not save(next, none) { fail Refusal.no_room }
+  if not save(next, none) { fail StorageRefusal.no_room }
   answer
 }
 

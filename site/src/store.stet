@@ -1,11 +1,10 @@
 // What the page keeps in the browser. Every change to the library, or to its results, releases or
 // reports, goes through this file.
 import page
-import widgets/toasts
+import ./edits
 import ./ledger
 import ./rules/backup { Backup }
 import ./rules/ids { ReleaseId, RequirementId }
-import ./rules/library { Library, Refusal }
 import ./rules/manifest { Manifest }
 import ./rules/releases as release_rules {
   Objection, Obstacle, Release, current_of, keeping_named, listed, newest_first, with_unreadable,
@@ -69,7 +68,7 @@ task open {
 
 pub fn record(attempt: Attempt, outcome: Outcome, tester: Str) {
   // An Undo from before the run could take away the very row that was run.
-  offer_undo.stop()
+  edits.end_undo()
   run = attempt.finish(@library, outcome, page.uuid(), tester, Clock.now(), @runs, @all_releases)
     else return
   ledger.add(run)
@@ -78,13 +77,13 @@ pub fn record(attempt: Attempt, outcome: Outcome, tester: Str) {
 pub fn start_release(name: Str, unticked: [RequirementId]) fails Objection {
   started = release_rules.start(@all_releases, @library, name, unticked, Clock.now())
   ledger.save_release(@library.with_untick_origins(started))
-  offer_undo.stop()
+  edits.end_undo()
 }
 
 pub fn change_release(id: ReleaseId, name: Str, unticked: [RequirementId]) fails Objection {
   changed = release_rules.change(@releases, id, name, unticked)
   ledger.save_release(@library.with_untick_origins(changed))
-  offer_undo.stop()
+  edits.end_undo()
 }
 
 // This changes nothing, so it can be tried before asking.
@@ -97,7 +96,7 @@ pub fn take_back_release(identity: Str, asked: Release) fails Obstacle {
   shelf.read_again()
   if @library.has_replaced(identity) { fail Obstacle.replaced }
   ledger.save_release(as_taken_back(asked))
-  offer_undo.stop()
+  edits.end_undo()
 }
 
 // Fails unless this tab has all of the newest library, and it's the one that the signer looked at.
@@ -116,61 +115,8 @@ pub fn sign_off(identity: Str, signature: Signature) -> Text fails Objection {
   number = (@reports.first()?.number else 0) + 1
   signed = sign(signature, @library, @variations, @releases, page.uuid(), number)
   ledger.add_report(signed)
-  offer_undo.stop()
+  edits.end_undo()
   signed.id
-}
-
-// Makes an edit to the newest saved library.
-pub fn change<R: Owned>(edit_library: pure fn(edit Library) -> R fails Refusal) -> R fails Refusal {
-  offer_undo.stop()
-  recorded = @runs.map(run => run.variation)
-
-  // Any earlier release may be current again, once those after it are taken back.
-  unticked = @releases.flat_map(release => release.unticked)
-  unique = page.uuid()
-  shelf.change((edit it) => {
-    if it.is_unedited_stand_in() { it = Library.named_stand_in(unique) }
-    it.reserve(recorded)
-    it.reserve_requirements(unticked)
-    edit_library(edit it)
-  })
-}
-
-// The same, with a notice that can take it back.
-pub fn change_with_undo(notice: Str, edit_library: pure fn(edit Library) fails Refusal)
-    fails Refusal {
-  before = change((edit it) => {
-    was = copy it
-    edit_library(edit it)
-    was
-  })
-
-  if not shelf.has_failed { offer_undo(notice, before, @library) }
-}
-
-// The wait lets the second half of a double click go by.
-pub action report(refusal: Refusal) {
-  skip if running
-
-  toasts.show(refusal.message, kind: :error)
-  await sleep(500ms)
-}
-
-action offer_undo(notice: Text, before: Library, after: Library) {
-  restart if running
-
-  if not await toasts.show_with_button(notice, "Undo") { return }
-  is_undone = shelf.change((edit it) => {
-    if it != after { return false }
-    it = after.undone_to(before)
-    true
-  }) catch refusal {
-    return report(refusal)
-  }
-
-  if not is_undone {
-    toasts.show("That can't be undone, since the library has changed again.", kind: :warning)
-  }
 }
 
 // Returns false, and changes nothing, if the browser won't keep the new library in place of the
@@ -178,7 +124,7 @@ action offer_undo(notice: Text, before: Library, after: Library) {
 pub fn replace_everything(backup: Backup) -> Bool {
   contents = backup.settled().with_identity(page.uuid())
   if not shelf.replace_with(contents.library, Manifest.of(contents)) { return false }
-  offer_undo.stop()
+  edits.end_undo()
   ledger.erase_all()
   ledger.load(contents)
   true

@@ -1,5 +1,6 @@
 import unicode
 import widgets/dialog
+import ../edits
 import ../rules/ids { RequirementId }
 import ../rules/library { Requirement }
 import ../store
@@ -33,18 +34,13 @@ pub view RequirementDialog(id: RequirementId? = none, on.close) {
       detail: unicode.trim(@draft.detail),
     }
 
-    if id is some(known) and @saved is not none {
-      store.change(it => it.change_requirement(known, requirement)) catch refusal {
-        return store.report(refusal)
-      }
+    @has_saved = if id is some(known) and @saved is not none {
+      edits.make(it => it.change_requirement(known, requirement)) is not none
     } else {
-      _ = store.change(it => it.add_requirement(requirement)) catch refusal {
-        return store.report(refusal)
-      }
+      edits.make(it => it.add_requirement(requirement)) is not none
     }
 
-    @has_saved = true
-    on.close()
+    if @has_saved { on.close() }
   }
 
   <dialog.AlertDialog aria-label={@heading} on.close={on.close()}>

@@ -14,13 +14,10 @@ part ownership
 pub data Requirement { title: Text, detail: Text = "" }
 pub Requirement is Json
 
-// The first two only come about when another tab deletes something while it's being edited.
+// These only come about when another tab deletes something while it's being edited.
 pub table Refusal | message: Str {
   deleted         | "This has been deleted since you opened it."
   unknown_group   | "One of this case's shared groups has been deleted."
-  no_room         | "That change wasn't made, since this browser has no room for it."
-  outdated        | "Another tab has saved a library, so that change wasn't made. Download this tab's from Your data, and then reload."
-  crowded_out     | "That change wasn't made, since this browser has no room for it beside the library that can't be read."
 }
 
 pub type Library {

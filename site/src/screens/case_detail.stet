@@ -4,6 +4,7 @@ import router
 import widgets/menus
 import widgets/relative_time { RelativeTime }
 import widgets/tabs
+import ../edits
 import ../parts/frame { Frame, Missing }
 import ../parts/status { OutcomeBadge, StatusBadge, StatusIcon }
 import ../parts/wording { CaseSteps, MissingValues, StepsDiff }
@@ -71,14 +72,8 @@ view Heading(id: CaseId, case: Case) {
 }
 
 fn delete(id: CaseId) {
-  store.change_with_undo(
-    "Deleted {id.code()}. Its results are kept.",
-    it => it.delete_case(id),
-  ) catch refusal {
-    return store.report(refusal)
-  }
-
-  router.replace("/cases")
+  notice = "Deleted {id.code()}. Its results are kept."
+  if edits.make_with_undo(notice, it => it.delete_case(id)) { router.replace("/cases") }
 }
 
 view Wording(case: Case, variation: Variation) {

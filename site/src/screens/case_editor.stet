@@ -2,6 +2,7 @@
 import router
 import text_search
 import widgets/combobox { MultiSelect, Option }
+import ../edits
 import ../parts/editing { ChangedElsewhere, LeavingGuard }
 import ../parts/frame { Frame, Missing }
 import ../parts/impact_panel { ImpactPanel }
@@ -72,11 +73,11 @@ view CaseEditor(id: CaseId?, saved: Case?, start: Case) {
   fn submit() {
     @has_tried_saving = true
     if @has_saved or @draft.problem(store.library.groups) is not none { return }
-    save(if saved is none { none } else { id }, @draft) catch refusal {
-      return store.report(refusal)
+    @has_saved = if id is some(known) and saved is not none {
+      save_over(known, @draft)
+    } else {
+      add(@draft)
     }
-
-    @has_saved = true
   }
 
   <title>"{@heading} · Stillgreen"</title>
@@ -141,14 +142,17 @@ view CoversField(edit covers: List<RequirementId>) {
   />
 }
 
-fn save(id: CaseId?, draft: CaseDraft) {
-  if id is some(known) {
-    store.change_with_undo("Saved {known.code()}.", (edit it) => draft.save_over(known, edit it))
-    router.replace("/cases/{Int(known)}")
-  } else {
-    added = store.change(it => it.add_case(draft.case()))
-    router.replace("/cases/{Int(added)}")
-  }
+// These return whether they saved it.
+fn save_over(id: CaseId, draft: CaseDraft) -> Bool {
+  is_saved = edits.make_with_undo("Saved {id.code()}.", (edit it) => draft.save_over(id, edit it))
+  if is_saved { router.replace("/cases/{Int(id)}") }
+  is_saved
+}
+
+fn add(draft: CaseDraft) -> Bool {
+  added = edits.make(it => it.add_case(draft.case())) else return false
+  router.replace("/cases/{Int(added)}")
+  true
 }
 
 // A save that would be refused changes nothing.

@@ -2,6 +2,7 @@
 import icons { Icon }
 import router
 import widgets/dialog
+import ../edits
 import ../parts/editing { ChangedElsewhere, LeavingGuard }
 import ../parts/frame { Frame, Missing }
 import ../parts/group_users { GroupUsers, JustReworded }
@@ -10,7 +11,7 @@ import ../parts/outline_editor { OutlineEditor }
 import ../rules/cases { Group }
 import ../rules/ids { GroupId, VariationId }
 import ../rules/impact { rewordings }
-import ../rules/library { Library }
+import ../rules/library { Library, Refusal }
 import ../rules/outline { GroupDraft }
 import ../store
 
@@ -56,17 +57,13 @@ view GroupEditor(id: GroupId?, found: Group?) {
       // Saving it again would leave an Undo that does nothing.
       if store.library.groups.get(known) == edited { return }
       before = copy store.variations
-      store.change_with_undo(
-        "Saved “{edited.name}”.",
-        it => it.change_group(known, edited),
-      ) catch refusal {
-        return store.report(refusal)
+      if not edits.make_with_undo("Saved “{edited.name}”.", it => it.change_group(known, edited)) {
+        return
       }
 
       reworded = rewordings(before, store.library, store.current_release).map(change => change.id)
       @last_save = LastSave { group: edited, reworded }
-    } else {
-      _ = store.change(it => it.add_group(edited)) catch refusal { return store.report(refusal) }
+    } else if edits.make(it => it.add_group(edited)) is not none {
       @has_added = true
       router.replace("/groups")
     }
@@ -149,11 +146,9 @@ action delete(id: GroupId, name: Text, has_unsaved_edit: Bool) {
     accept: "Delete",
     is_destructive: true,
   ) {
-    if store.library.has_replaced(asked_in) { return store.report(:deleted) }
-    store.change_with_undo("Deleted “{name}”.", it => it.delete_group(id)) catch refusal {
-      return store.report(refusal)
+    if store.library.has_replaced(asked_in) { return edits.show_refusal(Refusal.deleted.message) }
+    if edits.make_with_undo("Deleted “{name}”.", it => it.delete_group(id)) {
+      router.replace("/groups")
     }
-
-    router.replace("/groups")
   }
 }

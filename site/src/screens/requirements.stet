@@ -1,6 +1,7 @@
 // The first screen, which says whether each requirement is proven today.
 import icons { Icon }
 import widgets/menus
+import ../edits
 import ../parts/requirement_dialog { RequirementDialog }
 import ../parts/current_release { CurrentRelease }
 import ../parts/frame { Frame }
@@ -105,10 +106,8 @@ view RequirementCard(id: RequirementId, requirement: Requirement, on.open) {
 }
 
 fn delete(id: RequirementId) {
-  store.change_with_undo(
+  _ = edits.make_with_undo(
     "Deleted {id.code()}. Its cases are kept.",
     it => it.delete_requirement(id),
-  ) catch refusal {
-    store.report(refusal)
-  }
+  )
 }
