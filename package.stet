@@ -12,6 +12,6 @@ limits site
 
   // The library is only saved by these, which keep it in step with its results.
   only site/src/edits may use site/src/shelf.change
-  only site/src/store may use site/src/shelf.replace_with
+  only site/src/opening may use site/src/shelf.replace_with
 
 ui site/

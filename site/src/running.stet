@@ -1,6 +1,9 @@
 // The round that's being run. Every tab shares the list, and each has its own place in it.
+import page
 import router
 import storage
+import ./edits
+import ./ledger
 import ./rules/desk { Desk }
 import ./rules/ids { ReleaseId, VariationId }
 import ./rules/library { Library }
@@ -17,7 +20,10 @@ live saved_desk = storage.slot("desk", Desk(), area: :session)
 pub live round = @saved_round.value
 pub live tester = @saved_tester.value
 pub live attempt = @saved_desk.value.open_in(store.library)
-pub live can_record = @attempt is some(open) and not open.is_stranded(store.all_releases)
+
+pub live can_record =
+  @attempt is some(open) and not open.is_stranded(store.releases_with_taken_back)
+
 pub live ended = @saved_desk.value.ended_in(store.library)
 pub live members = @round.members(store.variations)
 pub live waiting = @members.filter(member => not @round.is_done(member))
@@ -79,6 +85,18 @@ pub fn finish(outcome: Outcome) {
   shelf.read_again()
   if not @can_record { return }
   finished = @saved_desk.change(it => it.hand_in()) else return
-  store.record(finished, outcome, @tester)
+
+  // An Undo from before the run could take away the very row that was run.
+  edits.end_undo()
+  run = finished.finish(
+    store.library,
+    outcome,
+    page.uuid(),
+    @tester,
+    Clock.now(),
+    store.runs,
+    store.releases_with_taken_back,
+  )
+  if run is some(made) { ledger.add(made) }
   move_on_from(finished.variation)
 }

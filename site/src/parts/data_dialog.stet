@@ -6,6 +6,7 @@ import router
 import uploads
 import widgets/dialog
 import widgets/toasts
+import ../opening
 import ../rules/backup { Backup }
 import ../rules/library { Library }
 import ../rules/sample
@@ -96,7 +97,7 @@ fn ask_and_replace(contents: Backup, name: Str) -> Bool {
   )
   if not is_sure { return false }
   replaced = copy store.library
-  if not store.replace_everything(contents) {
+  if not opening.replace_everything(contents) {
     toasts.show("This browser has no room for {name}, so nothing was changed.", kind: :error)
     return false
   }

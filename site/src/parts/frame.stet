@@ -4,8 +4,9 @@ import router
 import widgets/dialog
 import widgets/toasts
 import widgets/tooltips
+import ../health
+import ../opening
 import ../running
-import ../store
 import ./data_dialog { DataDialog }
 import ./unreadable { UnreadableLibraries }
 
@@ -36,30 +37,21 @@ pub view Frame(children: view()) {
     </header>
     <main class="flow">
       <UnreadableLibraries/>
-      if store.is_damaged {
-        <p class="alert danger" role="alert">
-          "Some of what's saved in this browser can't be read, so what's shown is incomplete. You can open a backup from Your data."
-        </p>
-      }
-      if store.is_half_opened {
-        <p class="alert danger" role="alert">
-          "Part of the file that was last opened wasn't kept, so what's shown is incomplete. Open the file again from Your data."
-        </p>
-      }
-      if store.is_unsaved {
+      for gap in health.gaps { <p class="alert danger" role="alert">{gap.warning}</p> }
+      if health.is_unsaved {
         <p class="alert danger" role="alert">
           "This browser wouldn't save your latest changes. Download them from Your data before you close the tab."
-          if store.has_unsaved_report { " A signed report is among them." }
+          if health.has_unsaved_report { " A signed report is among them." }
         </p>
       }
-      if store.is_loading {
+      if opening.is_loading {
         <p class="muted" role="status">"Opening the library…"</p>
       } else {
         children()
       }
     </main>
     // Until all has been read, a download would be incomplete, and the question would miscount.
-    if @shows_data and not store.is_loading { <DataDialog on.close={@shows_data = false}/> }
+    if @shows_data and not opening.is_loading { <DataDialog on.close={@shows_data = false}/> }
     <dialog.ConfirmDialog/>
     <toasts.ToastList/>
     <tooltips.Tooltips/>

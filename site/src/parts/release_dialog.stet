@@ -1,4 +1,5 @@
 import widgets/dialog
+import ../releasing
 import ../rules/ids { RequirementId }
 import ../rules/releases { Objection, Release }
 import ../store
@@ -46,9 +47,9 @@ pub view ReleaseDialog(release: Release? = none, on.close) {
   fn save() {
     {
       if @saved?.id is some(id) {
-        store.change_release(id, @draft.name, @draft.unticked)
+        releasing.change(id, @draft.name, @draft.unticked)
       } else {
-        store.start_release(@draft.name, @draft.unticked)
+        releasing.start(@draft.name, @draft.unticked)
       }
     } catch found {
       @objection = found

@@ -58,13 +58,13 @@ pub view RunSheet(attempt: Attempt, on.fail) {
 }
 
 view Warnings(attempt: Attempt) {
-  live is_stranded = attempt.is_stranded(store.all_releases)
+  live is_stranded = attempt.is_stranded(store.releases_with_taken_back)
   live has_variation = store.library.has(attempt.variation)
 
   if store.current_release is some(current)
       and attempt.release != current.id
       and (@has_variation or @is_stranded) {
-    own = name_of(attempt.release, store.all_releases) else "no release"
+    own = name_of(attempt.release, store.releases_with_taken_back) else "no release"
     <div class="panel is-retest outdated" role="alert">
       <p>
         if @is_stranded {

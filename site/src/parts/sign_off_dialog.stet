@@ -1,8 +1,9 @@
 import router
 import widgets/dialog
-import ../rules/releases { Objection, Release, name_of }
-import ../rules/reports { Signature, needs_comment }
+import ../rules/releases { Release, name_of }
+import ../rules/reports { Signature, SigningRefusal, needs_comment }
 import ../running
+import ../signing
 import ../store
 import ./editing { LeavingGuard }
 import ./status { StatusBar }
@@ -11,7 +12,7 @@ pub view SignOffDialog(release: Release, on.close) {
   var opened_in = store.library.identity
   var signer = running.tester
   var comment = ""
-  var objection: Objection? = none
+  var refusal: SigningRefusal? = none
 
   // A second click can come before this has left the screen.
   var has_signed = false
@@ -26,8 +27,8 @@ pub view SignOffDialog(release: Release, on.close) {
       at: Clock.now(),
     }
 
-    id = store.sign_off(@opened_in, signature) catch found {
-      @objection = found
+    id = signing.sign_off(@opened_in, signature) catch found {
+      @refusal = found
       return
     }
 
@@ -37,7 +38,7 @@ pub view SignOffDialog(release: Release, on.close) {
   }
 
   <dialog.AlertDialog aria-label={@heading} on.close={on.close()}>
-    <form on.submit={sign()} on.input={@objection = none}>
+    <form on.submit={sign()} on.input={@refusal = none}>
       <h2>{@heading}</h2>
       <p class="muted">
         "This saves a report of how things stand now. Testing can go on afterward."
@@ -57,8 +58,8 @@ pub view SignOffDialog(release: Release, on.close) {
           }
         ></textarea>
       </label>
-      if @objection is some(objection) {
-        <p class="alert danger" role="alert">{objection.message}</p>
+      if @refusal is some(refusal) {
+        <p class="alert danger" role="alert">{refusal.message}</p>
       }
       <footer>
         <button type="button" on.click={on.close()}>"Cancel"</button>

@@ -2,6 +2,7 @@
 // later, so this is saved with the library, to tell whether the rest arrived.
 import json { Json }
 import ./backup { Backup }
+import ./library { Library }
 import ./releases { Release }
 import ./reports { Report }
 import ./runs { Run }
@@ -32,6 +33,11 @@ pub fn Manifest.of(file: Backup) -> Manifest {
     releases: Listing.of(release_entries(identity, file.releases)),
     reports: Listing.of(report_entries(identity, file.reports)),
   }
+}
+
+// It has no identity until a file has been opened.
+pub fn Manifest.applies_to(self, library: Library) -> Bool {
+  @identity != "" and library.owns(@identity)
 }
 
 pub fn Manifest.is_met_by(self, runs: [Run], releases: [Release], reports: [Report]) -> Bool {

@@ -20,15 +20,11 @@ pub data Release {
 
 pub Release is Json
 
+// Why a release can't be started or changed.
 pub table Objection | message: Str {
   blank_name        | "Give the release a name."
   name_taken        | "Another release has that name."
   not_current       | "This is no longer the current release, so nothing was saved."
-  no_signer         | "Give your name to sign off."
-  no_comment        | "Not everything is proven and passed, so add a comment."
-  outdated          | "Another tab has saved a library, so this one can't be signed off. Download it from Your data, and then reload."
-  incomplete        | "What's shown is incomplete, so it can't be signed off."
-  stand_in          | "The saved library can't be read, so this can't be signed off. Replace everything, or discard its text, first."
 }
 
 // Why a release can't be taken back.

@@ -4,7 +4,7 @@ import json { Json }
 import unicode
 import ./ids { ReleaseId, RequirementId, VariationId }
 import ./library { Library }
-import ./releases { Objection, Release, current_of, name_of }
+import ./releases { Release, current_of, name_of }
 import ./runs { Outcome, Run }
 import ./steps { Step }
 import ./variations { Proof, Status, Variation, proof_of }
@@ -61,6 +61,17 @@ pub Report is Json
 
 pub data Signature { release: ReleaseId, signer: Text, comment: Text, at: Moment }
 
+// `sign` gives the first three. The rest are about the browser's storage, and signing.stet gives
+// those.
+pub table SigningRefusal | message: Str {
+  not_current            | "This is no longer the current release, so nothing was saved."
+  no_signer              | "Give your name to sign off."
+  no_comment             | "Not everything is proven and passed, so add a comment."
+  outdated               | "Another tab has saved a library, so this one can't be signed off. Download it from Your data, and then reload."
+  incomplete             | "What's shown is incomplete, so it can't be signed off."
+  stand_in               | "The saved library can't be read, so this can't be signed off. Replace everything, or discard its text, first."
+}
+
 pub fn needs_comment(library: Library, variations: [Variation]) -> Bool {
   claim result
     == not ((every id, _ in library.requirements { proof_of(id, variations) == :proven })
@@ -77,7 +88,7 @@ pub fn sign(
   releases: [Release],
   id: Str,
   number: Int,
-) -> Report fails Objection {
+) -> Report fails SigningRefusal {
   claim succeeds
     == (current_of(releases)?.id == signature.release
       and unicode.trim(signature.signer) != ""
@@ -110,11 +121,11 @@ pub fn sign(
     }
   }
 
-  current = current_of(releases) else fail Objection.not_current
-  if current.id != signature.release { fail Objection.not_current }
+  current = current_of(releases) else fail SigningRefusal.not_current
+  if current.id != signature.release { fail SigningRefusal.not_current }
   (signer, comment) = (unicode.trim(signature.signer), unicode.trim(signature.comment))
-  if signer.is_empty() { fail Objection.no_signer }
-  if comment.is_empty() and needs_comment(library, variations) { fail Objection.no_comment }
+  if signer.is_empty() { fail SigningRefusal.no_signer }
+  if comment.is_empty() and needs_comment(library, variations) { fail SigningRefusal.no_comment }
   Report {
     id,
     number,

@@ -19,17 +19,17 @@ fn on_release(id: Int, runs: [Run]) -> List<Run> {
 test "a comment is needed for a requirement with no cases, or a variation that covers nothing" {
   var library = shop()
   (releases, runs) = ([release(2, "2.0")], on_release(2, all_passing()))
-  expect signed(library, runs, releases, comment: " ") fails Objection.no_comment
+  expect signed(library, runs, releases, comment: " ") fails SigningRefusal.no_comment
   library.delete_requirement(RequirementId(2))
   expect signed(library, runs, releases, comment: " ").comment == ""
-  expect signed(library, runs, releases, signer: " ") fails Objection.no_signer
+  expect signed(library, runs, releases, signer: " ") fails SigningRefusal.no_signer
   without_loose = runs.filter(run => run.variation != variation(2, 1))
-  expect signed(library, without_loose, releases, comment: "") fails Objection.no_comment
+  expect signed(library, without_loose, releases, comment: "") fails SigningRefusal.no_comment
 }
 
 test "only the current release can be signed off" {
-  expect signed(shop(), [], []) fails Objection.not_current
-  expect signed(shop(), [], [release(2, "2.0"), release(3, "2.1")]) fails Objection.not_current
+  expect signed(shop(), [], []) fails SigningRefusal.not_current
+  expect signed(shop(), [], [release(2, "2.0"), release(3, "2.1")]) fails SigningRefusal.not_current
 }
 
 test "only a pass that counts is said to carry over, and a stale result keeps its own steps" {

@@ -7,6 +7,7 @@ import ../parts/frame { Frame }
 import ../parts/release_dialog { ReleaseDialog }
 import ../parts/report_words
 import ../parts/sign_off_dialog { SignOffDialog }
+import ../releasing
 import ../rules/releases { Obstacle, Release }
 import ../store
 
@@ -46,7 +47,7 @@ view Releases() at "/releases" in Frame {
 action ask_to_take_back(release: Release) {
   skip if running
 
-  _ = store.as_taken_back(release) catch obstacle { return explain(obstacle) }
+  _ = releasing.as_taken_back(release) catch obstacle { return explain(obstacle) }
   asked_in = copy store.library.identity
   afterward = if store.releases.get(1) is some(previous) {
     "{previous.name} will be the current release again."
@@ -60,7 +61,7 @@ action ask_to_take_back(release: Release) {
     accept: "Take back",
     is_destructive: true,
   ) {
-    store.take_back_release(asked_in, release) catch obstacle { explain(obstacle) }
+    releasing.take_back(asked_in, release) catch obstacle { explain(obstacle) }
   }
 }
 
