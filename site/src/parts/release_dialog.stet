@@ -13,12 +13,11 @@ fn draft_of(release: Release?) -> Draft {
 
 // Changes a release, or starts one if there's none.
 pub view ReleaseDialog(release: Release? = none, on.close) {
+  live session = editing.session()
   var opened = release
   var draft = draft_of(release)
-  var opened_in = store.library.identity
   var objection: Objection? = none
-  live is_replaced = store.library.has_replaced(@opened_in)
-  live saved: Release? = if @is_replaced {
+  live saved: Release? = if @session.is_replaced {
     none
   } else {
     store.releases.first_where(it => it.id == @opened?.id)
@@ -31,7 +30,7 @@ pub view ReleaseDialog(release: Release? = none, on.close) {
   task forget_ticks {
     restart on store.library.identity
 
-    if @is_replaced { @draft.unticked = [] }
+    if @session.is_replaced { @draft.unticked = [] }
   }
 
   fn reopen() {
@@ -44,7 +43,7 @@ pub view ReleaseDialog(release: Release? = none, on.close) {
     if not is_ticked { @draft.unticked.extend(chosen) }
   }
 
-  fn save() {
+  fn save() -> Bool {
     {
       if @saved?.id is some(id) {
         releasing.change(id, @draft.name, @draft.unticked)
@@ -53,14 +52,15 @@ pub view ReleaseDialog(release: Release? = none, on.close) {
       }
     } catch found {
       @objection = found
-      return
+      return false
     }
 
     on.close()
+    true
   }
 
   <dialog.AlertDialog aria-label={@heading} on.close={on.close()}>
-    <form on.submit={save()}>
+    <form on.submit={@session.save_once(save)}>
       <h2>{@heading}</h2>
       if @saved != @opened {
         <ChangedElsewhere is_deleted={@saved is none} on.reopen={reopen()}/>

@@ -8,8 +8,8 @@ import ./editing { ChangedElsewhere, LeavingGuard }
 
 // Edits a requirement, or adds one if there's no id.
 pub view RequirementDialog(id: RequirementId? = none, on.close) {
-  var opened_in = store.library.identity
-  live saved: Requirement? = if id is some(known) and not store.library.has_replaced(@opened_in) {
+  live session = editing.session()
+  live saved: Requirement? = if id is some(known) and not @session.is_replaced {
     store.library.requirements.get(known)
   } else {
     none
@@ -17,9 +17,6 @@ pub view RequirementDialog(id: RequirementId? = none, on.close) {
 
   var opened = @saved else Requirement { title: "" }
   var draft = @opened
-
-  // A second click can come before this has left the screen.
-  var has_saved = false
   live heading = if id is some(known) { "Edit {known.code()}" } else { "New requirement" }
 
   fn reopen() {
@@ -27,24 +24,24 @@ pub view RequirementDialog(id: RequirementId? = none, on.close) {
     @draft = @opened
   }
 
-  fn save() {
-    if @has_saved { return }
+  fn save() -> Bool {
     requirement = Requirement {
       title: unicode.trim(@draft.title),
       detail: unicode.trim(@draft.detail),
     }
 
-    @has_saved = if id is some(known) and @saved is not none {
+    is_saved = if id is some(known) and @saved is not none {
       edits.make(it => it.change_requirement(known, requirement)) is not none
     } else {
       edits.make(it => it.add_requirement(requirement)) is not none
     }
 
-    if @has_saved { on.close() }
+    if is_saved { on.close() }
+    is_saved
   }
 
   <dialog.AlertDialog aria-label={@heading} on.close={on.close()}>
-    <form on.submit={save()}>
+    <form on.submit={@session.save_once(save)}>
       <h2>{@heading}</h2>
       if id is not none and @saved != @opened {
         <ChangedElsewhere is_deleted={@saved is none} on.reopen={reopen()}/>

@@ -9,17 +9,13 @@ import ./editing { LeavingGuard }
 import ./status { StatusBar }
 
 pub view SignOffDialog(release: Release, on.close) {
-  var opened_in = store.library.identity
+  live session = editing.session()
   var signer = running.tester
   var comment = ""
   var refusal: SigningRefusal? = none
-
-  // A second click can come before this has left the screen.
-  var has_signed = false
   live heading = "Sign off {name_of(release.id, store.releases) else release.name}"
 
-  fn sign() {
-    if @has_signed { return }
+  fn sign() -> Bool {
     signature = Signature {
       release: release.id,
       signer: @signer,
@@ -27,18 +23,20 @@ pub view SignOffDialog(release: Release, on.close) {
       at: Clock.now(),
     }
 
-    id = signing.sign_off(@opened_in, signature) catch found {
+    id = signing.sign_off(@session.opened_in, signature) catch found {
       @refusal = found
-      return
+      return false
     }
 
-    @has_signed = true
+    // The comment is in the report now, so LeavingGuard mustn't take it for unsaved work while the
+    // report's screen loads.
     @comment = ""
     router.push("/releases/reports/{id}")
+    true
   }
 
   <dialog.AlertDialog aria-label={@heading} on.close={on.close()}>
-    <form on.submit={sign()} on.input={@refusal = none}>
+    <form on.submit={@session.save_once(sign)} on.input={@refusal = none}>
       <h2>{@heading}</h2>
       <p class="muted">
         "This saves a report of how things stand now. Testing can go on afterward."

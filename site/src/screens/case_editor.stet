@@ -16,6 +16,8 @@ import ../store
 
 // A new case may be for a requirement, or may begin as a copy of another.
 view NewCase(covers: Int? = none, like: Int? = none) at "/cases/new" in Frame {
+  live session = editing.session()
+
   start = if like is some(id) and store.library.cases.get(CaseId(id)) is some(original) {
     Case(
       "Copy of {original.title}",
@@ -27,34 +29,28 @@ view NewCase(covers: Int? = none, like: Int? = none) at "/cases/new" in Frame {
     Case("", [], covers: store.library.requirements.keys().filter(id => Int(id) == covers))
   }
 
-  <CaseEditor id={none} saved={none} start={start}/>
+  <CaseEditor session={@session} id={none} saved={none} start={start}/>
 }
 
 view EditCase(id: Int) at "/cases/{id}/edit" in Frame {
+  live session = editing.session()
+
   // The editor stays open if the case is deleted elsewhere, so that what's typed isn't lost.
   var opened: Case? = store.library.cases.get(CaseId(id))
-  var opened_in = store.library.identity
-  live saved: Case? = if store.library.has_replaced(@opened_in) {
-    none
-  } else {
-    store.library.cases.get(CaseId(id))
-  }
+  live saved: Case? = if @session.is_replaced { none } else { store.library.cases.get(CaseId(id)) }
 
   if @opened is some(start) {
-    <CaseEditor id={CaseId(id)} saved={@saved} start={start}/>
+    <CaseEditor session={@session} id={CaseId(id)} saved={@saved} start={start}/>
   } else {
     <Missing what="case"/>
   }
 }
 
-view CaseEditor(id: CaseId?, saved: Case?, start: Case) {
+view CaseEditor(session: editing.session, id: CaseId?, saved: Case?, start: Case) {
   var opened = start
   var draft = CaseDraft(start)
   var has_tried_saving = false
   var library_seen = store.library
-
-  // A second click can come before this has left the screen.
-  var has_saved = false
   live is_changed = @draft.case() != CaseDraft(@opened).case()
   live heading = if id is some(known) { "Edit {known.code()}" } else { "New case" }
 
@@ -72,12 +68,10 @@ view CaseEditor(id: CaseId?, saved: Case?, start: Case) {
 
   fn submit() {
     @has_tried_saving = true
-    if @has_saved or @draft.problem(store.library.groups) is not none { return }
-    @has_saved = if id is some(known) and saved is not none {
-      save_over(known, @draft)
-    } else {
-      add(@draft)
-    }
+    if @draft.problem(store.library.groups) is not none { return }
+    session.save_once(() => {
+      if id is some(known) and saved is not none { save_over(known, @draft) } else { add(@draft) }
+    })
   }
 
   <title>"{@heading} · Stillgreen"</title>

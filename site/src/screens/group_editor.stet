@@ -24,15 +24,12 @@ view EditGroup(id: Int) at "/groups/{id}" in Frame {
 }
 
 view GroupEditor(id: GroupId?, found: Group?) {
-  var opened_in = store.library.identity
+  live session = editing.session()
   var opened = found
   var draft = GroupDraft(found)
   var has_tried_saving = false
   var last_save: LastSave? = none
-
-  // A second click can come before this has left the screen.
-  var has_added = false
-  live saved: Group? = if store.library.has_replaced(@opened_in) { none } else { found }
+  live saved: Group? = if @session.is_replaced { none } else { found }
   live group = @draft.group()
   live is_changed = @group != GroupDraft(@opened).group()
 
@@ -43,30 +40,31 @@ view GroupEditor(id: GroupId?, found: Group?) {
   }
 
   fn reopen() {
-    @opened_in = store.library.identity
+    @session.reopen()
     @opened = found
     @draft = GroupDraft(found)
     @has_tried_saving = false
   }
 
-  fn save() {
+  fn submit() {
     @has_tried_saving = true
-    if @has_added or @draft.problem() is not none { return }
-    edited = copy @group
+    if @draft.problem() is not none { return }
     if id is some(known) and @saved is not none {
-      // Saving it again would leave an Undo that does nothing.
-      if store.library.groups.get(known) == edited { return }
-      before = copy store.variations
-      if not edits.make_with_undo("Saved “{edited.name}”.", it => it.change_group(known, edited)) {
-        return
-      }
-
-      reworded = rewordings(before, store.library, store.current_release).map(change => change.id)
-      @last_save = LastSave { group: edited, reworded }
-    } else if edits.make(it => it.add_group(edited)) is not none {
-      @has_added = true
-      router.replace("/groups")
+      save_over(known, copy @group)
+    } else {
+      @session.save_once(() => add(@group))
     }
+  }
+
+  // The editor stays open for more edits, so this can't be saved just once. Instead it skips what's
+  // already saved, as on a second click, which would leave an Undo that does nothing.
+  fn save_over(known: GroupId, edited: Group) {
+    if store.library.groups.get(known) == edited { return }
+    before = copy store.variations
+    notice = "Saved “{edited.name}”."
+    if not edits.make_with_undo(notice, it => it.change_group(known, edited)) { return }
+    reworded = rewordings(before, store.library, store.current_release).map(change => change.id)
+    @last_save = LastSave { group: edited, reworded }
   }
 
   if id is not none and @opened is none {
@@ -92,7 +90,7 @@ view GroupEditor(id: GroupId?, found: Group?) {
     <ChangedElsewhere is_deleted={@saved is none} on.reopen={reopen()}/>
   }
   <div class="with-aside">
-    <form class="panel" on.submit={save()}>
+    <form class="panel" on.submit={submit()}>
       <label>
         "Name" <input value={edit @draft.name} placeholder="Sign in" autofocus={id is none}/>
       </label>
@@ -120,6 +118,13 @@ view GroupEditor(id: GroupId?, found: Group?) {
     }
   </div>
   <LeavingGuard is_changed={@is_changed}/>
+}
+
+// Returns whether it was saved.
+fn add(group: Group) -> Bool {
+  _ = edits.make(it => it.add_group(group)) else return false
+  router.replace("/groups")
+  true
 }
 
 // A save that would be refused changes nothing.
