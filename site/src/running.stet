@@ -7,7 +7,7 @@ import ./ledger
 import ./rules/desk { Desk }
 import ./rules/ids { ReleaseId, VariationId }
 import ./rules/library { Library }
-import ./rules/rounds { Round }
+import ./rules/rounds { Round, Verdict }
 import ./rules/runs { Outcome }
 import ./rules/variations { Variation }
 import ./shelf
@@ -88,15 +88,8 @@ pub fn finish(outcome: Outcome) {
 
   // An Undo from before the run could take away the very row that was run.
   edits.end_undo()
-  run = finished.finish(
-    store.library,
-    outcome,
-    page.uuid(),
-    @tester,
-    Clock.now(),
-    store.runs,
-    store.releases_with_taken_back,
-  )
+  verdict = Verdict { id: page.uuid(), outcome, tester: @tester, at: Clock.now() }
+  run = finished.finish(verdict, store.library, store.runs, store.releases_with_taken_back)
   if run is some(made) { ledger.add(made) }
   move_on_from(finished.variation)
 }

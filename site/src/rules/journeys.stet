@@ -6,8 +6,8 @@ import ./ids { GroupId, ReleaseId, RequirementId, VariationId }
 import ./library { Library }
 import ./outline { GroupDraft, saved_parts }
 import ./releases { Release, listed, newest_first, start, take_back, was_taken_back }
-import ./rounds { Attempt }
-import ./runs { Outcome, Run }
+import ./rounds { Attempt, Verdict }
+import ./runs { Run }
 
 pub fn rename_group(edit library: Library, id: GroupId, name: Str) {
   claim succeeds
@@ -68,7 +68,7 @@ pub fn run_variation(
   begun_in: Library,
   begun_on: ReleaseId?,
   ticks: [Int],
-  outcome: Outcome,
+  verdict: Verdict,
   finished_in: Library,
   all_releases: [Release],
 ) -> Run? {
@@ -80,14 +80,14 @@ pub fn run_variation(
 
   claim if result is some(run) {
     run.variation == id
-      and run.outcome == outcome
+      and run.outcome == verdict.outcome
       and begun_in.wording(id) == run.steps
       and run.release == if has_gone { none } else { begun_on }
   }
 
   var attempt = try Attempt.begin(begun_in, id, begun_on)
   for count in ticks { attempt.tick_first(count) }
-  attempt.finish(finished_in, outcome, "", "", Moment.epoch(), [], all_releases)
+  attempt.finish(verdict, finished_in, all_releases: all_releases)
 }
 
 // Returns the releases that are listed afterward. Statuses and counts are worked out from those,

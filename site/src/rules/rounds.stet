@@ -117,41 +117,28 @@ pub fn Attempt.is_stranded(self, all_releases: [Release]) -> Bool {
   was_taken_back(@release, all_releases) and not listed(all_releases).is_empty()
 }
 
+// All that a result needs beyond its sheet. `id` is the one to give it.
+pub data Verdict { id: Text, outcome: Outcome, tester: Text, at: Moment }
+
 // There's no result if the library has been replaced, since its id would mean another variation.
 // Nor is there for a sheet that's stranded.
 pub fn Attempt.finish(
   self,
+  verdict: Verdict,
   library: Library,
-  outcome: Outcome,
-  id: Str,
-  tester: Str,
-  at: Moment,
-  earlier: [Run],
-  all_releases: [Release],
+  earlier: [Run] = [],
+  all_releases: [Release] = [],
 ) -> Run? {
   claim (result is none) == (@library_identity != library.identity or @is_stranded(all_releases))
   claim if result is some(run) {
-    run.variation == @variation and run.steps == @steps and run.outcome == outcome
-  }
-
-  claim if result is some(run) {
-    run.id == id and every other in earlier { other.number < run.number }
-  }
-
-  claim if result is some(run) {
-    run.library_identity == library.identity
-      and run.origin == library.variation_origin(@variation)
-      and run.release == if was_taken_back(@release, all_releases) { none } else { @release }
+    @is_copied_in(run, verdict, library) and every other in earlier { other.number < run.number }
   }
 
   // No result brings back a release that has gone, or counts for one that its sheet wasn't in.
   claim if result is some(run) {
-    not was_taken_back(run.release, all_releases)
+    run.release == (if was_taken_back(@release, all_releases) { none } else { @release })
+      and not was_taken_back(run.release, all_releases)
       and (run.release == @release or listed(all_releases).is_empty())
-  }
-
-  claim if result is some(run) {
-    run.title == @title and run.label == @label and run.note == @note.trim()
   }
 
   // Recording a result never makes a variation stale that had a result of today's wording.
@@ -180,13 +167,8 @@ pub fn Attempt.finish(
   }
 
   if not @is_from(library) or @is_stranded(all_releases) { return none }
-  today = library.wording(@variation)
-  has_current_result =
-    latest_runs(earlier).get(@variation) is some(latest) and today == latest.steps
-  has_later_result =
-    earlier.any(other => other.variation == @variation and is_later(other.release, @release))
   Run {
-    id,
+    id: verdict.id,
     number: next_number(earlier),
     library_identity: @library_identity,
     release: if was_taken_back(@release, all_releases) { none } else { @release },
@@ -195,10 +177,31 @@ pub fn Attempt.finish(
     title: @title,
     label: @label,
     steps: @steps,
-    outcome,
+    outcome: verdict.outcome,
     note: @note.trim(),
-    tester: tester.trim(),
-    at,
-    was_overtaken: has_later_result or (has_current_result and today != @steps),
+    tester: verdict.tester.trim(),
+    at: verdict.at,
+    was_overtaken: @is_overtaken(library, earlier),
   }
+}
+
+// Its variation has a result from a later release, or has other wording now and a result of that.
+fn Attempt.is_overtaken(self, library: Library, earlier: [Run]) -> Bool {
+  today = library.wording(@variation)
+  has_current_result =
+    latest_runs(earlier).get(@variation) is some(latest) and today == latest.steps
+  has_later_result =
+    earlier.any(other => other.variation == @variation and is_later(other.release, @release))
+  has_later_result or (has_current_result and today != @steps)
+}
+
+// The fields that a result only copies, from its sheet, its verdict and its library.
+spec fn Attempt.is_copied_in(self, run: Run, verdict: Verdict, library: Library) -> Bool {
+  (run.variation, run.title, run.label) == (@variation, @title, @label)
+    and run.steps == @steps
+    and run.note == @note.trim()
+    and (run.id, run.outcome, run.at) == (verdict.id, verdict.outcome, verdict.at)
+    and run.tester == verdict.tester.trim()
+    and run.library_identity == library.identity
+    and run.origin == library.variation_origin(@variation)
 }

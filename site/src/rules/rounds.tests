@@ -2,6 +2,8 @@ import ./fixtures { all_passing, group, release, run_of, shop, shop_expecting, v
 import ./ids { CaseId, GroupId }
 import ./variations { Status, survey }
 
+const pass = Verdict { id: "a", outcome: :passed, tester: "Ann", at: Moment.epoch() }
+
 fn whole_round() -> Round { Round.of(survey(shop(), all_passing(), none), all_passing()) }
 
 test "only a run since the gathering is done, and only while its wording lasts" {
@@ -33,14 +35,12 @@ test "an attempt that was overtaken by an edit is stale as soon as it's recorded
   var library = shop()
   attempt = Attempt.begin(library, variation(1, 1), none)
   library.change_group(GroupId(1), group("Sign in", ["Knock"]))
-  expect attempt?.finish(library, :passed, "a", "Ann", Moment.epoch(), [], [])?.is_stale(library)
-    == true
+  expect attempt?.finish(pass, library)?.is_stale(library) == true
 }
 
 test "an attempt has no result in a library that has replaced its own" {
   attempt = Attempt.begin(shop(), variation(1, 1), none) else panic("the shop has it")
-  expect attempt.finish(shop().with_identity("new"), :passed, "a", "", Moment.epoch(), [], [])
-    is none
+  expect attempt.finish(pass, shop().with_identity("new")) is none
 }
 
 test "an overtaken run hides no result, and doesn't revive an old pass if its wording comes back" {
@@ -48,15 +48,8 @@ test "an overtaken run hides no result, and doesn't revive an old pass if its wo
   attempt = Attempt.begin(shop(), id, none) else panic("the shop has it")
   (outcome, status) = each((Outcome.passed, Status.passed), (Outcome.failed(1), Status.failed))
   runs = all_passing() + [run_of(reworded, id, outcome: outcome, number: 2)]
-  late = attempt.finish(
-    reworded,
-    each(Outcome.passed, Outcome.failed(1)),
-    "a",
-    "",
-    Moment.epoch(),
-    runs,
-    [],
-  ) else panic("it's the same library")
+  verdict = Verdict { ..pass, outcome: each(Outcome.passed, Outcome.failed(1)) }
+  late = attempt.finish(verdict, reworded, earlier: runs) else panic("it's the same library")
   expect survey(reworded, runs + [late], none)[0].status() == status
   expect survey(shop(), runs + [late], none)[0].status() == :stale
 }
@@ -72,8 +65,7 @@ test "a run is overtaken by any result of its variation from a later release, an
     was_overtaken: each(false, true),
   }
 
-  run = attempt.finish(shop(), :passed, "a", "", Moment.epoch(), [other], [])
-    else panic("it's the same library")
+  run = attempt.finish(pass, shop(), earlier: [other]) else panic("it's the same library")
   expect run.release == releases[mine] and run.was_overtaken == (row == 1 and theirs > mine)
 }
 
@@ -81,7 +73,6 @@ test "an attempt whose release was taken back only has a result if no release is
   gone = Release { ..release(2, "2.1"), is_taken_back: true }
   attempt = Attempt.begin(shop(), variation(1, 1), gone.id) else panic("the shop has it")
   other = release(each(1, 3), "2.1")
-  expect attempt.finish(shop(), :passed, "a", "", Moment.epoch(), [], [gone, other]) is none
-  expect attempt.finish(shop(), :passed, "a", "", Moment.epoch(), [], [gone]) is some(run)
-    and run.release is none
+  expect attempt.finish(pass, shop(), all_releases: [gone, other]) is none
+  expect attempt.finish(pass, shop(), all_releases: [gone]) is some(run) and run.release is none
 }
